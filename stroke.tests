@@ -1,0 +1,34 @@
+fn chord(keys: [Key]) -> u32 { u32(keys.sum(key => key.bit())) }
+
+test "a letter is on the left until a vowel, the star or a hyphen" {
+  expect parse("S") == chord([:left_s])
+  expect parse("-S") == chord([:right_s])
+  expect parse("KAT") == chord([:left_k, :a, :right_t])
+  expect parse("R*R") == chord([:left_r, :star, :right_r])
+  expect parse("P-P") == chord([:left_p, :right_p])
+}
+
+test "a digit stands for its key and the number bar" {
+  expect parse("1-9") == chord([:number_bar, :left_s, :right_t])
+}
+
+test "each stroke has one raw form" {
+  (written, raw) = each(
+    ("#STKPWHRAO*EUFRPBLGTSDZ", "12K3W4R50*EU6R7B8G9SDZ"),
+    ("STKPWHRAO*EUFRPBLGTSDZ", "STKPWHRAO*EUFRPBLGTSDZ"),
+    ("#S-T", "1-9"),
+    ("#-Z", "#-Z"),
+    ("TS", "T-S"),
+    ("A-E", "AE"),
+    ("S-", "S"),
+  )
+  expect parse(written).map(stroke => raw_form(stroke)) == raw
+}
+
+test "what isn't a stroke is refused" {
+  expect parse(each("", "-", "kat", "TAK", "SSS", "AA", "E-T", "KAT ", "KAT/S", "É")) is none
+}
+
+test "the keys can be read back from the raw form" (stroke: Stroke) {
+  expect parse(raw_form(stroke)) == stroke
+}
