@@ -1,0 +1,62 @@
+// The text so far, and how much of it is final. Every change to the text goes through here.
+
+// A change to the end of the display.
+pub data Edit {
+  // How many bytes of UTF-8 to erase from the end. It's always a whole number of characters.
+  erase: Size,
+  // What to add after that.
+  insert: Text,
+}
+
+// Another version of the transcript, which has the same first `at` bytes, and then `text`.
+pub data Ending { at: Size = 0, text: Text = "" }
+
+pub type BadPosition = outside_text | inside_character
+
+pub type Transcript { pub readonly text: Text = "", pub readonly final_size: Size = 0 }
+  claim @text.is_boundary(@final_size)
+
+pub fn Transcript.new() -> Transcript { Transcript {} }
+
+// Returns the ending that would bring back the present text, after a change from `at` on.
+pub fn Transcript.ending_from(self, at: Size) -> Ending {
+  require @text.is_boundary(at)
+
+  Ending { at, text: @text[at..] }
+}
+
+// Returns the part of the ending that comes after the final text, or none if it would change that.
+fn Transcript.open_part(self, ending: Ending) -> Str? {
+  from ending
+  require @text.is_boundary(ending.at)
+
+  if ending.at >= @final_size { return ending.text }
+  ending.text.strip_prefix(@text[ending.at..@final_size])
+}
+
+// Returns true if the text can be given this ending with no change to what's final.
+pub fn Transcript.allows(self, ending: Ending) -> Bool {
+  require @text.is_boundary(ending.at)
+
+  @open_part(ending) is not none
+}
+
+// Gives the text this ending, and returns the smallest edit that does the same to the display.
+pub fn Transcript.revise(edit self, ending: Ending) -> Edit {
+  require @text.is_boundary(ending.at), @allows(ending)
+
+  wanted = @open_part(ending) else never
+  start = max(ending.at, @final_size)
+  unchanged = wanted.common_prefix(@text[start..]).size
+  change = Edit { erase: @text.size - start - unchanged, insert: wanted[unchanged..] }
+  @text.truncate(start + unchanged)
+  @text.add(change.insert)
+  change
+}
+
+// Makes the first `size` bytes final. What's final already stays so.
+pub fn Transcript.declare_final(edit self, size: Int) fails BadPosition {
+  if not 0 <= size <= @text.size { fail :outside_text }
+  if not @text.is_boundary(size) { fail :inside_character }
+  @final_size = max(@final_size, size)
+}
