@@ -1,0 +1,76 @@
+const entries: List<(Text, Text)> = [
+  ("-T", "the"),
+  ("KAT", "cat"),
+  ("HROG", "log"),
+  ("KAT/HROG", "catalog"),
+  ("SET", "set"),
+  ("PWABG", "back"),
+  ("SET/PWABG", "setback"),
+  ("PWABG/KWRARD/TPEPBS", "backyard fence"),
+  ("KWRARD", "yard"),
+  ("TPEPBS", "fence"),
+  ("SPERB/AOUS/PERPLT", "Special Use Permit"),
+  ("SPERB", "special"),
+  ("AOUS", "use"),
+  ("KA/TPAEU", "café"),
+]
+
+// A reporter's dictionary and translator.
+type Desk { words: Dictionary, translator: Translator }
+
+fn Desk.new() -> Desk {
+  var words = Dictionary.new()
+  for (outline, translation) in entries { words.add(outline, translation) }
+  Desk { words, translator: Translator.new() }
+}
+
+fn Desk.press(edit self, raw: Str) -> Edit {
+  @translator.push(@words, parse_stroke(raw) else panic("{raw} isn't a stroke"))
+}
+
+// Presses each of the strokes, and returns the transcript.
+fn Desk.write(edit self, strokes: Str) -> Text {
+  for raw in strokes.words() { _ = @press(raw) }
+  @translator.text()
+}
+
+fn translated(strokes: Str) -> Text {
+  var desk = Desk.new()
+  desk.write(strokes)
+}
+
+test "a later stroke revises the words that it makes into a longer entry" {
+  var desk = Desk.new()
+  expect desk.write("-T KAT") == "the cat"
+  expect desk.press("HROG") == Edit { erase: 0, insert: "alog" }
+  expect desk.write("SPERB AOUS") == "the catalog special use"
+  expect desk.press("PERPLT") == Edit { erase: 11, insert: "Special Use Permit" }
+}
+
+test "an entry replaces whole translations, and never splits one" {
+  expect translated("-T PWABG KWRARD TPEPBS") == "the backyard fence"
+  expect translated("-T SET PWABG KWRARD TPEPBS") == "the setback yard fence"
+}
+
+test "an unknown stroke appears in raw form, until it turns out to begin an entry" {
+  expect translated("-T STKPW 1-9 KAT") == "the STKPW 1-9 cat"
+  expect translated("-T KA") == "the KA"
+  expect translated("-T KA TPAEU") == "the café"
+}
+
+test "an entry that's added during the hearing applies from the next stroke" {
+  var desk = Desk.new()
+  expect desk.write("-T HROT HROT") == "the HROT HROT"
+  desk.words.add("HROT/HRAOEUPB", "lot line")
+  expect desk.write("HRAOEUPB") == "the HROT lot line"
+}
+
+test "with no entries, every stroke is raw" {
+  var desk = Desk { ..Desk.new(), words: Dictionary.new() }
+  expect desk.write("KAT HROG") == "KAT HROG"
+}
+
+test "keys that aren't a stroke are refused" {
+  var desk = Desk.new()
+  expect desk.translator.push(desk.words, each(0, 1 << 23, 0xffff_ffff)) fails :not_a_stroke
+}

@@ -1,0 +1,53 @@
+// Finds the longest entry that a new stroke completes.
+//
+// An entry may only begin where an earlier translation began, so it replaces whole translations.
+// That gives the same text as reading all of the strokes from the left, and taking the longest
+// entry at each place.
+
+import ./dictionary { Dictionary }
+import ./pen { Pen }
+import ./stroke { Stroke, raw_form }
+import ./transcript { Ending }
+
+// The last few strokes, which a later one could still make into a longer entry.
+pub type Window {
+  strokes: List<Stroke> = [],
+  // For each stroke that began a translation, the pen as it was just before.
+  starts: List<Pen?> = [],
+  pen: Pen = Pen.new(),
+} where starts.size == strokes.size
+
+pub fn Window.new() -> Window { Window {} }
+
+// Returns the window after one more stroke, and how the transcript should then end.
+pub fn Window.after(self, stroke: Stroke, dictionary: Dictionary) -> (Window, Ending) {
+  strokes = @strokes + [stroke]
+  starts = @starts + [some(@pen)]
+  (first, pen) =
+    (longest_match(strokes, starts, dictionary) else (@strokes.size, @pen.after(raw_form(stroke))))
+
+  // The next stroke is the last of any entry that it completes, so it needs one fewer than that.
+  dropped = (strokes.size + 1 - dictionary.longest).clamp(0, strokes.size)
+  window = Window {
+    strokes: strokes[dropped..],
+    starts: List.filled_by(strokes.size - dropped, i => {
+      if dropped + i <= first { starts[dropped + i] } else { none }
+    }),
+    pen: pen.trimmed(),
+  }
+
+  (window, pen.ending)
+}
+
+// Returns where the longest entry that ends the strokes begins, and the pen that has written it.
+fn longest_match(strokes: [Stroke], starts: [Pen?], dictionary: Dictionary) -> (Size, Pen)? {
+  require starts.size == strokes.size
+
+  for first, start in starts {
+    pen = start else continue
+    translation = dictionary.get(strokes[first..]) else continue
+    return (first, pen.after(translation))
+  }
+
+  none
+}
