@@ -5,6 +5,7 @@ import ./stroke { Stroke }
 // Why an entry was refused.
 pub table BadEntry | reason: Str {
   bad_stroke       | "its outline isn't strokes in steno order, with / between them"
+  has_undo_stroke  | "its outline has the undo stroke, so it could never match"
   not_utf8         | "its translation isn't UTF-8"
 }
 
@@ -38,5 +39,6 @@ export fn BadEntry.message(self) -> Str { @reason }
 fn parse_outline(outline: [u8]) -> List<Stroke> fails BadEntry {
   var strokes = List<Stroke>()
   for raw in outline.split('/') { strokes.push(stroke.parse(raw) else fail :bad_stroke) }
+  if strokes.has(stroke.undo) { fail :has_undo_stroke }
   strokes
 }

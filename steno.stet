@@ -3,7 +3,7 @@ pub module
 
 import ./dictionary
 import ./stroke { Stroke }
-import ./transcript { Transcript }
+import ./transcript { Ending, Transcript }
 import ./window { Window }
 
 pub type Key = stroke.Key
@@ -14,26 +14,51 @@ pub type Edit = transcript.Edit
 // Why a stroke changed nothing.
 pub table Refusal | reason: Str {
   not_a_stroke    | "no key was pressed, or one that the machine doesn't have"
+  nothing_to_undo | "the undo history is empty"
 }
 
 // The state of one transcript.
-pub type Translator { transcript: Transcript, window: Window }
+pub type Translator {
+  transcript: Transcript,
+  window: Window,
+  // A checkpoint for each stroke that can be undone, with the latest last.
+  history: Deque<Checkpoint>,
+  undo_depth: u32,
+}
 
-// Begins an empty transcript.
-export fn Translator.new() -> Translator {
-  Translator { transcript: Transcript.new(), window: Window.new() }
+// How things stood just before a stroke.
+data Checkpoint { ending: Ending, window: Window }
+
+// Begins an empty transcript, which remembers the last `undo_depth` strokes for undoing.
+export fn Translator.new(undo_depth: u32) -> Translator {
+  Translator { transcript: Transcript.new(), window: Window.new(), history: Deque(), undo_depth }
 }
 
 // Returns the whole transcript, which is what a display shows once it has applied every edit.
 export fn Translator.text(self) -> Str { @transcript.text }
 
-// Takes the reporter's next stroke, and returns the edit to make to the display. The dictionary may
-// change between strokes.
+// Takes the reporter's next stroke, and returns the edit to make to the display. The star by itself
+// undoes the previous stroke. The dictionary may change between strokes.
 export fn Translator.push(edit self, dictionary: Dictionary, keys: u32) -> Edit fails Refusal {
   pressed = Stroke.of(keys) else fail :not_a_stroke
+  if pressed == stroke.undo { @undo() } else { @translate(pressed, dictionary) }
+}
+
+fn Translator.translate(edit self, pressed: Stroke, dictionary: Dictionary) -> Edit {
   (next, ending) = @window.after(pressed, dictionary)
-  @window = next
+  @history.push_back(Checkpoint {
+    ending: @transcript.ending_from(ending.at),
+    window: replace(edit @window, next),
+  })
+
+  if @history.size > @undo_depth { @history.pop_front() }
   @transcript.revise(ending)
+}
+
+fn Translator.undo(edit self) -> Edit fails Refusal {
+  checkpoint = @history.pop_back() else fail :nothing_to_undo
+  @window = checkpoint.window
+  @transcript.revise(checkpoint.ending)
 }
 
 // Returns a phrase that says why the stroke changed nothing.

@@ -18,10 +18,10 @@ const entries: List<(Text, Text)> = [
 // A reporter's dictionary and translator.
 type Desk { words: Dictionary, translator: Translator }
 
-fn Desk.new() -> Desk {
+fn Desk.new(undo_depth: u32 = 100) -> Desk {
   var words = Dictionary.new()
   for (outline, translation) in entries { words.add(outline, translation) }
-  Desk { words, translator: Translator.new() }
+  Desk { words, translator: Translator.new(undo_depth) }
 }
 
 fn Desk.press(edit self, raw: Str) -> Edit {
@@ -73,4 +73,32 @@ test "with no entries, every stroke is raw" {
 test "keys that aren't a stroke are refused" {
   var desk = Desk.new()
   expect desk.translator.push(desk.words, each(0, 1 << 23, 0xffff_ffff)) fails :not_a_stroke
+}
+
+test "undoing a stroke brings back the words that it revised" {
+  var desk = Desk.new()
+  expect desk.write("-T SPERB AOUS PERPLT") == "the Special Use Permit"
+  expect desk.press("*") == Edit { erase: 18, insert: "special use" }
+  expect desk.write("* *") == "the"
+}
+
+test "after an undo, the earlier strokes can still begin an entry" {
+  expect translated("KAT SET PWABG KWRARD TPEPBS -T * * * * * HROG") == "catalog"
+}
+
+test "the history holds as many strokes as were asked for" {
+  var desk = Desk.new(undo_depth: 2)
+  expect desk.write("-T KAT HROG SET * *") == "the cat"
+  expect desk.press("*") fails :nothing_to_undo
+  expect desk.write("HROG") == "the catalog"
+}
+
+test "with no history, entries still match and nothing is undone" {
+  var desk = Desk.new(undo_depth: 0)
+  expect desk.write("KAT HROG") == "catalog"
+  expect desk.press("*") fails :nothing_to_undo
+}
+
+test "the star with other keys is an ordinary stroke" {
+  expect translated("KAT KA*T") == "cat KA*T"
 }

@@ -34,6 +34,9 @@ pub type Stroke = u32 where 0 < it < 1 << 23
 // Returns the key's bit. A stroke is the bits of its keys, joined with |.
 export fn Key.bit(self) -> u32 { u32(1) << Int(self) }
 
+// The star by itself undoes the previous stroke.
+pub const undo: Stroke = Key.star.bit()
+
 fn Key.is_in(self, keys: u32) -> Bool { (keys & @bit()) != 0 }
 
 // Reads a stroke's raw form. Returns none if it isn't one, as when its keys are out of order.
