@@ -10,11 +10,13 @@ pub type Key = stroke.Key
 pub type Dictionary = dictionary.Dictionary
 pub type BadEntry = dictionary.BadEntry
 pub type Edit = transcript.Edit
+pub type BadPosition = transcript.BadPosition
 
 // Why a stroke changed nothing.
 pub table Refusal | reason: Str {
   not_a_stroke    | "no key was pressed, or one that the machine doesn't have"
   nothing_to_undo | "the undo history is empty"
+  text_is_final   | "undoing the stroke would change final text"
 }
 
 // The state of one transcript.
@@ -37,6 +39,15 @@ export fn Translator.new(undo_depth: u32) -> Translator {
 // Returns the whole transcript, which is what a display shows once it has applied every edit.
 export fn Translator.text(self) -> Str { @transcript.text }
 
+// Returns how many bytes at the start of the transcript are final.
+export fn Translator.final_size(self) -> Size { @transcript.final_size }
+
+// Declares the first `size` bytes of the transcript final, so that no later edit erases any of
+// them. What's final already stays so.
+export fn Translator.declare_final(edit self, size: Int) fails BadPosition {
+  @transcript.declare_final(size)
+}
+
 // Takes the reporter's next stroke, and returns the edit to make to the display. The star by itself
 // undoes the previous stroke. The dictionary may change between strokes.
 export fn Translator.push(edit self, dictionary: Dictionary, keys: u32) -> Edit fails Refusal {
@@ -45,7 +56,7 @@ export fn Translator.push(edit self, dictionary: Dictionary, keys: u32) -> Edit 
 }
 
 fn Translator.translate(edit self, pressed: Stroke, dictionary: Dictionary) -> Edit {
-  (next, ending) = @window.after(pressed, dictionary)
+  (next, ending) = @window.after(pressed, dictionary, @transcript)
   @history.push_back(Checkpoint {
     ending: @transcript.ending_from(ending.at),
     window: replace(edit @window, next),
@@ -56,7 +67,10 @@ fn Translator.translate(edit self, pressed: Stroke, dictionary: Dictionary) -> E
 }
 
 fn Translator.undo(edit self) -> Edit fails Refusal {
-  checkpoint = @history.pop_back() else fail :nothing_to_undo
+  latest = @history.last() else fail :nothing_to_undo
+  if not @transcript.allows(latest.ending) { fail :text_is_final }
+
+  checkpoint = @history.pop_back() else never
   @window = checkpoint.window
   @transcript.revise(checkpoint.ending)
 }

@@ -34,6 +34,8 @@ fn Desk.write(edit self, strokes: Str) -> Text {
   @translator.text()
 }
 
+fn Desk.declare_all_final(edit self) { @translator.declare_final(@translator.text().size) }
+
 fn translated(strokes: Str) -> Text {
   var desk = Desk.new()
   desk.write(strokes)
@@ -101,4 +103,42 @@ test "with no history, entries still match and nothing is undone" {
 
 test "the star with other keys is an ordinary stroke" {
   expect translated("KAT KA*T") == "cat KA*T"
+}
+
+test "an entry that would change final text gives way to a shorter one" {
+  var desk = Desk.new()
+  desk.words.add("AOUS/PERPLT", "use permit")
+  expect desk.write("SPERB") == "special"
+  desk.declare_all_final()
+  expect desk.write("AOUS PERPLT") == "special use permit"
+}
+
+test "when final text rules out every entry, the stroke appears raw" {
+  var desk = Desk.new()
+  expect desk.write("KA") == "KA"
+  desk.declare_all_final()
+  expect desk.write("TPAEU") == "KA TPAEU"
+}
+
+test "the longest entry still wins if it leaves the final text as it is" {
+  var desk = Desk.new()
+  expect desk.write("-T SPERB AOUS") == "the special use"
+  desk.translator.declare_final("the ".size)
+  expect desk.write("PERPLT") == "the Special Use Permit"
+}
+
+test "undo stops at final text" {
+  var desk = Desk.new()
+  expect desk.write("-T KAT") == "the cat"
+  desk.declare_all_final()
+  expect desk.write("HROG *") == "the cat"
+  expect desk.press("*") fails :text_is_final
+  expect desk.write("SET") == "the cat set" and desk.translator.final_size() == 7
+}
+
+test "a stroke that revised final text can't be undone, though its last words are open" {
+  var desk = Desk.new()
+  expect desk.write("SPERB AOUS PERPLT") == "Special Use Permit"
+  desk.translator.declare_final(1)
+  expect desk.press("*") fails :text_is_final
 }

@@ -7,7 +7,7 @@
 import ./dictionary { Dictionary }
 import ./pen { Pen }
 import ./stroke { Stroke, raw_form }
-import ./transcript { Ending }
+import ./transcript { Ending, Transcript }
 
 // The last few strokes, which a later one could still make into a longer entry.
 pub type Window {
@@ -20,11 +20,16 @@ pub type Window {
 pub fn Window.new() -> Window { Window {} }
 
 // Returns the window after one more stroke, and how the transcript should then end.
-pub fn Window.after(self, stroke: Stroke, dictionary: Dictionary) -> (Window, Ending) {
+pub fn Window.after(
+  self,
+  stroke: Stroke,
+  dictionary: Dictionary,
+  transcript: Transcript,
+) -> (Window, Ending) {
   strokes = @strokes + [stroke]
   starts = @starts + [some(@pen)]
-  (first, pen) =
-    (longest_match(strokes, starts, dictionary) else (@strokes.size, @pen.after(raw_form(stroke))))
+  found = longest_match(strokes, starts, dictionary, transcript)
+  (first, pen) = (found else (@strokes.size, @pen.after(raw_form(stroke))))
 
   // The next stroke is the last of any entry that it completes, so it needs one fewer than that.
   dropped = (strokes.size + 1 - dictionary.longest).clamp(0, strokes.size)
@@ -39,14 +44,21 @@ pub fn Window.after(self, stroke: Stroke, dictionary: Dictionary) -> (Window, En
   (window, pen.ending)
 }
 
-// Returns where the longest entry that ends the strokes begins, and the pen that has written it.
-fn longest_match(strokes: [Stroke], starts: [Pen?], dictionary: Dictionary) -> (Size, Pen)? {
+// Returns where the longest entry that ends the strokes begins, and the pen that has written it. It
+// passes over any entry that would change final text.
+fn longest_match(
+  strokes: [Stroke],
+  starts: [Pen?],
+  dictionary: Dictionary,
+  transcript: Transcript,
+) -> (Size, Pen)? {
   require starts.size == strokes.size
 
   for first, start in starts {
     pen = start else continue
     translation = dictionary.get(strokes[first..]) else continue
-    return (first, pen.after(translation))
+    written = pen.after(translation)
+    if transcript.allows(written.ending) { return (first, written) }
   }
 
   none
