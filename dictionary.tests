@@ -3,7 +3,7 @@ test "an entry is found by its keys, however they were spelled, and the last one
   dictionary.add("#S/KAT", "one cat")
   dictionary.add("1/KA-T", "a cat")
   expect dictionary.entry_count() == 1 and dictionary.longest == 2
-  expect dictionary.get(parse_outline("1/KAT")) == "a cat"
+  expect dictionary.get(parse_outline("1/KAT")) == parse_translation("a cat")
   expect dictionary.get(parse_outline("KAT")) is none
 }
 

@@ -1,26 +1,80 @@
-// Writes translations one after another.
+// Writes translations one after another, with their spaces and capitals.
 
+import unicode
+import ./notation { Case, Joint, Piece, Words }
 import ./transcript { Ending }
 
 // The end of the text at some moment, with all that's needed to carry on from there. An earlier pen
 // can write something else in place of whatever followed it.
-pub type Pen { pub readonly ending: Ending = Ending {} }
+pub type Pen {
+  pub readonly ending: Ending = Ending {},
+  // What the last words asked for on their right.
+  joint: Joint = :space,
+  next_case: Case = :capital,
+}
 
 // How much of the text a pen keeps, which is room for the last word.
 const kept_bytes = 32
 
 pub fn Pen.new() -> Pen { Pen {} }
 
-// Returns the pen as it is after writing the words.
-pub fn Pen.after(self, words: Str) -> Pen {
+// Returns the pen as it is after writing a translation.
+pub fn Pen.after(self, translation: [Piece]) -> Pen {
   var pen = copy self
-  if not pen.ending.text.is_empty() { pen.ending.text.push(' ') }
-  pen.ending.text.add(words)
+  for piece in translation {
+    match piece {
+      :words(words) => pen.write_words(words)
+      :next_case(case) => pen.next_case = case
+    }
+  }
+
   pen
+}
+
+// Returns the pen as it is after writing an unknown stroke. That's never joined to the word before,
+// and keeps its capitals, so that it can be read back.
+pub fn Pen.after_raw(self, raw: Str) -> Pen {
+  var ending = @ending
+  add_space(edit ending.text)
+  ending.text.add(raw)
+  Pen { ending, joint: :space, next_case: :as_written }
 }
 
 // Returns the same pen without the text that's too far back to matter.
 pub fn Pen.trimmed(self) -> Pen {
   text = @ending.text.last_bytes(kept_bytes)
   Pen { ..self, ending: Ending { at: @ending.at + @ending.text.size - text.size, text } }
+}
+
+fn Pen.write_words(edit self, words: Words) {
+  if needs_space(@joint, words) { add_space(edit @ending.text) }
+
+  // A capital waits for a letter or a digit, so it passes over quotation marks and brackets.
+  (marks, rest) = unicode.split_prefix_where(words.text, char => not is_alphanumeric(char))
+  @ending.text.add(marks + in_case(rest, @next_case))
+  if not rest.is_empty() { @next_case = :as_written }
+  @joint = words.after
+}
+
+fn needs_space(previous: Joint, words: Words) -> Bool {
+  is_joined =
+    previous == :attach or words.before == :attach or (previous == :glue and words.before == :glue)
+  not is_joined and words.text.get(0) is some(first) and not first.is_space()
+}
+
+// Adds a space, unless the text is empty or already ends with one or a line break.
+fn add_space(edit text: Text) {
+  if text.bytes.last() is some(last) and not last.is_space() { text.push(' ') }
+}
+
+fn is_alphanumeric(char: Char) -> Bool { unicode.is_letter(char) or unicode.is_digit(char) }
+
+fn in_case(text: Str, case: Case) -> Text {
+  var rest = text
+  first = rest.next_char() else return ""
+  match case {
+    :as_written => text
+    :capital => "{unicode.title_char(first)}{rest}"
+    :lower => "{unicode.lower_char(first)}{rest}"
+  }
 }

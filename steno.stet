@@ -2,13 +2,14 @@
 pub module
 
 import ./dictionary
+import ./notation
 import ./stroke { Stroke }
 import ./transcript { Ending, Transcript }
 import ./window { Window }
 
 pub type Key = stroke.Key
 pub type Dictionary = dictionary.Dictionary
-pub type BadEntry = dictionary.BadEntry
+pub type BadEntry = notation.BadEntry
 pub type Edit = transcript.Edit
 pub type BadPosition = transcript.BadPosition
 

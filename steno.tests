@@ -13,6 +13,8 @@ const entries: List<(Text, Text)> = [
   ("SPERB", "special"),
   ("AOUS", "use"),
   ("KA/TPAEU", "café"),
+  ("TP-PL", `{.}`),
+  ("TP-PL/TP-PL", `{^...}`),
 ]
 
 // A reporter's dictionary and translator.
@@ -43,28 +45,28 @@ fn translated(strokes: Str) -> Text {
 
 test "a later stroke revises the words that it makes into a longer entry" {
   var desk = Desk.new()
-  expect desk.write("-T KAT") == "the cat"
+  expect desk.write("-T KAT") == "The cat"
   expect desk.press("HROG") == Edit { erase: 0, insert: "alog" }
-  expect desk.write("SPERB AOUS") == "the catalog special use"
+  expect desk.write("SPERB AOUS") == "The catalog special use"
   expect desk.press("PERPLT") == Edit { erase: 11, insert: "Special Use Permit" }
 }
 
 test "an entry replaces whole translations, and never splits one" {
-  expect translated("-T PWABG KWRARD TPEPBS") == "the backyard fence"
-  expect translated("-T SET PWABG KWRARD TPEPBS") == "the setback yard fence"
+  expect translated("-T PWABG KWRARD TPEPBS") == "The backyard fence"
+  expect translated("-T SET PWABG KWRARD TPEPBS") == "The setback yard fence"
 }
 
 test "an unknown stroke appears in raw form, until it turns out to begin an entry" {
-  expect translated("-T STKPW 1-9 KAT") == "the STKPW 1-9 cat"
-  expect translated("-T KA") == "the KA"
-  expect translated("-T KA TPAEU") == "the café"
+  expect translated("-T STKPW 1-9 KAT") == "The STKPW 1-9 cat"
+  expect translated("-T KA") == "The KA"
+  expect translated("-T KA TPAEU") == "The café"
 }
 
 test "an entry that's added during the hearing applies from the next stroke" {
   var desk = Desk.new()
-  expect desk.write("-T HROT HROT") == "the HROT HROT"
+  expect desk.write("-T HROT HROT") == "The HROT HROT"
   desk.words.add("HROT/HRAOEUPB", "lot line")
-  expect desk.write("HRAOEUPB") == "the HROT lot line"
+  expect desk.write("HRAOEUPB") == "The HROT lot line"
 }
 
 test "with no entries, every stroke is raw" {
@@ -79,38 +81,38 @@ test "keys that aren't a stroke are refused" {
 
 test "undoing a stroke brings back the words that it revised" {
   var desk = Desk.new()
-  expect desk.write("-T SPERB AOUS PERPLT") == "the Special Use Permit"
+  expect desk.write("-T SPERB AOUS PERPLT") == "The Special Use Permit"
   expect desk.press("*") == Edit { erase: 18, insert: "special use" }
-  expect desk.write("* *") == "the"
+  expect desk.write("* *") == "The"
 }
 
 test "after an undo, the earlier strokes can still begin an entry" {
-  expect translated("KAT SET PWABG KWRARD TPEPBS -T * * * * * HROG") == "catalog"
+  expect translated("KAT SET PWABG KWRARD TPEPBS -T * * * * * HROG") == "Catalog"
 }
 
 test "the history holds as many strokes as were asked for" {
   var desk = Desk.new(undo_depth: 2)
-  expect desk.write("-T KAT HROG SET * *") == "the cat"
+  expect desk.write("-T KAT HROG SET * *") == "The cat"
   expect desk.press("*") fails :nothing_to_undo
-  expect desk.write("HROG") == "the catalog"
+  expect desk.write("HROG") == "The catalog"
 }
 
 test "with no history, entries still match and nothing is undone" {
   var desk = Desk.new(undo_depth: 0)
-  expect desk.write("KAT HROG") == "catalog"
+  expect desk.write("KAT HROG") == "Catalog"
   expect desk.press("*") fails :nothing_to_undo
 }
 
 test "the star with other keys is an ordinary stroke" {
-  expect translated("KAT KA*T") == "cat KA*T"
+  expect translated("KAT KA*T") == "Cat KA*T"
 }
 
 test "an entry that would change final text gives way to a shorter one" {
   var desk = Desk.new()
   desk.words.add("AOUS/PERPLT", "use permit")
-  expect desk.write("SPERB") == "special"
+  expect desk.write("-T SPERB") == "The special"
   desk.declare_all_final()
-  expect desk.write("AOUS PERPLT") == "special use permit"
+  expect desk.write("AOUS PERPLT") == "The special use permit"
 }
 
 test "when final text rules out every entry, the stroke appears raw" {
@@ -122,23 +124,29 @@ test "when final text rules out every entry, the stroke appears raw" {
 
 test "the longest entry still wins if it leaves the final text as it is" {
   var desk = Desk.new()
-  expect desk.write("-T SPERB AOUS") == "the special use"
-  desk.translator.declare_final("the ".size)
-  expect desk.write("PERPLT") == "the Special Use Permit"
+  expect desk.write("-T SPERB AOUS") == "The special use"
+  desk.translator.declare_final("The ".size)
+  expect desk.write("PERPLT") == "The Special Use Permit"
 }
 
 test "undo stops at final text" {
   var desk = Desk.new()
-  expect desk.write("-T KAT") == "the cat"
+  expect desk.write("-T KAT") == "The cat"
   desk.declare_all_final()
-  expect desk.write("HROG *") == "the cat"
+  expect desk.write("HROG *") == "The cat"
   expect desk.press("*") fails :text_is_final
-  expect desk.write("SET") == "the cat set" and desk.translator.final_size() == 7
+  expect desk.write("SET") == "The cat set" and desk.translator.final_size() == 7
 }
 
 test "a stroke that revised final text can't be undone, though its last words are open" {
   var desk = Desk.new()
-  expect desk.write("SPERB AOUS PERPLT") == "Special Use Permit"
-  desk.translator.declare_final(1)
+  expect desk.write("-T SPERB AOUS PERPLT") == "The Special Use Permit"
+  desk.translator.declare_final("The S".size)
   expect desk.press("*") fails :text_is_final
+}
+
+test "a revision and an undo both go back to the capital that was due" {
+  expect translated("KAT TP-PL SET PWABG") == "Cat. Setback"
+  expect translated("KAT TP-PL TP-PL SET") == "Cat... set"
+  expect translated("KAT TP-PL SET * KAT * * SET") == "Cat set"
 }

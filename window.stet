@@ -29,7 +29,7 @@ pub fn Window.after(
   strokes = @strokes + [stroke]
   starts = @starts + [some(@pen)]
   found = longest_match(strokes, starts, dictionary, transcript)
-  (first, pen) = (found else (@strokes.size, @pen.after(raw_form(stroke))))
+  (first, pen) = (found else (@strokes.size, @pen.after_raw(raw_form(stroke))))
 
   // The next stroke is the last of any entry that it completes, so it needs one fewer than that.
   dropped = (strokes.size + 1 - dictionary.longest).clamp(0, strokes.size)

@@ -1,0 +1,97 @@
+// Reads the two halves of a dictionary entry, which are written in Plover's notation.
+
+import ./stroke { Stroke }
+
+// Why an entry was refused.
+pub table BadEntry | reason: Str {
+  bad_stroke       | "its outline isn't strokes in steno order, with / between them"
+  has_undo_stroke  | "its outline has the undo stroke, so it could never match"
+  not_utf8         | "its translation isn't UTF-8"
+  unmatched_brace  | "its translation has an unmatched brace"
+  unknown_command  | "its translation has a command that isn't supported"
+}
+
+// Returns a phrase that says what's wrong with the entry.
+export fn BadEntry.message(self) -> Str { @reason }
+
+// How text meets its neighbor on one side. Glue only sticks to other glue, as spelled letters do.
+pub type Joint = space | glue | attach
+
+// What becomes of the next word's first letter.
+pub type Case = as_written | capital | lower
+
+pub data Words { text: Text, before: Joint = :space, after: Joint = :space }
+
+// A translation is a list of these.
+pub type Piece = words(Words) | next_case(Case)
+
+pub fn parse_outline(outline: [u8]) -> List<Stroke> fails BadEntry {
+  var strokes = List<Stroke>()
+  for raw in outline.split('/') { strokes.push(stroke.parse(raw) else fail :bad_stroke) }
+  if strokes.has(stroke.undo) { fail :has_undo_stroke }
+  strokes
+}
+
+// A command that isn't supported is refused, since it would otherwise be printed in the record.
+pub fn parse_translation(translation: [u8]) -> List<Piece> fails BadEntry {
+  var rest = translation.utf8() else fail :not_utf8
+  if is_macro(rest) { fail :unknown_command }
+
+  var pieces = List<Piece>(), text = "", is_in_braces = false
+  while rest.next_char() is some(char) {
+    match char {
+      '\\' if rest.get(0) is some('{' | '}') => text.push_char(rest.next_char() else never)
+      '{' | '}' => {
+        if is_in_braces != (char == '}') { fail :unmatched_brace }
+        pieces.append(if is_in_braces { command(text) } else { plain(text) })
+        text.clear()
+        is_in_braces = not is_in_braces
+      }
+      else => text.push_char(char)
+    }
+  }
+
+  if is_in_braces { fail :unmatched_brace }
+  pieces + plain(text)
+}
+
+// Plover's macros look like "=repeat_last_stroke".
+fn is_macro(translation: Str) -> Bool {
+  translation.get(0) == '=' and translation.get(1) is some(byte) and byte.is_letter()
+}
+
+// Reads what's outside braces. Digits by themselves are glued, so that they build up a number.
+fn plain(written: Str) -> List<Piece> {
+  text = written.trim_chars(" ")
+  if text.is_empty() { return [] }
+
+  joint: Joint = if text.bytes.all(byte => byte.is_digit()) { :glue } else { :space }
+  [:words(Words { text, before: joint, after: joint })]
+}
+
+// Reads what's between a pair of braces.
+fn command(text: Str) -> List<Piece> fails BadEntry {
+  match text {
+    "." | "?" | "!" => [:words(Words { text, before: :attach }), :next_case(:capital)]
+    "," | ":" | ";" | "" => [:words(Words { text, before: :attach }), :next_case(:as_written)]
+    "-|" => [:next_case(:capital)]
+    ">" => [:next_case(:lower)]
+    "^" => [:words(Words { text: "", before: :attach, after: :attach })]
+    else => [:words(joined_words(text) else fail :unknown_command)]
+  }
+}
+
+// Reads a spelled letter such as "&a", a suffix such as "^ing", a prefix such as "re^", or "^-^".
+fn joined_words(command: Str) -> Words? {
+  if command.strip_prefix("&") is some(text) { return Words { text, before: :glue, after: :glue } }
+
+  // Plover needs ~| to carry a capital past a quotation mark. Here that always happens.
+  text = command.trim_prefix("^").trim_prefix("~|").trim_suffix("^")
+  if text == command { return none }
+
+  Words {
+    text,
+    before: if command.starts_with("^") { :attach } else { :space },
+    after: if command.ends_with("^") { :attach } else { :space },
+  }
+}

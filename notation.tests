@@ -1,0 +1,24 @@
+test "a translation is split at its braces" {
+  expect parse_translation(`{^ing} on {re^}`) == [
+    :words(Words { text: "ing", before: :attach }),
+    :words(Words { text: "on" }),
+    :words(Words { text: "re", after: :attach }),
+  ]
+}
+
+test "a backslash makes a brace ordinary, and is otherwise ordinary itself" {
+  expect parse_translation(`\{a\b\}`) == [:words(Words { text: `{a\b}` })]
+}
+
+test "braces have to match" {
+  expect parse_translation(each(`{.`, `.}`, `{{.}}`, `{.\}`)) fails :unmatched_brace
+}
+
+test "commands that aren't supported are refused" {
+  translation = each(`{#Return}`, `{PLOVER:TOGGLE}`, `{MODE:CAPS}`, `{*-|}`, `=undo`)
+  expect parse_translation(translation) fails :unknown_command
+}
+
+test "an equals sign is ordinary text" {
+  expect parse_translation("=") == [:words(Words { text: "=" })]
+}

@@ -1,0 +1,42 @@
+// Returns the text of the translations, which have " + " between them.
+fn written(translations: Str) -> Text {
+  var pen = Pen.new()
+  for translation in translations.split_text(" + ") {
+    pen = pen.after(notation.parse_translation(translation))
+  }
+
+  pen.ending.text
+}
+
+test "a sentence begins with a capital" {
+  expect written(`yes + {,} + sir + {.} + is it + {?} + élan`) == "Yes, sir. Is it? Élan"
+  expect written(`etc + {.} + {,} + and`) == "Etc., and"
+}
+
+test "a capital can be asked for, or called off" {
+  expect written(`on + {-|} + elm + Mr.{-|} + diaz`) == "On Elm Mr. Diaz"
+  expect written(`{>} + Lot + {.} + {} + nine`) == "lot. nine"
+}
+
+test "a capital passes over quotation marks, but not over a number" {
+  expect written(`{~|"^} + no + {.} + {^"} + (see it)`) == `"No." (See it)`
+  expect written(`40 + feet`) == "40 feet"
+}
+
+test "prefixes and suffixes attach" {
+  expect written(`{re^} + build + {^ing} + off + {^-^} + street`) == "Rebuilding off-street"
+  expect written(`set + {^} + back + {re^} + {} + it`) == "Setback re it"
+}
+
+test "spelled letters and digits stick to each other, but not to words" {
+  expect written(`zone + {&R} + 2 + 0 + lot + 7 + {>}{&B}`) == "Zone R20 lot 7b"
+}
+
+test "no space is added beside a line break" {
+  expect written("one + \n + two + \{^\n^}\{-|} + three") == "One\ntwo\nThree"
+}
+
+test "a raw stroke stands apart, in capitals" {
+  pen = Pen.new().after(notation.parse_translation(`{re^}{>}`))
+  expect pen.after_raw("STKPW").ending.text == "Re STKPW"
+}
