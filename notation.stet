@@ -9,6 +9,7 @@ pub table BadEntry | reason: Str {
   not_utf8         | "its translation isn't UTF-8"
   unmatched_brace  | "its translation has an unmatched brace"
   unknown_command  | "its translation has a command that isn't supported"
+  no_speaker_name  | "its translation has a speaker label with no name"
 }
 
 // Returns a phrase that says what's wrong with the entry.
@@ -23,7 +24,7 @@ pub type Case = as_written | capital | lower
 pub data Words { text: Text, before: Joint = :space, after: Joint = :space }
 
 // A translation is a list of these.
-pub type Piece = words(Words) | next_case(Case)
+pub type Piece = words(Words) | next_case(Case) | speaker(Text)
 
 pub fn parse_outline(outline: [u8]) -> List<Stroke> fails BadEntry {
   var strokes = List<Stroke>()
@@ -71,6 +72,11 @@ fn plain(written: Str) -> List<Piece> {
 
 // Reads what's between a pair of braces.
 fn command(text: Str) -> List<Piece> fails BadEntry {
+  if text.strip_prefix(":speaker:") is some(name) {
+    if name.is_blank() { fail :no_speaker_name }
+    return [:speaker(name.trim())]
+  }
+
   match text {
     "." | "?" | "!" => [:words(Words { text, before: :attach }), :next_case(:capital)]
     "," | ":" | ";" | "" => [:words(Words { text, before: :attach }), :next_case(:as_written)]

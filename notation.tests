@@ -22,3 +22,8 @@ test "commands that aren't supported are refused" {
 test "an equals sign is ordinary text" {
   expect parse_translation("=") == [:words(Words { text: "=" })]
 }
+
+test "a speaker label needs a name" {
+  expect parse_translation(`{:speaker: THE CHAIR }`) == [:speaker("THE CHAIR")]
+  expect parse_translation(`{:speaker: }`) fails :no_speaker_name
+}

@@ -1,4 +1,4 @@
-// Writes translations one after another, with their spaces and capitals.
+// Writes translations one after another, with their spaces, capitals and speaker labels.
 
 import unicode
 import ./notation { Case, Joint, Piece, Words }
@@ -25,6 +25,7 @@ pub fn Pen.after(self, translation: [Piece]) -> Pen {
     match piece {
       :words(words) => pen.write_words(words)
       :next_case(case) => pen.next_case = case
+      :speaker(name) => pen.write_label(name)
     }
   }
 
@@ -54,6 +55,14 @@ fn Pen.write_words(edit self, words: Words) {
   @ending.text.add(marks + in_case(rest, @next_case))
   if not rest.is_empty() { @next_case = :as_written }
   @joint = words.after
+}
+
+// Begins a line with the speaker's name, exactly as the dictionary has it.
+fn Pen.write_label(edit self, name: Str) {
+  if @ending.text.bytes.last() is some(last) and last != '\n' { @ending.text.push('\n') }
+  @ending.text.add("{name}:")
+  @joint = :space
+  @next_case = :capital
 }
 
 fn needs_space(previous: Joint, words: Words) -> Bool {

@@ -40,3 +40,13 @@ test "a raw stroke stands apart, in capitals" {
   pen = Pen.new().after(notation.parse_translation(`{re^}{>}`))
   expect pen.after_raw("STKPW").ending.text == "Re STKPW"
 }
+
+test "a speaker label begins a line, and a sentence" {
+  expect written(`{:speaker:THE CHAIR} + next + {:speaker:MS. McCOY} + thanks`)
+    == "THE CHAIR: Next\nMS. McCOY: Thanks"
+}
+
+test "a label isn't changed by what came before, and adds no blank line" {
+  expect written(`{re^}{>} + {:speaker:Q} + {:speaker:A} + no`) == "Re\nQ:\nA: No"
+  expect written("one + \n + \{:speaker:Q\}") == "One\nQ:"
+}

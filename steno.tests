@@ -15,6 +15,8 @@ const entries: List<(Text, Text)> = [
   ("KA/TPAEU", "café"),
   ("TP-PL", `{.}`),
   ("TP-PL/TP-PL", `{^...}`),
+  ("STPHAO", `{:speaker:THE CHAIR}`),
+  ("STPHAO/SR-S", `{:speaker:THE VICE CHAIR}`),
 ]
 
 // A reporter's dictionary and translator.
@@ -149,4 +151,9 @@ test "a revision and an undo both go back to the capital that was due" {
   expect translated("KAT TP-PL SET PWABG") == "Cat. Setback"
   expect translated("KAT TP-PL TP-PL SET") == "Cat... set"
   expect translated("KAT TP-PL SET * KAT * * SET") == "Cat set"
+}
+
+test "a speaker label is revised and undone like any other entry" {
+  expect translated("KAT STPHAO SR-S SET") == "Cat\nTHE VICE CHAIR: Set"
+  expect translated("KAT STPHAO SR-S * * SET") == "Cat set"
 }
