@@ -1,7 +1,8 @@
-// Writes translations one after another, with their spaces, capitals and speaker labels.
+// Writes translations one after another, with their spaces, capitals, spelling and speaker labels.
 
 import unicode
 import ./notation { Case, Joint, Piece, Words }
+import ./spelling
 import ./transcript { Ending }
 
 // The end of the text at some moment, with all that's needed to carry on from there. An earlier pen
@@ -18,12 +19,13 @@ const kept_bytes = 32
 
 pub fn Pen.new() -> Pen { Pen {} }
 
-// Returns the pen as it is after writing a translation.
-pub fn Pen.after(self, translation: [Piece]) -> Pen {
+// Returns the pen as it is after writing a translation. Unless `may_respell` is set, it only adds
+// to the text.
+pub fn Pen.after(self, translation: [Piece], may_respell: Bool = true) -> Pen {
   var pen = copy self
   for piece in translation {
     match piece {
-      :words(words) => pen.write_words(words)
+      :words(words) => pen.write_words(words, may_respell)
       :next_case(case) => pen.next_case = case
       :speaker(name) => pen.write_label(name)
     }
@@ -47,12 +49,15 @@ pub fn Pen.trimmed(self) -> Pen {
   Pen { ..self, ending: Ending { at: @ending.at + @ending.text.size - text.size, text } }
 }
 
-fn Pen.write_words(edit self, words: Words) {
+fn Pen.write_words(edit self, words: Words, may_respell: Bool) {
   if needs_space(@joint, words) { add_space(edit @ending.text) }
 
   // A capital waits for a letter or a digit, so it passes over quotation marks and brackets.
   (marks, rest) = unicode.split_prefix_where(words.text, char => not is_alphanumeric(char))
-  @ending.text.add(marks + in_case(rest, @next_case))
+  text = marks + in_case(rest, @next_case)
+  is_suffix = words.before == :attach and words.after != :attach
+  if is_suffix and may_respell { respell(edit @ending.text, text) }
+  @ending.text.add(text)
   if not rest.is_empty() { @next_case = :as_written }
   @joint = words.after
 }
@@ -69,6 +74,12 @@ fn needs_space(previous: Joint, words: Words) -> Bool {
   is_joined =
     previous == :attach or words.before == :attach or (previous == :glue and words.before == :glue)
   not is_joined and words.text.get(0) is some(first) and not first.is_space()
+}
+
+fn respell(edit text: Text, suffix: Str) {
+  change = spelling.change_before(text, suffix)
+  text.truncate(text.size - change.erase)
+  text.add(change.link)
 }
 
 // Adds a space, unless the text is empty or already ends with one or a line break.

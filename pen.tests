@@ -50,3 +50,11 @@ test "a label isn't changed by what came before, and adds no blank line" {
   expect written(`{re^}{>} + {:speaker:Q} + {:speaker:A} + no`) == "Re\nQ:\nA: No"
   expect written("one + \n + \{:speaker:Q\}") == "One\nQ:"
 }
+
+test "a suffix changes the spelling of the word before it" {
+  expect written(`{re^} + zone + {^ing} + plan{^er} + {^s}`) == "Rezoning planners"
+}
+
+test "a bare attach or an infix joins text as it stands" {
+  expect written(`zone + {^}ing + plan + {^er^} + y`) == "Zoneing planery"
+}

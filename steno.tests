@@ -15,6 +15,9 @@ const entries: List<(Text, Text)> = [
   ("KA/TPAEU", "café"),
   ("TP-PL", `{.}`),
   ("TP-PL/TP-PL", `{^...}`),
+  ("TKPHAOEU", "deny"),
+  ("-D", `{^ed}`),
+  ("-D/-G", `{^ing}`),
   ("STPHAO", `{:speaker:THE CHAIR}`),
   ("STPHAO/SR-S", `{:speaker:THE VICE CHAIR}`),
 ]
@@ -156,4 +159,23 @@ test "a revision and an undo both go back to the capital that was due" {
 test "a speaker label is revised and undone like any other entry" {
   expect translated("KAT STPHAO SR-S SET") == "Cat\nTHE VICE CHAIR: Set"
   expect translated("KAT STPHAO SR-S * * SET") == "Cat set"
+}
+
+test "a spelling change is revised and undone exactly" {
+  var desk = Desk.new()
+  expect desk.write("TKPHAOEU") == "Deny"
+  expect desk.press("-D") == Edit { erase: 1, insert: "ied" }
+  expect desk.write("-G") == "Denying"
+  expect desk.write("*") == "Denied"
+  expect desk.write("*") == "Deny"
+}
+
+test "a suffix is attached as it stands if its spelling change would reach final text" {
+  var desk = Desk.new()
+  expect desk.write("TKPHAOEU") == "Deny"
+  desk.declare_all_final()
+  expect desk.write("-D") == "Denyed"
+  expect desk.write("SET") == "Denyed set"
+  desk.declare_all_final()
+  expect desk.write("-D") == "Denyed setted"
 }

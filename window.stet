@@ -57,8 +57,12 @@ fn longest_match(
   for first, start in starts {
     pen = start else continue
     translation = dictionary.get(strokes[first..]) else continue
-    written = pen.after(translation)
-    if transcript.allows(written.ending) { return (first, written) }
+    respelled = pen.after(translation)
+    if transcript.allows(respelled.ending) { return (first, respelled) }
+
+    // A misspelled suffix is better than none.
+    plain = pen.after(translation, may_respell: false)
+    if transcript.allows(plain.ending) { return (first, plain) }
   }
 
   none

@@ -1,0 +1,137 @@
+// The regular spelling changes that an American English word takes before a suffix. An irregular
+// form, such as "paid", needs an entry of its own, which wins because it's longer.
+
+import unicode
+
+// Erase this many letters from the word, and put `link` between it and the suffix.
+pub data Change { erase: Size = 0, link: Text = "" }
+
+const no_change = Change {}
+
+// The suffixes that can change a word. Any other is attached as it is, as in "every" + "one".
+const doubling_suffixes = word_set("""
+  able ably age al ance ant ed ee en ence ent er ery est ing ish ist or y
+  """)
+const other_suffixes = word_set("""
+  ability ary ation es ful hood ion ism ity ive ization ize ized izing less ly ment ness ory ous s ure
+  """)
+
+// Longer words double their last letter if the stress is there, which their spelling doesn't show.
+const stressed_at_end = word_set("""
+  abet abut acquit admit allot annul befit begin commit compel concur confer control debug defer
+  deter dispel embed emit equip excel expel forbid forget format handicap incur infer input occur
+  offset omit outbid outrun overlap overrun overstep patrol permit prefer program propel rebel rebut
+  recap recur refer refit regret remap remit repel replan replat rerun reset submit sublet transfer
+  transmit unplug upset
+  """)
+
+// Their "ch" sounds like "k", so it takes a plain "s".
+const hard_ch = word_set("epoch matriarch monarch patriarch stomach tech")
+
+// These keep or lose their last "e" against the rule.
+const keeps_e = word_set("acre+age line+age mile+age singe+ing")
+const loses_e = word_set("argue+ment awe+ful due+ly true+ly undue+ly whole+ly")
+
+fn word_set(words: Str) -> Set<Text> { Set.of(words.words().map(word => copy word)) }
+
+// Returns the change to make to the last word of `text`, before the suffix is added. It only ever
+// erases lowercase letters, which keeps abbreviations and raw strokes whole.
+pub fn change_before(text: Str, suffix: Str) -> Change {
+  (_, written) = unicode.split_suffix_where(text, unicode.is_letter)
+  ending = known_suffix(suffix) else return no_change
+  change = regular_change(written.lower_ascii(), ending)
+  is_lowercase = written.bytes.last_items(max(change.erase, 1)).all(byte => byte is 'a'..='z')
+  if is_lowercase and change.erase <= written.size { change } else { no_change }
+}
+
+// Returns the suffix that the text begins with, so "ings" and "ingly" both act as "ing".
+fn known_suffix(text: Str) -> Str? {
+  (word, _) = unicode.split_prefix_where(text, unicode.is_letter)
+  for extra in ["", "s", "ly", "ness"] {
+    suffix = word.strip_suffix(extra) else continue
+    if doubling_suffixes.has(suffix) or other_suffixes.has(suffix) { return suffix }
+  }
+
+  none
+}
+
+fn regular_change(word: Str, suffix: Str) -> Change {
+  if suffix == "s" { return plural_change(word) }
+  if word.strip_suffix("e") is some(stem) { return change_after_e(stem, suffix) }
+  if word.strip_suffix("y") is some(stem) { return change_after_y(stem, suffix) }
+
+  match suffix {
+    "ly" if word.ends_with("ll") => Change { erase: 1 }                         // fully
+    "ly" if word.ends_with("ic") and word != "public" => Change { link: "al" }  // basically
+    "ed" | "er" | "ing" | "y" if word.ends_with("ic") => Change { link: "k" }   // trafficked
+    _ if doubles(word, suffix) => Change { link: word.last_bytes(1) }           // platted
+    else => no_change
+  }
+}
+
+fn plural_change(word: Str) -> Change {
+  if word.strip_suffix("y") is some(stem) and ends_in_consonant(stem) {
+    return Change { erase: 1, link: "ie" }
+  }
+
+  hisses = ["s", "x", "z", "sh", "ch"].any(end => word.ends_with(end)) and not hard_ch.has(word)
+  if hisses { Change { link: "e" } } else { no_change }
+}
+
+// The word is `stem` and then "e".
+fn change_after_e(stem: Str, suffix: Str) -> Change {
+  if stem.ends_with("i") and suffix == "ing" { return Change { erase: 2, link: "y" } }  // lying
+  if suffix == "ly" and stem.strip_suffix("l") is some(rest) and ends_in_consonant(rest) {
+    return Change { erase: 2 }  // reasonably
+  }
+
+  if drops_e(stem, suffix) { Change { erase: 1 } } else { no_change }
+}
+
+fn drops_e(stem: Str, suffix: Str) -> Bool {
+  pair = "{stem}e+{suffix}"
+  if keeps_e.has(pair) { return false }
+  if loses_e.has(pair) or (stem.ends_with("dg") and suffix == "ment") { return true }
+  if suffix.starts_with("e") { return true }                                       // agreed
+  if suffix.bytes.first() is some(first) and is_consonant(first) { return false }  // statement
+
+  is_sounded = not has_vowel(stem) or stem.bytes.last() is some('e' | 'o' | 'y')  // being, agreeing
+  softens = stem.bytes.last() is some('c' | 'g') and suffix is "able" | "ably" | "ability" | "ous"
+  not is_sounded and not softens  // noticeable
+}
+
+// The word is `stem` and then "y".
+fn change_after_y(stem: Str, suffix: Str) -> Change {
+  if not ends_in_consonant(stem) { return no_change }                      // surveyed
+  if suffix.starts_with("iz") { return Change { erase: 1 } }               // summarize
+  if suffix.starts_with("i") or suffix == "y" { return no_change }         // applying
+  if suffix is "ly" | "ness" and not has_vowel(stem) { return no_change }  // dryness
+  Change { erase: 1, link: "i" }                                           // variance
+}
+
+// A last consonant is doubled after a single vowel that's stressed.
+fn doubles(word: Str, suffix: Str) -> Bool {
+  if not doubling_suffixes.has(suffix) { return false }
+
+  // The stress moves, as in "reference".
+  if word.ends_with("fer") and suffix is "able" | "ably" | "ee" | "ence" | "ent" { return false }
+  if [word, word.trim_prefix("re"), word.trim_prefix("un")].any(root => stressed_at_end.has(root)) {
+    return true
+  }
+
+  // Otherwise it has to be the only vowel. A first "y" isn't one, and nor is the "u" of "qu".
+  letters = word.trim_prefix("y").replace("qu", "q")
+  [.., 'a' | 'e' | 'i' | 'o' | 'u', last] = letters.bytes else return false
+  letters.bytes.count(letter => not is_consonant(letter)) == 1 and last is not 'h' | 'w' | 'x'
+}
+
+// A "y" counts as a vowel, and so does any letter that isn't ASCII.
+fn is_consonant(letter: u8) -> Bool {
+  letter is 'a'..='z' and letter is not 'a' | 'e' | 'i' | 'o' | 'u' | 'y'
+}
+
+fn has_vowel(letters: Str) -> Bool { not letters.bytes.all(is_consonant) }
+
+fn ends_in_consonant(letters: Str) -> Bool {
+  letters.bytes.last() is some(last) and is_consonant(last)
+}

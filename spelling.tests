@@ -1,0 +1,62 @@
+// Checks examples such as "zone+ing=zoning".
+fn expect_spellings(examples: Str) {
+  for example in examples.words() {
+    [word, suffix, expected] = example.split_in(ascii_set("+=")) else panic("bad example")
+    change = change_before(word, suffix)
+    expect "{word[..word.size - change.erase]}{change.link}{suffix}" == expected
+  }
+}
+
+test "plurals" {
+  expect_spellings("""
+    lot+s=lots porch+s=porches business+s=businesses annex+s=annexes bush+s=bushes
+    property+s=properties alley+s=alleys stomach+s=stomachs fence+s=fences city+es=cities
+    """)
+}
+
+test "a silent e" {
+  expect_spellings("""
+    zone+ing=zoning approve+ed=approved approve+al=approval locate+ion=location use+able=usable
+    agree+ed=agreed agree+ing=agreeing agree+able=agreeable be+ing=being dye+ing=dyeing
+    lie+ing=lying lie+ed=lied argue+ing=arguing type+ing=typing noise+y=noisy ease+ment=easement
+    notice+able=noticeable advantage+ous=advantageous notice+ing=noticing acre+age=acreage
+    judge+ment=judgment argue+ment=argument drain+age=drainage store+age=storage
+    """)
+}
+
+test "a last y" {
+  expect_spellings("""
+    deny+ed=denied deny+al=denial vary+ance=variance apply+ing=applying survey+or=surveyor
+    easy+ly=easily busy+er=busier dry+ness=dryness summary+ize=summarize lobby+ist=lobbyist
+    """)
+}
+
+test "a doubled consonant" {
+  expect_spellings("""
+    plat+ed=platted plan+er=planner stop+ing=stopping big+est=biggest quit+ing=quitting
+    yap+ing=yapping permit+ed=permitted resubmit+al=resubmittal abut+ers=abutters
+    refer+al=referral refer+ence=reference occur+ence=occurrence limit+ed=limited open+ing=opening
+    offer+ed=offered need+ed=needed park+ing=parking fix+ed=fixed show+ing=showing
+    ship+ment=shipment travel+ed=traveled traffic+ed=trafficked
+    """)
+}
+
+test "adverbs" {
+  expect_spellings("""
+    reasonable+ly=reasonably full+ly=fully basic+ly=basically public+ly=publicly due+ly=duly
+    whole+ly=wholly sole+ly=solely legal+ly=legally increase+ingly=increasingly
+    """)
+}
+
+test "only a real suffix changes a word" {
+  expect_spellings(
+    "every+one=everyone city+wide=citywide city+'s=city's set+up=setup there+of=thereof"
+  )
+}
+
+test "a capital begins a word, but abbreviations, raw strokes and numbers don't change" {
+  expect_spellings("""
+    City+s=Cities Up+ed=Upped PUD+s=PUDs ADU+s=ADUs KAT+ed=KATed TKPWE+ing=TKPWEing -S+s=-Ss
+    PLe+ly=PLely 1990+s=1990s +ed=ed café+s=cafés décor+ed=décored
+    """)
+}
