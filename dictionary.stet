@@ -1,5 +1,6 @@
 // The reporter's dictionary.
 
+import json
 import ./notation { BadEntry, Piece, parse_outline, parse_translation }
 import ./stroke { Stroke }
 
@@ -10,6 +11,17 @@ pub type Dictionary {
   pub readonly longest: Size = 0,
 }
 
+// An entry of a file that couldn't be added.
+pub data RefusedEntry { outline: Text, problem: BadEntry }
+
+pub type BadFile =
+  // It isn't a JSON object of strings. The text says where and why.
+  | malformed(Text)
+  // This is the first entry that was refused.
+  | refused(RefusedEntry)
+
+data Entry { outline: List<Stroke>, translation: List<Piece> }
+
 // Makes an empty dictionary.
 export fn Dictionary.new() -> Dictionary { Dictionary {} }
 
@@ -19,10 +31,51 @@ export fn Dictionary.entry_count(self) -> Size { @entries.size }
 // Adds an entry, such as "KAT/HROG" for "catalog", in place of any that has the same strokes. A
 // refused entry changes nothing.
 export fn Dictionary.add(edit self, outline: [u8], translation: [u8]) fails BadEntry {
-  strokes = parse_outline(outline)
-  pieces = parse_translation(translation)
-  @longest = max(@longest, strokes.size)
-  @entries[strokes] = pieces
+  @put(parse_entry(outline, translation))
+}
+
+// Adds all the entries of a file in Plover's JSON format, or fails and adds none. A later entry
+// replaces an earlier one, so load a general dictionary first, and the hearing's own last.
+export fn Dictionary.load(edit self, file: [u8]) fails BadFile {
+  (entries, refused) = parse_file(file)
+  if refused.first() is some(first) { fail :refused(first) }
+  for entry in take entries { @put(entry) }
+}
+
+// Does the same as `load`, but leaves out the entries that are refused, and returns them.
+export fn Dictionary.load_lossy(edit self, file: [u8]) -> List<RefusedEntry> fails BadFile {
+  (entries, refused) = parse_file(file)
+  for entry in take entries { @put(entry) }
+  refused
 }
 
 internal fn Dictionary.get(self, outline: [Stroke]) -> read List<Piece>? { @entries.get(outline) }
+
+fn Dictionary.put(edit self, take entry: Entry) {
+  Entry { outline, translation } = take entry
+  @longest = max(@longest, outline.size)
+  @entries[outline] = translation
+}
+
+fn parse_entry(outline: [u8], translation: [u8]) -> Entry fails BadEntry {
+  Entry { outline: parse_outline(outline), translation: parse_translation(translation) }
+}
+
+fn parse_file(file: [u8]) -> (List<Entry>, List<RefusedEntry>) fails BadFile {
+  var entries = List<Entry>(), refused = List<RefusedEntry>()
+  {
+    document = json.parse_with(file, json.Options { allow_duplicates: true })
+    for member in document.root().entries() {
+      entry = parse_entry(member.name, member.value.text()) catch BadEntry(problem) {
+        refused.push(RefusedEntry { outline: member.name, problem })
+        continue
+      }
+
+      entries.push(entry)
+    }
+  } catch json.Error(error) {
+    fail :malformed("{error}")
+  }
+
+  (entries, refused)
+}

@@ -10,6 +10,8 @@ import ./window { Window }
 pub type Key = stroke.Key
 pub type Dictionary = dictionary.Dictionary
 pub type BadEntry = notation.BadEntry
+pub type BadFile = dictionary.BadFile
+pub type RefusedEntry = dictionary.RefusedEntry
 pub type Edit = transcript.Edit
 pub type BadPosition = transcript.BadPosition
 
