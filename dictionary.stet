@@ -74,7 +74,7 @@ fn parse_file(file: [u8]) -> (List<Entry>, List<RefusedEntry>) fails BadFile {
       entries.push(entry)
     }
   } catch json.Error(error) {
-    fail :malformed("{error}")
+    fail :malformed(error.public_message())
   }
 
   (entries, refused)

@@ -10,3 +10,31 @@ compile() {
 
 compile tests
 dist/tests
+
+compile transcribe
+
+# expect STATUS STDOUT STDERR DICTIONARY... runs the transcript program on standard input.
+expect() {
+  wanted="$1|$2|$3"
+  shift 3
+  status=0
+  output=$(dist/transcribe "$@" 2>dist/stderr) || status=$?
+  got="$status|$output|$(cat dist/stderr)"
+  [ "$got" = "$wanted" ] || { printf 'wanted: %s\n   got: %s\n' "$wanted" "$got" >&2; exit 1; }
+}
+
+expect 0 "THE CHAIR: You applied for a Special Use Permit on lot 12B?
+MS. OKAFOR: Yes, and for rezoning. The lot was platted on Elm Street.
+THE CHAIR: Do the porches fit in the TPHORT setback?" "" examples/zoning.json <examples/hearing.strokes
+
+echo "SET final * PWABG" | expect 0 "Setback" "*: undoing the stroke would change final text" examples/zoning.json
+echo "SET oops PWABG" | expect 1 "Setback" "oops: not a stroke" examples/zoning.json
+expect 0 "" "" examples/zoning.json </dev/null
+
+echo '{"HROT": "parcel", "R-R": "{#Return}"}' >dist/job.json
+echo "HROT/R-R" | expect 0 "Parcel R-R" \
+  "dist/job.json: left out R-R: its translation has a command that isn't supported" \
+  examples/zoning.json dist/job.json
+
+echo '{"HROT": 7}' >dist/bad.json
+expect 1 "" 'dist/bad.json: "HROT": must be a string' dist/bad.json </dev/null
