@@ -30,6 +30,11 @@ pub type Translator {
   history: Deque<Checkpoint>,
   undo_depth: u32,
 }
+  // Final text stays final, and stays as it is.
+  claim every pub method {
+    @final_size() >= old @final_size()
+      and @text().bytes[..old @final_size()] == (old @text()).bytes[..old @final_size()]
+  }
 
 // How things stood just before a stroke.
 data Checkpoint { ending: Ending, window: Window }
@@ -48,12 +53,20 @@ export fn Translator.final_size(self) -> Size { @transcript.final_size }
 // Declares the first `size` bytes of the transcript final, so that no later edit erases any of
 // them. What's final already stays so.
 export fn Translator.declare_final(edit self, size: Int) fails BadPosition {
+  claim succeeds == @text().is_boundary(size)
+  claim @final_size() == if succeeds { max(old @final_size(), size) } else { old @final_size() }
+  claim @text() == old @text()
+
   @transcript.declare_final(size)
 }
 
 // Takes the reporter's next stroke, and returns the edit to make to the display. The star by itself
 // undoes the previous stroke. The dictionary may change between strokes.
 export fn Translator.push(edit self, dictionary: Dictionary, keys: u32) -> Edit fails Refusal {
+  // The edit does to the display what was done to the transcript, and stays out of final text.
+  claim if succeeds { result.turns(old @text(), @text(), kept: @final_size()) }
+  claim if fails { identical(self, old self) }
+
   pressed = Stroke.of(keys) else fail :not_a_stroke
   if pressed == stroke.undo { @undo() } else { @translate(pressed, dictionary) }
 }

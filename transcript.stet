@@ -8,8 +8,18 @@ pub data Edit {
   insert: Text,
 }
 
+// Says that the edit turns `before` into `after`, and leaves the first `kept` bytes alone.
+pub spec fn Edit.turns(self, before: [u8], after: [u8], kept: Int) -> Bool {
+  start = before.size - @erase
+  0 <= kept <= start and before.is_boundary(start) and after == before[..start] + @insert.bytes
+}
+
 // Another version of the transcript, which has the same first `at` bytes, and then `text`.
 pub data Ending { at: Size = 0, text: Text = "" }
+
+pub spec fn Ending.applied_to(self, text: [u8]) -> [u8] {
+  text[..min(@at, text.size)] + @text.bytes
+}
 
 pub type BadPosition = outside_text | inside_character
 
@@ -21,6 +31,7 @@ pub fn Transcript.new() -> Transcript { Transcript {} }
 // Returns the ending that would bring back the present text, after a change from `at` on.
 pub fn Transcript.ending_from(self, at: Size) -> Ending {
   require @text.is_boundary(at)
+  claim result.at == at and result.applied_to(@text) == @text.bytes
 
   Ending { at, text: @text[at..] }
 }
@@ -37,6 +48,7 @@ fn Transcript.open_part(self, ending: Ending) -> Str? {
 // Returns true if the text can be given this ending with no change to what's final.
 pub fn Transcript.allows(self, ending: Ending) -> Bool {
   require @text.is_boundary(ending.at)
+  claim result == @text.bytes[..@final_size].is_prefix_of(ending.applied_to(@text))
 
   @open_part(ending) is not none
 }
@@ -44,6 +56,9 @@ pub fn Transcript.allows(self, ending: Ending) -> Bool {
 // Gives the text this ending, and returns the smallest edit that does the same to the display.
 pub fn Transcript.revise(edit self, ending: Ending) -> Edit {
   require @text.is_boundary(ending.at), @allows(ending)
+  claim @text.bytes == ending.applied_to(old @text)
+  claim result.turns(old @text, @text, kept: @final_size)
+  claim @final_size == old @final_size
 
   wanted = @open_part(ending) else never
   start = max(ending.at, @final_size)
