@@ -30,6 +30,10 @@ pub type Translator {
   history: Deque<Checkpoint>,
   undo_depth: u32,
 }
+  claim @history.size <= @undo_depth
+  claim every index in 0..@history.size {
+    @version(index) == @history[index].ending.applied_to(@version(index + 1))
+  }
   // Final text stays final, and stays as it is.
   claim every pub method {
     @final_size() >= old @final_size()
@@ -37,7 +41,18 @@ pub type Translator {
   }
 
 // How things stood just before a stroke.
-data Checkpoint { ending: Ending, window: Window }
+data Checkpoint { ending: Ending, window: Window, whole_text: ProofOnly<Text> }
+
+// The text as it was before each stroke in the history, and then as it is now.
+spec fn Translator.version(self, index: Int) -> [u8] {
+  if 0 <= index < @history.size { @history[index].whole_text.bytes } else { @transcript.text.bytes }
+}
+
+// How many strokes the history holds.
+pub spec fn Translator.history_size(self) -> Int { @history.size }
+
+// The text as it was that many strokes ago, not counting those that were undone.
+pub spec fn Translator.text_before(self, strokes: Int) -> [u8] { @version(@history.size - strokes) }
 
 // Begins an empty transcript, which remembers the last `undo_depth` strokes for undoing.
 export fn Translator.new(undo_depth: u32) -> Translator {
@@ -55,7 +70,7 @@ export fn Translator.final_size(self) -> Size { @transcript.final_size }
 export fn Translator.declare_final(edit self, size: Int) fails BadPosition {
   claim succeeds == @text().is_boundary(size)
   claim @final_size() == if succeeds { max(old @final_size(), size) } else { old @final_size() }
-  claim @text() == old @text()
+  claim @text() == old @text() and identical(@history, old @history)
 
   @transcript.declare_final(size)
 }
@@ -67,6 +82,30 @@ export fn Translator.push(edit self, dictionary: Dictionary, keys: u32) -> Edit 
   claim if succeeds { result.turns(old @text(), @text(), kept: @final_size()) }
   claim if fails { identical(self, old self) }
 
+  // Any other stroke is taken, and the history remembers the text from before it.
+  claim if Stroke.of(keys) is not none and keys != stroke.undo {
+    succeeds
+      and @history_size() == min((old self).history_size() + 1, @undo_depth)
+      and every back in 1..=@history_size() {
+        @text_before(back) == (old self).text_before(back - 1)
+      }
+  }
+
+  // An undo restores exactly that text, unless the history is empty or final text would change.
+  claim if keys == stroke.undo {
+    succeeds
+      == ((old self).history_size() > 0
+        and (old @text()).bytes[..old @final_size()].is_prefix_of((old self).text_before(1)))
+  }
+
+  claim if keys == stroke.undo and succeeds {
+    @text().bytes == (old self).text_before(1)
+      and @history_size() == (old self).history_size() - 1
+      and every back in 1..=@history_size() {
+        @text_before(back) == (old self).text_before(back + 1)
+      }
+  }
+
   pressed = Stroke.of(keys) else fail :not_a_stroke
   if pressed == stroke.undo { @undo() } else { @translate(pressed, dictionary) }
 }
@@ -76,6 +115,7 @@ fn Translator.translate(edit self, pressed: Stroke, dictionary: Dictionary) -> E
   @history.push_back(Checkpoint {
     ending: @transcript.ending_from(ending.at),
     window: replace(edit @window, next),
+    whole_text: proof_only(@transcript.text),
   })
 
   if @history.size > @undo_depth { @history.pop_front() }
