@@ -10,6 +10,7 @@ pub type Dictionary {
   // How many strokes the longest outline has.
   pub readonly longest: Size = 0,
 }
+  claim every outline, _ in @entries { outline.size <= @longest }
 
 // An entry of a file that couldn't be added.
 pub data RefusedEntry { outline: Text, problem: BadEntry }

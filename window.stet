@@ -26,6 +26,9 @@ pub fn Window.after(
   dictionary: Dictionary,
   transcript: Transcript,
 ) -> (Window, Ending) {
+  // The window keeps the latest strokes, and enough of them for the longest entry.
+  claim result.0.strokes == (@strokes + [stroke]).last_items(max(dictionary.longest - 1, 0))
+
   strokes = @strokes + [stroke]
   starts = @starts + [some(@pen)]
   found = longest_match(strokes, starts, dictionary, transcript)
@@ -53,6 +56,23 @@ fn longest_match(
   transcript: Transcript,
 ) -> (Size, Pen)? {
   require starts.size == strokes.size
+
+  // What's found is an entry for those strokes, written where the first of them began.
+  claim if result is some((first, written)) {
+    first < strokes.size
+      and starts[first] is some(pen)
+      and dictionary.get(strokes[first..]) is some(translation)
+      and (written == pen.after(translation)
+        or written == pen.after(translation, may_respell: false))
+      and transcript.allows(written.ending)
+  }
+
+  // Any longer entry would have changed final text.
+  claim every longer in 0..(result?.0 else strokes.size) {
+    if starts[longer] is some(pen) and dictionary.get(strokes[longer..]) is some(translation) {
+      not transcript.allows(pen.after(translation).ending)
+    }
+  }
 
   for first, start in starts {
     pen = start else continue
