@@ -22,6 +22,8 @@ pub fn Pen.new() -> Pen { Pen {} }
 // Returns the pen as it is after writing a translation. Unless `may_respell` is set, it only adds
 // to the text.
 pub fn Pen.after(self, translation: [Piece], may_respell: Bool = true) -> Pen {
+  claim result.ending.at == @ending.at
+
   var pen = copy self
   for piece in translation {
     match piece {
@@ -37,6 +39,9 @@ pub fn Pen.after(self, translation: [Piece], may_respell: Bool = true) -> Pen {
 // Returns the pen as it is after writing an unknown stroke. That's never joined to the word before,
 // and keeps its capitals, so that it can be read back.
 pub fn Pen.after_raw(self, raw: Str) -> Pen {
+  claim result.ending.at == @ending.at
+  claim result.ending.text == @ending.text + raw or result.ending.text == @ending.text + " " + raw
+
   var ending = @ending
   add_space(edit ending.text)
   ending.text.add(raw)
@@ -45,6 +50,8 @@ pub fn Pen.after_raw(self, raw: Str) -> Pen {
 
 // Returns the same pen without the text that's too far back to matter.
 pub fn Pen.trimmed(self) -> Pen {
+  proved require @ending.at <= 1 << 48  // No text is longer.
+
   text = @ending.text.last_bytes(kept_bytes)
   Pen { ..self, ending: Ending { at: @ending.at + @ending.text.size - text.size, text } }
 }

@@ -1,6 +1,9 @@
 // Translates a reporter's strokes into text, for a program that keeps the keyboard and the display.
 pub module
 
+// A panic would abort the transcript program in the middle of a hearing.
+must not panic
+
 import ./dictionary
 import ./notation
 import ./stroke { Stroke }
@@ -31,9 +34,8 @@ pub type Translator {
   undo_depth: u32,
 }
   claim @history.size <= @undo_depth
-  claim every index in 0..@history.size {
-    @version(index) == @history[index].ending.applied_to(@version(index + 1))
-  }
+  claim @window.belongs_to(@transcript.text)
+  claim every index in 0..@history.size { @history[index].leads_back(@version(index + 1)) }
   // Final text stays final, and stays as it is.
   claim every pub method {
     @final_size() >= old @final_size()
@@ -42,6 +44,13 @@ pub type Translator {
 
 // How things stood just before a stroke.
 data Checkpoint { ending: Ending, window: Window, whole_text: ProofOnly<Text> }
+
+// Says that the checkpoint restores its text from the one that the stroke left.
+spec fn Checkpoint.leads_back(self, later: [u8]) -> Bool {
+  later.is_boundary(@ending.at)
+    and @ending.applied_to(later) == @whole_text.bytes
+    and @window.belongs_to(@whole_text)
+}
 
 // The text as it was before each stroke in the history, and then as it is now.
 spec fn Translator.version(self, index: Int) -> [u8] {

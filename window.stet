@@ -17,6 +17,23 @@ pub type Window {
   pen: Pen = Pen.new(),
 } where starts.size == strokes.size
 
+// Says that the pen is at the end of this text, and the earlier pens are at places in it, in order.
+pub spec fn Window.belongs_to(self, text: [u8]) -> Bool {
+  text.is_boundary(@pen.ending.at)
+    and text[@pen.ending.at..] == @pen.ending.text.bytes
+    and are_in_order(@starts + [some(@pen)], text)
+}
+
+spec fn are_in_order(starts: [Pen?], text: [u8]) -> Bool {
+  every i in 0..starts.size {
+    if starts[i] is some(pen) {
+      text.is_boundary(pen.ending.at) and every j in 0..i {
+        if starts[j] is some(earlier) { earlier.ending.at <= pen.ending.at }
+      }
+    }
+  }
+}
+
 pub fn Window.new() -> Window { Window {} }
 
 // Returns the window after one more stroke, and how the transcript should then end.
@@ -26,6 +43,10 @@ pub fn Window.after(
   dictionary: Dictionary,
   transcript: Transcript,
 ) -> (Window, Ending) {
+  proved require @belongs_to(transcript.text)
+  claim transcript.text.is_boundary(result.1.at) and transcript.allows(result.1)
+  claim result.0.belongs_to(result.1.applied_to(transcript.text))
+
   // The window keeps the latest strokes, and enough of them for the longest entry.
   claim result.0.strokes == (@strokes + [stroke]).last_items(max(dictionary.longest - 1, 0))
 
@@ -56,6 +77,7 @@ fn longest_match(
   transcript: Transcript,
 ) -> (Size, Pen)? {
   require starts.size == strokes.size
+  proved require are_in_order(starts, transcript.text)
 
   // What's found is an entry for those strokes, written where the first of them began.
   claim if result is some((first, written)) {
