@@ -32,12 +32,16 @@ export fn Dictionary.entry_count(self) -> Size { @entries.size }
 // Adds an entry, such as "KAT/HROG" for "catalog", in place of any that has the same strokes. A
 // refused entry changes nothing.
 export fn Dictionary.add(edit self, outline: [u8], translation: [u8]) fails BadEntry {
+  claim if fails { identical(self, old self) }
+
   @put(parse_entry(outline, translation))
 }
 
 // Adds all the entries of a file in Plover's JSON format, or fails and adds none. A later entry
 // replaces an earlier one, so load a general dictionary first, and the hearing's own last.
 export fn Dictionary.load(edit self, file: [u8]) fails BadFile {
+  claim if fails { identical(self, old self) }
+
   (entries, refused) = parse_file(file)
   if refused.first() is some(first) { fail :refused(first) }
   for entry in take entries { @put(entry) }
@@ -45,12 +49,18 @@ export fn Dictionary.load(edit self, file: [u8]) fails BadFile {
 
 // Does the same as `load`, but leaves out the entries that are refused, and returns them.
 export fn Dictionary.load_lossy(edit self, file: [u8]) -> List<RefusedEntry> fails BadFile {
+  claim if fails { identical(self, old self) }
+
   (entries, refused) = parse_file(file)
   for entry in take entries { @put(entry) }
   refused
 }
 
 internal fn Dictionary.get(self, outline: [Stroke]) -> read List<Piece>? { @entries.get(outline) }
+
+pub spec fn Dictionary.ends_no_entry(self, keys: u32) -> Bool {
+  every outline, _ in @entries { outline.last() != keys }
+}
 
 fn Dictionary.put(edit self, take entry: Entry) {
   Entry { outline, translation } = take entry

@@ -37,6 +37,9 @@ fn word_set(words: Str) -> Set<Text> { Set.of(words.words().map(word => copy wor
 // Returns the change to make to the last word of `text`, before the suffix is added. It only ever
 // erases lowercase letters, which keeps abbreviations and raw strokes whole.
 pub fn change_before(text: Str, suffix: Str) -> Change {
+  claim result.erase <= min(2, text.size)
+  claim every at in text.size - result.erase..text.size { text[at] is 'a'..='z' }
+
   (_, written) = unicode.split_suffix_where(text, unicode.is_letter)
   ending = known_suffix(suffix) else return no_change
   change = regular_change(written.lower_ascii(), ending)

@@ -100,6 +100,14 @@ export fn Translator.push(edit self, dictionary: Dictionary, keys: u32) -> Edit 
       }
   }
 
+  // A stroke that ends no entry is added in raw form, and erases nothing.
+  claim if Stroke.of(keys) is some(pressed)
+      and keys != stroke.undo
+      and dictionary.ends_no_entry(pressed) {
+    @text() == old @text() + stroke.raw_form(pressed)
+      or @text() == old @text() + " " + stroke.raw_form(pressed)
+  }
+
   // An undo restores exactly that text, unless the history is empty or final text would change.
   claim if keys == stroke.undo {
     succeeds
