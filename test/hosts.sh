@@ -11,6 +11,9 @@ compile() {
 compile tests
 dist/tests
 
+compile long_hearing
+dist/long_hearing
+
 compile transcribe
 
 # expect STATUS STDOUT STDERR DICTIONARY... runs the transcript program on standard input.
