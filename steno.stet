@@ -36,6 +36,7 @@ pub type Translator {
   claim @history.size <= @undo_depth
   claim @window.belongs_to(@transcript.text)
   claim every index in 0..@history.size { @history[index].leads_back(@version(index + 1)) }
+  claim every pub method { @undo_depth == old @undo_depth }
   // Final text stays final, and stays as it is.
   claim every pub method {
     @final_size() >= old @final_size()
@@ -65,6 +66,8 @@ pub spec fn Translator.text_before(self, strokes: Int) -> [u8] { @version(@histo
 
 // Begins an empty transcript, which remembers the last `undo_depth` strokes for undoing.
 export fn Translator.new(undo_depth: u32) -> Translator {
+  claim result.text() == "" and result.history_size() == 0 and result.undo_depth == undo_depth
+
   Translator { transcript: Transcript.new(), window: Window.new(), history: Deque(), undo_depth }
 }
 
