@@ -13,7 +13,8 @@ const doubling_suffixes = word_set("""
   able ably age al ance ant ed ee en ence ent er ery est ing ish ist or y
   """)
 const other_suffixes = word_set("""
-  ability ary ation es ful hood ion ism ity ive ization ize ized izing less ly ment ness ory ous s ure
+  ability ary ation es ful hood ion ism ity ive ization ize ized izing less ly ment ness
+  ory ous s ure
   """)
 
 // Longer words double their last letter if the stress is there, which their spelling doesn't show.
