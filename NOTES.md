@@ -21,3 +21,25 @@
 4. No edit reaches into text that was declared final.
 5. A display that applies each edit shows exactly the transcript, and never half a character.
 6. No stroke and no dictionary file can crash the transcript program during a hearing.
+
+## Other rules
+- The transcript begins with a capital. Words and sentences have one space between them, which is
+  written with the later word.
+- A capital that's due passes over quotation marks and brackets, to the next letter or digit.
+- A speaker label is printed exactly as the dictionary has it, and adds no period to the line before.
+- A raw stroke is never joined to the word before it, and keeps its capitals. A suffix attaches to
+  it without erasing any of it. A stroke with the number bar is raw too, such as "1-9", unless it has
+  an entry.
+- A suffix has to be a stroke of its own, or part of an entry. A -G or -S key that's folded into a
+  known stroke makes an unknown one.
+- Spelling changes are American and go by rule, with no word list. They apply to the common suffixes
+  in spelling.stet, and only to a word that ends in a lowercase letter. An irregular form such as
+  "paid" or "Kellys" needs an entry of its own.
+- Final text may still be added to, so a final "cat" can become "catalog".
+- An undo can't itself be undone. It takes back one stroke, and not a whole entry.
+- An outline can't contain the undo stroke.
+- A later entry for the same keys replaces an earlier one, in the same file or another.
+- An entry that's added during a hearing changes no text until a later stroke completes it. It can
+  take in strokes from before it was added, up to one fewer than the longest entry then had.
+- In the sample program, the word "final" among the strokes declares all the text so far final. A
+  word that isn't a stroke is reported and skipped, and the program exits with 1 at the end.

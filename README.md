@@ -1,3 +1,113 @@
 # steno
 
-A live stenotype translator, as a library for a transcript program in C. SPEC.md describes it.
+A live stenotype translator, as a library for a transcript program in C. The program keeps the
+keyboard and the display. It pushes each stroke, and gets back a small edit: erase so many bytes
+from the end, and then insert this text. The library finds the longest entries in the reporter's
+dictionary, revises the last few words when a later stroke completes a longer one, and handles
+suffixes, capitals and speaker labels. The star by itself undoes the previous stroke.
+
+## Try it
+
+    stet release steno.stet --lib c -o dist/c
+    cc -O2 -iquote dist/c hosts/c/transcribe.c dist/c/libsteno.a -pthread -o dist/transcribe
+    dist/transcribe examples/zoning.json < examples/hearing.strokes
+
+That prints this, in which TPHORT is a stroke that the dictionary doesn't have:
+
+    THE CHAIR: You applied for a Special Use Permit on lot 12B?
+    MS. OKAFOR: Yes, and for rezoning. The lot was platted on Elm Street.
+    THE CHAIR: Do the porches fit in the TPHORT setback?
+
+## Call it from C
+
+```c
+#include <stdio.h>
+#include <string.h>
+#include "steno.h"
+
+static steno_Bytes bytes(const char *text) { return (steno_Bytes){(const uint8_t *)text, strlen(text)}; }
+
+int main(void) {
+  steno_Dictionary dictionary;
+  steno_Dictionary_new(&dictionary);
+  if (steno_Dictionary_add(&dictionary, bytes("SOEPB"), bytes("zone")).kind != steno_NothingOrBadEntry_ok) return 1;
+  if (steno_Dictionary_add(&dictionary, bytes("-G"), bytes("{^ing}")).kind != steno_NothingOrBadEntry_ok) return 1;
+
+  steno_Translator translator;
+  steno_Translator_new(100, &translator);  // The last 100 strokes can be undone.
+
+  // This prints 0 "Zone", then 1 "ing", then 3 "e".
+  uint32_t strokes[] = {
+    steno_parse_stroke(bytes("SOEPB")).value,
+    steno_Key_bit(steno_Key_right_g),  // For several keys, join their bits with |.
+    steno_Key_bit(steno_Key_star),
+  };
+  for (int i = 0; i < 3; i++) {
+    steno_EditOrRefusal pushed = steno_Translator_push(&translator, &dictionary, strokes[i]);
+    if (pushed.kind == steno_EditOrRefusal_failed) continue;  // Nothing changed, and .failed says why.
+    printf("%d \"%.*s\"\n", (int)pushed.ok.erase, (int)pushed.ok.insert.size, pushed.ok.insert.data);
+    steno_drop_Edit(&pushed.ok);
+  }
+
+  steno_drop_Translator(&translator);
+  steno_drop_Dictionary(&dictionary);
+}
+```
+
+dist/c/steno.h describes every function, and hosts/c/transcribe.c is a fuller caller.
+
+- Text is UTF-8 with no zero byte after it, and sizes count bytes.
+- `steno_Translator_declare_final(&translator, size)` makes the first `size` bytes final. No later
+  edit erases any of them, and an undo that would is refused.
+- `steno_Translator_text` lends the whole transcript, until the translator next changes.
+- The dictionary may change between strokes. While a call changes a dictionary or a translator, no
+  other thread may use it.
+- A stroke takes about 2 µs with 300,000 entries, which load in under half a second. A translator
+  keeps its text, and about 1 KB for each stroke in the undo history.
+
+## The dictionary
+
+A file is a JSON object in Plover's format, such as `{"SET/PWABG": "setback"}`.
+`steno_Dictionary_load` adds all of its entries or none. `steno_Dictionary_load_lossy` leaves out
+those that it refuses and returns them, which suits a file that has commands for other software.
+
+| In a translation | What it does |
+|-|-|
+| `lot line` | Words, with a space before them |
+| `{^ing}` | A suffix, with the regular spelling changes, as in zoning, denied, platted and porches |
+| `{re^}` `{^-^}` `{^}` | A prefix, an infix and a bare join, with no spelling change |
+| `{&B}` `12` | A spelled letter or digits, which stick to others like them |
+| `{.}` `{?}` `{!}` | Ends a sentence, so the next word gets a capital |
+| `{,}` `{:}` `{;}` | Other punctuation |
+| `{-\|}` `{>}` | Begins the next word with a capital, or in lowercase |
+| `{}` | Calls off a join or a capital that's due |
+| `{:speaker:THE CHAIR}` | Begins a line with "THE CHAIR:", and a new sentence. Plover doesn't have this |
+| `\{` `\}` | Ordinary braces, whose backslash is doubled in JSON |
+
+Any other command in braces, or a macro such as `=undo`, is refused.
+
+## What's proved, and what's tested
+
+These are proved for every dictionary and every run of strokes:
+
+- Text that's declared final stays final and never changes, and no edit erases any of it.
+- Each edit turns the previous transcript into the new one, and erases only whole characters. A
+  refused stroke changes nothing.
+- An undo restores exactly the text from before the stroke. The history holds as many strokes as
+  were asked for, and an undo is refused only if it's empty or final text would change.
+- A stroke that isn't the last of any entry is added in raw form, and erases nothing.
+- Among the recent strokes, the search takes the longest entry that begins where an earlier
+  translation began, and passes over one only if it would change final text. Keeping track of
+  those places, and writing the entry's words, are only tested.
+- A refused entry or file leaves the dictionary as it was.
+- The library never panics. It still aborts if memory runs out, or if C breaks the header's rules,
+  as by passing a key's number that isn't one to `steno_Key_bit`.
+
+These are only tested:
+
+- That the whole transcript is what the longest entries give, against a plain translator that
+  starts afresh after each stroke, on generated dictionaries and hearings (tests/model.tests).
+- That each edit is the smallest that would do.
+- That a raw form reads back as the same keys, for all 8,388,607 strokes.
+- Spelling, capitals, speaker labels and reading dictionaries, by examples.
+- The C callers, by test/hosts.sh, which also runs a million strokes and undoes them all.
