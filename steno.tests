@@ -179,3 +179,62 @@ test "a suffix is attached as it stands if its spelling change would reach final
   desk.declare_all_final()
   expect desk.write("-D") == "Denyed setted"
 }
+
+// Presses a stroke whose entry is this translation.
+fn Desk.press_for(edit self, translation: Str) -> Edit {
+  @words.add("WORD", translation)
+  @press("WORD")
+}
+
+// Presses a stroke for each translation, or the undo stroke for "*", and returns the transcript.
+fn Desk.spell(edit self, translations: Str) -> Text {
+  for translation in translations.words() {
+    _ = if translation == "*" { @press("*") } else { @press_for(translation) }
+  }
+
+  @translator.text()
+}
+
+fn spelled(translations: Str) -> Text {
+  var desk = Desk.new()
+  desk.spell(translations)
+}
+
+test "a suffix erases just the silent e, and an undo brings it back" {
+  var desk = Desk.new()
+  expect desk.spell("recreate") == "Recreate"
+  expect desk.press_for(`{^ional}`) == Edit { erase: 1, insert: "ional" }
+  expect desk.translator.text() == "Recreational"
+  expect desk.write("*") == "Recreate"
+}
+
+test spelled {
+  `finance {^ial}`      => "Financial"
+  `reside {^ency}`      => "Residency"
+  `note {^ify}`         => "Notify"
+  `active {^ate}`       => "Activate"
+  `oppose {^ition}`     => "Opposition"
+  `organize {^ational}` => "Organizational"
+  `scene {^ic}`         => "Scenic"
+  `history {^ic}`       => "Historic"
+  `history {^ically}`   => "Historically"
+  `industry {^ial}`     => "Industrial"
+  `vary {^ious}`        => "Various"
+  `twenty {^eth}`       => "Twentieth"
+  `comply {^ancy}`      => "Compliancy"
+  `lobby {^ist}`        => "Lobbyist"
+  `wide {^ening}`       => "Widening"
+  `flat {^ened}`        => "Flattened"
+  `broad {^ening}`      => "Broadening"
+  `cub {^ic}`           => "Cubic"
+  `home {^owner}`       => "Homeowner"
+  `every {^one}`        => "Everyone"
+  `there {^after}`      => "Thereafter"
+}
+
+test "a silent e stays once it's final" {
+  var desk = Desk.new()
+  expect desk.spell("finance") == "Finance"
+  desk.declare_all_final()
+  expect desk.spell(`{^ial}`) == "Financeial"
+}
