@@ -60,3 +60,45 @@ test "a capital begins a word, but abbreviations, raw strokes and numbers don't 
     PLe+ly=PLely 1990+s=1990s +ed=ed café+s=cafés décor+ed=décored
     """)
 }
+
+// Every suffix that changes a word, by what it makes of "zone", "deny", "plat" and "refer". It's
+// kept apart from the code's lists, and README.md lists the same suffixes.
+const suffixes_by_stems: List<(Text, Text)> = [
+  ("zon deni platt referr", "age al ance ancy ant ed en ened ening er ery est or"),
+  ("zon deni platt refer", "able ably ee ence ency ent"),
+  ("zon deny platt referr", "ing ish ist y"),
+  ("zon deni plat refer", "ability ary ate ation ational es eth ory ous ure"),
+  ("zon deny plat refer", "ion ional ism ition ity ive"),
+  ("zon den plat refer", "ial ic ical ify ious ization ize ized izing"),
+  ("zone deni plat refer", "ful hood less ly ment ness"),
+  ("zone denie plat refer", "s"),
+]
+
+// Returns the word as it's written before the suffix.
+fn stem(word: Str, suffix: Str) -> Text {
+  change = change_before(word, suffix)
+  "{word[..word.size - change.erase]}{change.link}"
+}
+
+test "every listed suffix changes each kind of word, with or without -s, -ly or -ness" {
+  (stems, suffixes) = each(suffixes_by_stems)
+  suffix = each(suffixes.words().list()) + each("", "s", "ly", "ness")
+  expect ["zone", "deny", "plat", "refer"].map(word => stem(word, suffix)).join(" ") == stems
+}
+
+test "no other suffix is on the code's lists" {
+  listed = word_set(suffixes_by_stems.map(row => row.1).join(" "))
+  expect listed.has_all(doubling_suffixes) and listed.has_all(other_suffixes)
+}
+
+// Words are made of these, which between them reach each rule for doubling.
+type Letters = a | e | y | qu | t | x | re | un | fer | permit | excel
+
+test "-ancy, -ency, -ened and -ening change any word as -ance, -ence and -en do" (
+  parts: List<Letters>,
+) {
+  word = parts.map(part => part.name).join("")
+  for (suffix, like) in [("ancy", "ance"), ("ency", "ence"), ("ened", "en"), ("ening", "en")] {
+    expect stem(word, suffix) == stem(word, like)
+  }
+}
