@@ -33,8 +33,10 @@
 - A suffix has to be a stroke of its own, or part of an entry. A -G or -S key that's folded into a
   known stroke makes an unknown one.
 - Spelling changes are American and go by rule, with no word list. They apply to the common suffixes
-  in spelling.stet, and only to a word that ends in a lowercase letter. An irregular form such as
+  in README.md, and only to a word that ends in a lowercase letter. An irregular form such as
   "paid" or "Kellys" needs an entry of its own.
+- A last e that's sounded stays before a suffix, as in "agreeing", unless the suffix begins with
+  another, as in "agreed" and "seeth".
 - Final text may still be added to, so a final "cat" can become "catalog".
 - An undo can't itself be undone. It takes back one stroke, and not a whole entry.
 - An outline can't contain the undo stroke.

@@ -86,6 +86,34 @@ those that it refuses and returns them, which suits a file that has commands for
 
 Any other command in braces, or a macro such as `=undo`, is refused.
 
+## Spelling
+
+Only these suffixes change the word before them, and each may have -s, -ly or -ness on its end. Any
+other is attached as it stands, as in homeowner, everyone and thereafter.
+
+- These can double a last consonant: -able, -ably, -age, -al, -ance, -ancy, -ant, -ed, -ee, -en,
+  -ence, -ency, -ened, -ening, -ent, -er, -ery, -est, -ing, -ish, -ist, -or and -y.
+- These double none: -ability, -ary, -ate, -ation, -ational, -es, -eth, -ful, -hood, -ial, -ic,
+  -ical, -ify, -ion, -ional, -ious, -ism, -ition, -ity, -ive, -ization, -ize, -ized, -izing, -less,
+  -ly, -ment, -ness, -ory, -ous, -s and -ure.
+
+The main changes are these:
+
+- A silent e goes before a vowel, as in zoning and financial.
+- A y after a consonant goes before -ial, -ic, -ical, -ify, -ious and those that begin with iz, as
+  in historic. It stays before -y and the others that begin with i, as in lobbyist. Otherwise it
+  becomes i, as in denied and twentieth.
+- A last consonant doubles after a word's only vowel, as in flattened, and in a short list of
+  longer words that are stressed at the end, as in permitted.
+
+The changes go by rule, so a form that breaks the rules needs an entry of its own:
+
+| Strokes for | Give | So add an entry for |
+|-|-|-|
+| `go` `{^s}` | gos | goes |
+| `pay` `{^ed}` | payed | paid |
+| `occupy` `{^ancy}` | occupiancy | occupancy |
+
 ## What's proved, and what's tested
 
 These are proved for every dictionary and every run of strokes:

@@ -10,11 +10,11 @@ const no_change = Change {}
 
 // The suffixes that can change a word. Any other is attached as it is, as in "every" + "one".
 const doubling_suffixes = word_set("""
-  able ably age al ance ant ed ee en ence ent er ery est ing ish ist or y
+  able ably age al ance ancy ant ed ee en ence ency ened ening ent er ery est ing ish ist or y
   """)
 const other_suffixes = word_set("""
-  ability ary ation es ful hood ion ism ity ive ization ize ized izing less ly ment ness
-  ory ous s ure
+  ability ary ate ation ational es eth ful hood ial ic ical ify ion ional ious ism ition ity ive
+  ization ize ized izing less ly ment ness ory ous s ure
   """)
 
 // Longer words double their last letter if the stress is there, which their spelling doesn't show.
@@ -106,8 +106,11 @@ fn drops_e(stem: Str, suffix: Str) -> Bool {
 
 // The word is `stem` and then "y".
 fn change_after_y(stem: Str, suffix: Str) -> Change {
-  if not ends_in_consonant(stem) { return no_change }                      // surveyed
-  if suffix.starts_with("iz") { return Change { erase: 1 } }               // summarize
+  if not ends_in_consonant(stem) { return no_change }  // surveyed
+  if suffix is "ial" | "ic" | "ical" | "ify" | "ious" or suffix.starts_with("iz") {
+    return Change { erase: 1 }  // historic, summarize
+  }
+
   if suffix.starts_with("i") or suffix == "y" { return no_change }         // applying
   if suffix is "ly" | "ness" and not has_vowel(stem) { return no_change }  // dryness
   Change { erase: 1, link: "i" }                                           // variance
@@ -118,7 +121,10 @@ fn doubles(word: Str, suffix: Str) -> Bool {
   if not doubling_suffixes.has(suffix) { return false }
 
   // The stress moves, as in "reference".
-  if word.ends_with("fer") and suffix is "able" | "ably" | "ee" | "ence" | "ent" { return false }
+  if word.ends_with("fer") and suffix is "able" | "ably" | "ee" | "ence" | "ency" | "ent" {
+    return false
+  }
+
   if [word, word.trim_prefix("re"), word.trim_prefix("un")].any(root => stressed_at_end.has(root)) {
     return true
   }

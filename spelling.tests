@@ -102,3 +102,9 @@ test "-ancy, -ency, -ened and -ening change any word as -ance, -ence and -en do"
     expect stem(word, suffix) == stem(word, like)
   }
 }
+
+test "the forms that README.md says need an entry go by the rules" {
+  expect_spellings("go+s=gos pay+ed=payed occupy+ancy=occupiancy")
+}
+
+test "a sounded e only goes before another" { expect_spellings("see+eth=seeth free+ify=freeify") }
