@@ -238,3 +238,29 @@ test "a silent e stays once it's final" {
   desk.declare_all_final()
   expect desk.spell(`{^ial}`) == "Financeial"
 }
+
+test "a word after a prefix doubles its last consonant as it would by itself" {
+  expect spelled(`{un^} plat {^ed}`) == "Unplatted"
+  expect spelled(`{pre^} plan {^ing}`) == "Preplanning"
+  expect spelled(`{non^} permit {^ed}`) == "Nonpermitted"
+  expect spelled(`{un^} limit {^ed}`) == "Unlimited"
+  expect spelled(`{re^} open {^ing}`) == "Reopening"
+  expect spelled(`{re^} fer {^ence}`) == "Reference"
+
+  // README.md says that this one needs an entry.
+  expect spelled(`{pro^} fit {^ed}`) == "Profitted"
+}
+
+test "after an undo, a word is spelled as if the undone strokes had never been pressed" {
+  expect spelled(`{un^} plat {^ed} *`) == "Unplat"
+  expect spelled(`{un^} plat {^ed} * * map {^ed}`) == "Unmapped"
+  expect spelled(`{un^} plat lot * {^ed}`) == "Unplatted"
+  expect spelled(`{li^} mit * * limit {^ed}`) == "Limited"
+}
+
+test "a final word after a prefix still doubles, since that erases nothing" {
+  var desk = Desk.new()
+  expect desk.spell(`{un^} plat`) == "Unplat"
+  desk.declare_all_final()
+  expect desk.spell(`{^ed}`) == "Unplatted"
+}
