@@ -264,3 +264,44 @@ test "a final word after a prefix still doubles, since that erases nothing" {
   desk.declare_all_final()
   expect desk.spell(`{^ed}`) == "Unplatted"
 }
+
+// None of these is a listed suffix or ends in e or y, so only the last stroke changes a spelling.
+// The long one pushes earlier letters out of the text that the library keeps at hand.
+type Letters = un | pl | at | t | per | mit | fer | antidisestablishmentarian
+type Role = word | prefix | infix | bare_join | unlisted_suffix
+type Suffix = ed | ing | ence | ened | ic | ment
+
+fn doubles_by_itself(word: Str, suffix: Str) -> Bool {
+  spelled("{word} \{^{suffix}\}").lower_ascii() == word + word.last_bytes(1) + suffix
+}
+
+test "however a word is joined together, it doubles just if it or a word that ends it would" (
+  parts: List<(Role, Letters)>,
+  last: Letters,
+  suffix: Suffix,
+) {
+  // `words` has all the letters since the last space, and those since each join.
+  var desk = Desk.new(), words: List<Text> = [""], is_joined = false
+  for (role, part) in parts + [(Role.word, last)] {
+    letters = if role == :bare_join { "" } else { part.name }
+    _ = desk.press_for(match role {
+      :word => letters
+      :prefix => "\{{letters}^\}"
+      :infix => "\{^{letters}^\}"
+      :bare_join => `{^}`
+      :unlisted_suffix => "\{^{letters}\}"
+    })
+
+    if role is :word | :prefix {
+      if not is_joined { words.clear() }
+      words.push("")
+    }
+
+    for edit word in words { word.add(letters) }
+    is_joined = role is :prefix | :infix | :bare_join
+  }
+
+  doubles = words.any(word => doubles_by_itself(word, suffix.name))
+  link = if doubles { last.name.last_bytes(1) } else { "" }
+  expect desk.press_for("\{^{suffix.name}\}") == Edit { erase: 0, insert: link + suffix.name }
+}

@@ -12,10 +12,12 @@ table Chord | raw: Str {
 // The long one pushes earlier words out of the text that the library keeps at hand.
 table Meaning | notation: Str {
   deny        | "deny"
+  plat        | "plat"
   cafe        | "café"
   long        | "notwithstanding the ordinance’s requirements"
   past        | `{^ed}`
   prefix      | `{re^}`
+  join        | `{^}`
   period      | `{.}`
   speaker     | `{:speaker:Q}`
   capital     | `{-|}`
@@ -42,7 +44,13 @@ fn apply(edit display: Text, change: Edit) {
 }
 
 // The plain version's page, which knows how to write just the meanings above.
-type Page { text: Text = "", is_joined: Bool = true, is_capital: Bool = true }
+type Page {
+  text: Text = "",
+  is_joined: Bool = true,
+  is_capital: Bool = true,
+  // Where the last word or prefix began.
+  word_start: Size = 0,
+}
 
 fn Page.add(edit self, words: Str, is_joined: Bool) {
   if not is_joined and not @text.is_empty() { @text.add(" ") }
@@ -50,17 +58,23 @@ fn Page.add(edit self, words: Str, is_joined: Bool) {
   (@is_joined, @is_capital) = (false, false)
 }
 
+fn Page.add_word(edit self, word: Str) {
+  @add(word, @is_joined)
+  @word_start = @text.size - word.size
+}
+
 fn Page.write(edit self, meaning: Meaning) {
   match meaning {
-    :deny | :cafe | :long => @add(meaning.notation, @is_joined)
+    :deny | :plat | :cafe | :long => @add_word(meaning.notation)
     :past => {
-      if not @is_capital { @text = before_ed(@text) }
+      if not @is_capital { @text = before_ed(@text, @word_start) }
       @add("ed", true)
     }
     :prefix => {
-      @add("re", @is_joined)
+      @add_word("re")
       @is_joined = true
     }
+    :join => @is_joined = true
     :period => {
       @add(".", true)
       @is_capital = true
@@ -74,12 +88,16 @@ fn Page.write(edit self, meaning: Meaning) {
 }
 
 // The spelling rules, for the words that those meanings can make.
-fn before_ed(text: Str) -> Text {
+fn before_ed(text: Str, word_start: Size) -> Text {
+  if doubles(text) or doubles(text[word_start..]) { return text + text.last_bytes(1) }
+  if text.ends_with("y") { text.trim_suffix("y") + "i" } else { text.trim_suffix("e") }
+}
+
+fn doubles(text: Str) -> Bool {
   word = text.split_in(ascii_set(" .:-9")).last() else never
   vowels =
     word.lower_ascii().char_list().count(letter => letter is 'a' | 'e' | 'i' | 'o' | 'y' | 'é')
-  if word.ends_with("d") and vowels == 1 { return text + "d" }
-  if word.ends_with("y") { text.trim_suffix("y") + "i" } else { text.trim_suffix("e") }
+  vowels == 1 and (word.lower_ascii().ends_with("ed") or word.ends_with("at"))
 }
 
 // Translates all of the strokes afresh, from the left, taking the longest entry at each place.
