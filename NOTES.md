@@ -37,6 +37,8 @@
   "paid" or "Kellys" needs an entry of its own.
 - A last e that's sounded stays before a suffix, as in "agreeing", unless the suffix begins with
   another, as in "agreed" and "seeth".
+- Text in a suffix's form, such as `{^en}` or `{^owner}`, continues the word before it, even after a
+  prefix. It never doubles as a word by itself would, so `{dark^}` `{^en}` `{^ed}` gives "darkened".
 - Final text may still be added to, so a final "cat" can become "catalog".
 - An undo can't itself be undone. It takes back one stroke, and not a whole entry.
 - An outline can't contain the undo stroke.

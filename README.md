@@ -105,6 +105,8 @@ The main changes are these:
   becomes i, as in denied and twentieth.
 - A last consonant doubles after a word's only vowel, as in flattened, and in a short list of
   longer words that are stressed at the end, as in permitted.
+- A word that's written after a prefix, an infix or a bare join also doubles whenever it would by
+  itself, as in unplatted and nonpermitted.
 
 The changes go by rule, so a form that breaks the rules needs an entry of its own:
 
@@ -113,6 +115,7 @@ The changes go by rule, so a form that breaks the rules needs an entry of its ow
 | `go` `{^s}` | gos | goes |
 | `pay` `{^ed}` | payed | paid |
 | `occupy` `{^ancy}` | occupiancy | occupancy |
+| `{pro^}` `fit` `{^ed}` | profitted | profited |
 
 ## What's proved, and what's tested
 

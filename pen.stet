@@ -12,6 +12,8 @@ pub type Pen {
   // What the last words asked for on their right.
   joint: Joint = :space,
   next_case: Case = :capital,
+  // The places in the ending's text where a word began after a prefix, an infix or a bare join.
+  joins: List<Size> = [],
 }
 
 // How much of the text a pen keeps, which is room for the last word.
@@ -53,7 +55,9 @@ pub fn Pen.trimmed(self) -> Pen {
   proved require @ending.at <= 1 << 48  // No text is longer.
 
   text = @ending.text.last_bytes(kept_bytes)
-  Pen { ..self, ending: Ending { at: @ending.at + @ending.text.size - text.size, text } }
+  dropped = @ending.text.size - text.size
+  joins = @joins.filter_map(at => Size.of(at - dropped))
+  Pen { ..self, ending: Ending { at: @ending.at + dropped, text }, joins }
 }
 
 fn Pen.write_words(edit self, words: Words, may_respell: Bool) {
@@ -63,7 +67,9 @@ fn Pen.write_words(edit self, words: Words, may_respell: Bool) {
   (marks, rest) = unicode.split_prefix_where(words.text, char => not is_alphanumeric(char))
   text = marks + in_case(rest, @next_case)
   is_suffix = words.before == :attach and words.after != :attach
-  if is_suffix and may_respell { respell(edit @ending.text, text) }
+  if is_suffix and may_respell { @respell(text) }
+  is_joined_word = @joint == :attach and words.before != :attach and not text.is_empty()
+  if is_joined_word { @joins.push(@ending.text.size) }
   @ending.text.add(text)
   if not rest.is_empty() { @next_case = :as_written }
   @joint = words.after
@@ -83,10 +89,12 @@ fn needs_space(previous: Joint, words: Words) -> Bool {
   not is_joined and words.text.get(0) is some(first) and not first.is_space()
 }
 
-fn respell(edit text: Text, suffix: Str) {
-  change = spelling.change_before(text, suffix)
-  text.truncate(text.size - change.erase)
-  text.add(change.link)
+fn Pen.respell(edit self, suffix: Str) {
+  change = spelling.change_before(@ending.text, suffix, @joins)
+  kept = @ending.text.size - change.erase
+  @ending.text.truncate(kept)
+  @ending.text.add(change.link)
+  @joins.retain(at => at < kept)
 }
 
 // Adds a space, unless the text is empty or already ends with one or a line break.

@@ -58,3 +58,25 @@ test "a suffix changes the spelling of the word before it" {
 test "a bare attach or an infix joins text as it stands" {
   expect written(`zone + {^}ing + plan + {^er^} + y`) == "Zoneing planery"
 }
+
+test "a word after a join doubles as it would by itself, however it was put together" {
+  expect written(`{un^} + {&p} + {&l} + {&a} + {&t} + {^ed}`) == "Unplatted"
+  expect written(`{non^} + per + {^mit} + {^ed}`) == "Nonpermitted"
+  expect written(`{un^} + {sta^} + b + {^ed}`) == "Unstabbed"
+  expect written(`the café{^}hop{^ing} + {un^}{-|}plat{^ed}`) == "The caféhopping unPlatted"
+}
+
+test "a suffix isn't a word by itself, even after a prefix" {
+  expect written(`{un^} + flat + {^en} + {^ed}`) == "Unflattened"
+  expect written(`{dark^} + {^en} + {^ed}`) == "Darkened"
+  expect written(`{histor^} + y + {^ic} + {^al}`) == "Historical"
+}
+
+test "a pen only remembers the joins in the text that it keeps" {
+  var pen = Pen.new()
+  for _ in 0..100 {
+    pen = pen.after(notation.parse_translation(`{re^}{~|^}`)).trimmed()
+  }
+
+  expect pen.joins == List.filled_by(kept_bytes / 2, i => Size(2 * i))
+}

@@ -36,14 +36,17 @@ const loses_e = word_set("argue+ment awe+ful due+ly true+ly undue+ly whole+ly")
 fn word_set(words: Str) -> Set<Text> { Set.of(words.words().map(word => copy word)) }
 
 // Returns the change to make to the last word of `text`, before the suffix is added. It only ever
-// erases lowercase letters, which keeps abbreviations and raw strokes whole.
-pub fn change_before(text: Str, suffix: Str) -> Change {
+// erases lowercase letters, which keeps abbreviations and raw strokes whole. `joins` are the places
+// in the text where a word was joined to what came before it, as in "un" + "plat".
+pub fn change_before(text: Str, suffix: Str, joins: [Size] = []) -> Change {
   claim result.erase <= min(2, text.size)
   claim every at in text.size - result.erase..text.size { text[at] is 'a'..='z' }
 
-  (_, written) = unicode.split_suffix_where(text, unicode.is_letter)
+  (earlier, written) = unicode.split_suffix_where(text, unicode.is_letter)
   ending = known_suffix(suffix) else return no_change
-  change = regular_change(written.lower_ascii(), ending)
+  word = written.lower_ascii()
+  joined_words = joins.filter_map(at => word.slice(at - earlier.size, word.size))
+  change = regular_change(word, ending, joined_words)
   is_lowercase = written.bytes.last_items(max(change.erase, 1)).all(byte => byte is 'a'..='z')
   if is_lowercase and change.erase <= written.size { change } else { no_change }
 }
@@ -59,7 +62,8 @@ fn known_suffix(text: Str) -> Str? {
   none
 }
 
-fn regular_change(word: Str, suffix: Str) -> Change {
+// The word ends with each of `joined_words`, and doubles its last letter if any of them would.
+fn regular_change(word: Str, suffix: Str, joined_words: [Str]) -> Change {
   if suffix == "s" { return plural_change(word) }
   if word.strip_suffix("e") is some(stem) { return change_after_e(stem, suffix) }
   if word.strip_suffix("y") is some(stem) { return change_after_y(stem, suffix) }
@@ -68,7 +72,9 @@ fn regular_change(word: Str, suffix: Str) -> Change {
     "ly" if word.ends_with("ll") => Change { erase: 1 }                         // fully
     "ly" if word.ends_with("ic") and word != "public" => Change { link: "al" }  // basically
     "ed" | "er" | "ing" | "y" if word.ends_with("ic") => Change { link: "k" }   // trafficked
-    _ if doubles(word, suffix) => Change { link: word.last_bytes(1) }           // platted
+    _ if doubles(word, suffix) or joined_words.any(joined => doubles(joined, suffix)) => {
+      Change { link: word.last_bytes(1) }  // platted, unplatted
+    }
     else => no_change
   }
 }
