@@ -17,7 +17,8 @@
 1. The longest matching entry wins.
 2. Nothing said is lost: a stroke that the dictionary doesn't know appears in raw form, from which
    its keys can be read back.
-3. Within the undo history, undoing a stroke restores exactly the earlier text.
+3. Within the undo history, undoing a stroke restores exactly the earlier text, and the strokes
+   after an undo are spelled as if the undone ones had never been pressed.
 4. No edit reaches into text that was declared final.
 5. A display that applies each edit shows exactly the transcript, and never half a character.
 6. No stroke and no dictionary file can crash the transcript program during a hearing.

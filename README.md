@@ -126,6 +126,7 @@ These are proved for every dictionary and every run of strokes:
   refused stroke changes nothing.
 - An undo restores exactly the text from before the stroke. The history holds as many strokes as
   were asked for, and an undo is refused only if it's empty or final text would change.
+- An undo also restores all that the translator remembered for matching and spelling later strokes.
 - A stroke that isn't the last of any entry is added in raw form, and erases nothing.
 - Among the recent strokes, the search takes the longest entry that begins where an earlier
   translation began, and passes over one only if it would change final text. Keeping track of

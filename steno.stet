@@ -64,6 +64,11 @@ pub spec fn Translator.history_size(self) -> Int { @history.size }
 // The text as it was that many strokes ago, not counting those that were undone.
 pub spec fn Translator.text_before(self, strokes: Int) -> [u8] { @version(@history.size - strokes) }
 
+// The window as it was then. Besides the text, it's all that a later stroke is translated from.
+spec fn Translator.window_before(self, strokes: Int) -> Window {
+  if 1 <= strokes <= @history.size { @history[@history.size - strokes].window } else { @window }
+}
+
 // Begins an empty transcript, which remembers the last `undo_depth` strokes for undoing.
 export fn Translator.new(undo_depth: u32) -> Translator {
   claim result.text() == "" and result.history_size() == 0 and result.undo_depth == undo_depth
@@ -83,6 +88,7 @@ export fn Translator.declare_final(edit self, size: Int) fails BadPosition {
   claim succeeds == @text().is_boundary(size)
   claim @final_size() == if succeeds { max(old @final_size(), size) } else { old @final_size() }
   claim @text() == old @text() and identical(@history, old @history)
+  claim identical(@window, old @window)
 
   @transcript.declare_final(size)
 }
@@ -124,6 +130,20 @@ export fn Translator.push(edit self, dictionary: Dictionary, keys: u32) -> Edit 
       and every back in 1..=@history_size() {
         @text_before(back) == (old self).text_before(back + 1)
       }
+  }
+
+  // The window is remembered and restored in the same way, so an undone stroke leaves no trace on
+  // how later ones are matched or spelled.
+  claim if keys != stroke.undo and succeeds {
+    every back in 1..=@history_size() {
+      identical(@window_before(back), (old self).window_before(back - 1))
+    }
+  }
+
+  claim if keys == stroke.undo and succeeds {
+    every back in 0..=@history_size() {
+      identical(@window_before(back), (old self).window_before(back + 1))
+    }
   }
 
   pressed = Stroke.of(keys) else fail :not_a_stroke
