@@ -19,7 +19,8 @@
    its keys can be read back.
 3. Within the undo history, undoing a stroke restores exactly the earlier text, and the strokes
    after an undo are spelled as if the undone ones had never been pressed.
-4. No edit reaches into text that was declared final.
+4. No edit reaches into text that was declared final, and no spelling change erases any of a raw
+   stroke.
 5. A display that applies each edit shows exactly the transcript, and never half a character.
 6. No stroke and no dictionary file can crash the transcript program during a hearing.
 
@@ -29,8 +30,7 @@
 - A capital that's due passes over quotation marks and brackets, to the next letter or digit.
 - A speaker label is printed exactly as the dictionary has it, and adds no period to the line before.
 - A raw stroke is never joined to the word before it, and keeps its capitals. A suffix attaches to
-  it without erasing any of it. A stroke with the number bar is raw too, such as "1-9", unless it has
-  an entry.
+  it as it stands. A stroke with the number bar is raw too, such as "1-9", unless it has an entry.
 - A suffix has to be a stroke of its own, or part of an entry. A -G or -S key that's folded into a
   known stroke makes an unknown one.
 - Spelling changes are American and go by rule, with no word list. They apply to the common suffixes

@@ -128,6 +128,8 @@ These are proved for every dictionary and every run of strokes:
   were asked for, and an undo is refused only if it's empty or final text would change.
 - An undo also restores all that the translator remembered for matching and spelling later strokes.
 - A stroke that isn't the last of any entry is added in raw form, and erases nothing.
+- The change that the spelling rules ask for erases only lowercase letters, two at most. That this
+  keeps a raw stroke whole is only tested.
 - Among the recent strokes, the search takes the longest entry that begins where an earlier
   translation began, and passes over one only if it would change final text. Keeping track of
   those places, and writing the entry's words, are only tested.
@@ -141,5 +143,7 @@ These are only tested:
   starts afresh after each stroke, on generated dictionaries and hearings (tests/model.tests).
 - That each edit is the smallest that would do.
 - That a raw form reads back as the same keys, for all 8,388,607 strokes.
-- Spelling, capitals, speaker labels and reading dictionaries, by examples.
+- Spelling, by examples, by each listed suffix on each kind of word, and by generated words with
+  prefixes, infixes and joins.
+- Capitals, speaker labels and reading dictionaries, by examples.
 - The C callers, by test/hosts.sh, which also runs a million strokes and undoes them all.

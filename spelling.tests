@@ -1,3 +1,5 @@
+import ./stroke { Stroke, raw_form }
+
 // Checks examples such as "zone+ing=zoning".
 fn expect_spellings(examples: Str) {
   for example in examples.words() {
@@ -108,3 +110,15 @@ test "the forms that README.md says need an entry go by the rules" {
 }
 
 test "a sounded e only goes before another" { expect_spellings("see+eth=seeth free+ify=freeify") }
+
+test "no suffix erases any of a raw stroke, even through letters that were joined to it" (
+  keys: Stroke,
+) {
+  raw = raw_form(keys)
+  for suffix in suffixes_by_stems.map(row => row.1).join(" ").words() {
+    expect stem(raw, suffix) == raw
+    for joined in ["e", "y", "le", "ie"] {
+      expect change_before(raw + joined, suffix, joins: [raw.size]).erase <= joined.size
+    }
+  }
+}
