@@ -1,18 +1,5 @@
 # Notes
 
-## Open questions
-- **When two entries overlap, which is "the longest"?** With entries for A/B and B/C/D, the strokes
-  A B C D give A/B, then C, then D. Strokes are read from the left, and the longest entry wins at
-  each place, so a later entry replaces whole earlier ones and never splits one. That's what
-  reporters' software usually does.
-- **Who declares text final?** The C program does, up to a position that it chooses. The library
-  never does so by itself.
-- **What if the longest entry would change final text?** The final text wins, and the next longest
-  entry is used. A suffix whose spelling change would reach final text is attached as it stands, so
-  a final "carry" becomes "carryed".
-- **Which dictionary format?** The spec names none. This reads Plover's JSON, with the part of its
-  notation that the spec calls for, and one addition for speaker labels.
-
 ## Rules that must always hold
 1. The longest matching entry wins.
 2. Nothing said is lost: a stroke that the dictionary doesn't know appears in raw form, from which
@@ -25,6 +12,15 @@
 6. No stroke and no dictionary file can crash the transcript program during a hearing.
 
 ## Other rules
+- Entries are read from the left, and the longest wins at each place, so a later entry replaces whole
+  earlier ones and never splits one. With entries for A/B and B/C/D, the strokes A B C D give A/B,
+  then C, then D.
+- The calling program declares text final, up to a position that it chooses. The library never does
+  so by itself.
+- Final text beats a longer entry, and the next longest is used. It beats a spelling change too, and
+  the suffix is attached as it stands, so a final "carry" becomes "carryed".
+- The dictionary is in Plover's JSON format, with the part of its notation that README.md gives, and
+  one addition for speaker labels.
 - The transcript begins with a capital. Words and sentences have one space between them, which is
   written with the later word.
 - A capital that's due passes over quotation marks and brackets, to the next letter or digit.
