@@ -1,6 +1,7 @@
 // Writes translations one after another, with their spaces, capitals, spelling and speaker labels.
 
 import unicode
+import ./joins { Joins }
 import ./notation { Case, Joint, Piece, Words }
 import ./spelling
 import ./transcript { Ending }
@@ -12,8 +13,7 @@ pub type Pen {
   // What the last words asked for on their right.
   joint: Joint = :space,
   next_case: Case = :capital,
-  // The places in the ending's text where a word began after a prefix, an infix or a bare join.
-  joins: List<Size> = [],
+  joins: Joins = Joins.new(),
 }
 
 // How much of the text a pen keeps, which is room for the last word.
@@ -55,22 +55,23 @@ pub fn Pen.trimmed(self) -> Pen {
   proved require @ending.at <= 1 << 48  // No text is longer.
 
   text = @ending.text.last_bytes(kept_bytes)
-  dropped = @ending.text.size - text.size
-  joins = @joins.filter_map(at => Size.of(at - dropped))
-  Pen { ..self, ending: Ending { at: @ending.at + dropped, text }, joins }
+  Pen { ..self, ending: Ending { at: @ending.at + @ending.text.size - text.size, text } }
 }
 
 fn Pen.write_words(edit self, words: Words, may_respell: Bool) {
-  if needs_space(@joint, words) { add_space(edit @ending.text) }
+  if needs_space(@joint, words) {
+    add_space(edit @ending.text)
+    @joins = Joins.new()
+  }
 
   // A capital waits for a letter or a digit, so it passes over quotation marks and brackets.
   (marks, rest) = unicode.split_prefix_where(words.text, char => not is_alphanumeric(char))
   text = marks + in_case(rest, @next_case)
   is_suffix = words.before == :attach and words.after != :attach
   if is_suffix and may_respell { @respell(text) }
-  is_joined_word = @joint == :attach and words.before != :attach and not text.is_empty()
-  if is_joined_word { @joins.push(@ending.text.size) }
+  if @joint == :attach and words.before != :attach { @joins.mark() }
   @ending.text.add(text)
+  @joins.grow(text.size)
   if not rest.is_empty() { @next_case = :as_written }
   @joint = words.after
 }
@@ -79,6 +80,7 @@ fn Pen.write_words(edit self, words: Words, may_respell: Bool) {
 fn Pen.write_label(edit self, name: Str) {
   if @ending.text.bytes.last() is some(last) and last != '\n' { @ending.text.push('\n') }
   @ending.text.add("{name}:")
+  @joins = Joins.new()
   @joint = :space
   @next_case = :capital
 }
@@ -91,10 +93,10 @@ fn needs_space(previous: Joint, words: Words) -> Bool {
 
 fn Pen.respell(edit self, suffix: Str) {
   change = spelling.change_before(@ending.text, suffix, @joins)
-  kept = @ending.text.size - change.erase
-  @ending.text.truncate(kept)
+  @ending.text.truncate(@ending.text.size - change.erase)
+  @joins.shrink(change.erase)
   @ending.text.add(change.link)
-  @joins.retain(at => at < kept)
+  @joins.grow(change.link.size)
 }
 
 // Adds a space, unless the text is empty or already ends with one or a line break.

@@ -72,11 +72,7 @@ test "a suffix isn't a word by itself, even after a prefix" {
   expect written(`{histor^} + y + {^ic} + {^al}`) == "Historical"
 }
 
-test "a pen only remembers the joins in the text that it keeps" {
-  var pen = Pen.new()
-  for _ in 0..100 {
-    pen = pen.after(notation.parse_translation(`{re^}{~|^}`)).trimmed()
-  }
-
-  expect pen.joins == List.filled_by(kept_bytes / 2, i => Size(2 * i))
+test "a join has no effect on a later word" {
+  expect written(`{pro^} + fitness + limit + {^ed}`) == "Profitness limited"
+  expect written(`{un^} + a + {:speaker:Q} + {^limit} + {^ed}`) == "Una\nQ:Limited"
 }

@@ -2,6 +2,7 @@
 // form, such as "paid", needs an entry of its own, which wins because it's longer.
 
 import unicode
+import ./joins { Joins }
 
 // Erase this many letters from the word, and put `link` between it and the suffix.
 pub data Change { erase: Size = 0, link: Text = "" }
@@ -36,17 +37,15 @@ const loses_e = word_set("argue+ment awe+ful due+ly true+ly undue+ly whole+ly")
 fn word_set(words: Str) -> Set<Text> { Set.of(words.words().map(word => copy word)) }
 
 // Returns the change to make to the last word of `text`, before the suffix is added. It only ever
-// erases lowercase letters, which keeps abbreviations and raw strokes whole. `joins` are the places
-// in the text where a word was joined to what came before it, as in "un" + "plat".
-pub fn change_before(text: Str, suffix: Str, joins: [Size] = []) -> Change {
+// erases lowercase letters, which keeps abbreviations and raw strokes whole.
+pub fn change_before(text: Str, suffix: Str, joins: Joins = Joins.new()) -> Change {
   claim result.erase <= min(2, text.size)
   claim every at in text.size - result.erase..text.size { text[at] is 'a'..='z' }
 
-  (earlier, written) = unicode.split_suffix_where(text, unicode.is_letter)
+  (_, written) = unicode.split_suffix_where(text, unicode.is_letter)
   ending = known_suffix(suffix) else return no_change
   word = written.lower_ascii()
-  joined_words = joins.filter_map(at => word.slice(at - earlier.size, word.size))
-  change = regular_change(word, ending, joined_words)
+  change = regular_change(word, ending, joins.words_in(word))
   is_lowercase = written.bytes.last_items(max(change.erase, 1)).all(byte => byte is 'a'..='z')
   if is_lowercase and change.erase <= written.size { change } else { no_change }
 }

@@ -118,7 +118,10 @@ test "no suffix erases any of a raw stroke, even through letters that were joine
   for suffix in suffixes_by_stems.map(row => row.1).join(" ").words() {
     expect stem(raw, suffix) == raw
     for joined in ["e", "y", "le", "ie"] {
-      expect change_before(raw + joined, suffix, joins: [raw.size]).erase <= joined.size
+      var joins = Joins.new()
+      joins.mark()
+      joins.grow(joined.size)
+      expect change_before(raw + joined, suffix, joins).erase <= joined.size
     }
   }
 }
