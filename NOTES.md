@@ -41,6 +41,7 @@
 - An outline can't contain the undo stroke.
 - A later entry for the same keys replaces an earlier one, in the same file or another.
 - An entry that's added during a hearing changes no text until a later stroke completes it. It can
-  take in strokes from before it was added, up to one fewer than the longest entry then had.
+  take in strokes from before it was added, if they're still in reach. Each stroke leaves at most
+  one fewer in reach than the longest entry then has, and only an undo brings any back.
 - In the sample program, the word "final" among the strokes declares all the text so far final. A
   word that isn't a stroke is reported and skipped, and the program exits with 1 at the end.

@@ -74,6 +74,15 @@ test "an entry that's added during the hearing applies from the next stroke" {
   expect desk.write("HRAOEUPB") == "The HROT lot line"
 }
 
+test "a longer entry that's added can't take in a stroke that was already out of reach" {
+  var desk = Desk.new()
+  expect desk.write("-T KAT SET AOUS") == "The cat set use"
+  desk.words.add("KAT/SET/AOUS/TPEPBS", "four strokes")
+  desk.words.add("SET/AOUS/TPEPBS", "three strokes")
+  expect desk.write("TPEPBS") == "The cat three strokes"
+  expect desk.write("KAT SET AOUS TPEPBS") == "The cat three strokes four strokes"
+}
+
 test "with no entries, every stroke is raw" {
   var desk = Desk { ..Desk.new(), words: Dictionary.new() }
   expect desk.write("KAT HROG") == "KAT HROG"
@@ -132,6 +141,15 @@ test "the longest entry still wins if it leaves the final text as it is" {
   expect desk.write("-T SPERB AOUS") == "The special use"
   desk.translator.declare_final("The ".size)
   expect desk.write("PERPLT") == "The Special Use Permit"
+}
+
+test "an entry of any length wins after final text" {
+  size = each(1..=20)
+  var desk = Desk.new()
+  desk.words.add(List.filled(size, "SET").join("/"), "settled")
+  expect desk.write("-T") == "The"
+  desk.declare_all_final()
+  expect desk.write("SET ".repeat(size)) == "The settled"
 }
 
 test "undo stops at final text" {

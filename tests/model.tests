@@ -1,5 +1,6 @@
 // Runs generated hearings through the library, and checks each step against the spec's words.
 
+import random
 import steno { Dictionary, Edit, Translator }
 
 // There are only three strokes, so that entries often overlap.
@@ -23,16 +24,15 @@ table Meaning | notation: Str {
   capital     | `{-|}`
 }
 
-type Outline = List<Chord> where 1 <= it.size <= 4
+type Outline = List<Chord> where 1 <= it.size <= 8
 type Depth = Int where 0 <= it <= 6
 data Entry { outline: Outline, meaning: Meaning }
 
+fn Entry.raw_outline(self) -> Text { @outline.map(chord => chord.raw).join("/") }
+
 fn dictionary_of(entries: [Entry]) -> Dictionary {
   var dictionary = Dictionary.new()
-  for entry in entries {
-    dictionary.add(entry.outline.map(chord => chord.raw).join("/"), entry.meaning.notation)
-  }
-
+  for entry in entries { dictionary.add(entry.raw_outline(), entry.meaning.notation) }
   dictionary
 }
 
@@ -63,11 +63,11 @@ fn Page.add_word(edit self, word: Str) {
   @word_start = @text.size - word.size
 }
 
-fn Page.write(edit self, meaning: Meaning) {
+fn Page.write(edit self, meaning: Meaning, may_respell: Bool = true) {
   match meaning {
     :deny | :plat | :cafe | :long => @add_word(meaning.notation)
     :past => {
-      if not @is_capital { @text = before_ed(@text, @word_start) }
+      if may_respell and not @is_capital { @text = before_ed(@text, @word_start) }
       @add("ed", true)
     }
     :prefix => {
@@ -181,4 +181,158 @@ test "final text never changes, and only it stands in the way of an undo" (
 
     expect display == translator.text() and display.starts_with(final)
   }
+}
+
+// Some strokes as the plain version has read them. One that has no meaning is raw.
+data Reading { chords: List<Chord>, meaning: Meaning?, may_respell: Bool = true }
+
+fn text_of(readings: [Reading]) -> Text {
+  var page = Page {}
+  for reading in readings {
+    if reading.meaning is some(meaning) {
+      page.write(meaning, reading.may_respell)
+    } else {
+      page.add(reading.chords[0].raw, false)
+    }
+  }
+
+  page.text
+}
+
+// All that an undo takes back. `reach` is how many of the last strokes an entry can still take in.
+data Progress { readings: List<Reading> = [], reach: Size = 0 }
+
+// The plain version of a hearing with final text and a dictionary that changes. It forgets nothing,
+// and writes the whole text afresh to try each entry.
+type PlainHearing {
+  entries: List<Entry>,
+  depth: Depth,
+  now: Progress = Progress {},
+  history: List<Progress> = [],
+  final: Text = "",
+}
+
+fn PlainHearing.readings_after(self, chord: Chord) -> List<Reading> {
+  readings = @now.readings
+  for kept in max(readings.size - @now.reach, 0)..=readings.size {
+    chords = readings[kept..].flat_map(reading => reading.chords) + [chord]
+    if chords.size - 1 > @now.reach { continue }
+    entry = @entries.last_where(entry => entry.outline == chords) else continue
+    for may_respell in [true, false] {
+      revised = readings[..kept] + [Reading { chords, meaning: entry.meaning, may_respell }]
+      if text_of(revised).starts_with(@final) { return revised }
+    }
+  }
+
+  readings + [Reading { chords: [chord], meaning: none }]
+}
+
+fn PlainHearing.press(edit self, chord: Chord) {
+  @history = (@history + [@now]).last_items(@depth)
+  longest = @entries.map(entry => entry.outline.size).max() else 1
+  @now = Progress { readings: @readings_after(chord), reach: min(@now.reach + 1, longest - 1) }
+}
+
+fn PlainHearing.undo(edit self) -> steno.Refusal? {
+  earlier = @history.last() else return :nothing_to_undo
+  if not text_of(earlier.readings).starts_with(@final) { return :text_is_final }
+  @now = @history.pop() else never
+  none
+}
+
+type Action =
+  | press(Chord)
+  | undo
+  | declare_final(Back)
+  | add(Entry)
+  | load(Entry)
+  // The caller passes another dictionary, which has only the later half of the entries.
+  | switch_dictionary
+
+// Takes each action in the library and in the plain version, and expects the same of both.
+fn compare(entries: [Entry], depth: Depth, actions: [Action]) {
+  var dictionary = dictionary_of(entries), translator = Translator.new(u32(depth)), display = ""
+  var plain = PlainHearing { entries, depth }
+  for action in actions {
+    match action {
+      :press(chord) => {
+        apply(edit display, translator.push(dictionary, keys(chord.raw)))
+        plain.press(chord)
+      }
+      :undo => if plain.undo() is some(refusal) {
+        expect translator.push(dictionary, keys("*")) fails reason and reason == refusal
+      } else {
+        apply(edit display, translator.push(dictionary, keys("*")))
+      }
+      :declare_final(back) => {
+        text = display.first_bytes(max(display.size - back, 0))
+        translator.declare_final(text.size)
+        if text.size > plain.final.size { plain.final = text }
+      }
+      :add(entry) => {
+        dictionary.add(entry.raw_outline(), entry.meaning.notation)
+        plain.entries.push(entry)
+      }
+      :load(entry) => {
+        dictionary.load("\{\"{entry.raw_outline()}\": \"{entry.meaning.notation}\"\}")
+        plain.entries.push(entry)
+      }
+      :switch_dictionary => {
+        plain.entries.remove_range(0, plain.entries.size / 2)
+        dictionary = dictionary_of(plain.entries)
+      }
+    }
+
+    expect display == text_of(plain.now.readings) and display == translator.text()
+    expect translator.final_size() == plain.final.size
+  }
+}
+
+test "the text is the plain version's, as it becomes final and the dictionary changes" (
+  entries: List<Entry>,
+  depth: Depth,
+  actions: List<Action>,
+) {
+  compare(entries, depth, actions)
+}
+
+// Half of the entries continue an earlier one, so that long ones revise shorter ones.
+fn random_entry(edit rng: random.Rng, entries: [Entry]) -> Entry {
+  var outline = List<Chord>()
+  if rng.below(2) == 0 and rng.choice(entries) is some(earlier) { outline = earlier.outline }
+  for _ in 0..=rng.below(3) { outline.push(rng.choice(Chord.all) else never) }
+  Entry { outline: outline.first_items(8), meaning: rng.choice(Meaning.all) else never }
+}
+
+// Strokes that are drawn one by one seldom complete a long entry. So this reporter writes whole
+// outlines, and is interrupted at any point in them.
+test "the text is the plain version's, however a long entry is interrupted" (
+  seed: u64,
+  depth: Depth,
+) {
+  var rng = random.new(seed), entries = List<Entry>(), actions = List<Action>()
+  for _ in 0..=rng.below(10) { entries.push(random_entry(edit rng, entries)) }
+  first_entries = copy entries
+
+  for _ in 0..25 {
+    outline = copy (rng.choice(entries) else never).outline
+    for chord in outline {
+      match rng.below(40) {
+        0..=7 => actions.push(:declare_final(rng.below(13)))
+        8..=10 => actions.append([:press(rng.choice(Chord.all) else never), :undo])
+        11..=12 => for _ in 0..=rng.below(7) { actions.push(:undo) }
+        13..=17 => {
+          entry = random_entry(edit rng, entries)
+          actions.push(if rng.below(2) == 0 { :add(entry) } else { :load(entry) })
+          entries.push(entry)
+        }
+        18 if rng.below(3) == 0 => actions.push(:switch_dictionary)
+        else => {}
+      }
+
+      actions.push(:press(chord))
+    }
+  }
+
+  compare(first_entries, depth, actions)
 }
