@@ -21,15 +21,15 @@ const kept_bytes = 32
 
 pub fn Pen.new() -> Pen { Pen {} }
 
-// Returns the pen as it is after writing a translation. Unless `may_respell` is set, it only adds
-// to the text.
-pub fn Pen.after(self, translation: [Piece], may_respell: Bool = true) -> Pen {
+// Returns the pen as it is after writing a translation. A suffix is attached as it stands if its
+// spelling change would reach into the first `final_size` bytes of the transcript.
+pub fn Pen.after(self, translation: [Piece], final_size: Size = 0) -> Pen {
   claim result.ending.at == @ending.at
 
   var pen = copy self
   for piece in translation {
     match piece {
-      :words(words) => pen.write_words(words, may_respell)
+      :words(words) => pen.write_words(words, final_size)
       :next_case(case) => pen.next_case = case
       :speaker(name) => pen.write_label(name)
     }
@@ -58,7 +58,7 @@ pub fn Pen.trimmed(self) -> Pen {
   Pen { ..self, ending: Ending { at: @ending.at + @ending.text.size - text.size, text } }
 }
 
-fn Pen.write_words(edit self, words: Words, may_respell: Bool) {
+fn Pen.write_words(edit self, words: Words, final_size: Size) {
   if needs_space(@joint, words) {
     add_space(edit @ending.text)
     @joins = Joins.new()
@@ -68,7 +68,7 @@ fn Pen.write_words(edit self, words: Words, may_respell: Bool) {
   (marks, rest) = unicode.split_prefix_where(words.text, char => not is_alphanumeric(char))
   text = marks + in_case(rest, @next_case)
   is_suffix = words.before == :attach and words.after != :attach
-  if is_suffix and may_respell { @respell(text) }
+  if is_suffix { @respell(text, final_size) }
   if @joint == :attach and words.before != :attach { @joins.mark() }
   @ending.text.add(text)
   @joins.grow(text.size)
@@ -91,8 +91,10 @@ fn needs_space(previous: Joint, words: Words) -> Bool {
   not is_joined and words.text.get(0) is some(first) and not first.is_space()
 }
 
-fn Pen.respell(edit self, suffix: Str) {
+fn Pen.respell(edit self, suffix: Str, final_size: Size) {
   change = spelling.change_before(@ending.text, suffix, @joins)
+  if @ending.at + @ending.text.size - change.erase < final_size { return }
+
   @ending.text.truncate(@ending.text.size - change.erase)
   @joins.shrink(change.erase)
   @ending.text.add(change.link)

@@ -198,6 +198,16 @@ test "a suffix is attached as it stands if its spelling change would reach final
   expect desk.write("-D") == "Denyed setted"
 }
 
+test "a longer entry keeps the spelling that's final, and changes what comes right after it" {
+  var desk = Desk.new()
+  desk.words.add("-D/SET/-G", `{^ed} set{^ing}`)
+  expect desk.write("TKPHAOEU") == "Deny"
+  desk.declare_all_final()
+  expect desk.write("-D SET") == "Denyed set"
+  desk.declare_all_final()
+  expect desk.write("-G") == "Denyed setting"
+}
+
 // Presses a stroke whose entry is this translation.
 fn Desk.press_for(edit self, translation: Str) -> Edit {
   @words.add("WORD", translation)
@@ -255,6 +265,16 @@ test "a silent e stays once it's final" {
   expect desk.spell("finance") == "Finance"
   desk.declare_all_final()
   expect desk.spell(`{^ial}`) == "Financeial"
+}
+
+test "final text stops only the spelling change that would reach it, and not an entry's others" {
+  (word, translation, text) =
+    each(("note", `{^ify}{^ed}`, "Noteified"), ("carry", `{^ed} plan{^ing}`, "Carryed planning"))
+  var desk = Desk.new()
+  _ = desk.spell(word)
+  desk.declare_all_final()
+  _ = desk.press_for(translation)
+  expect desk.translator.text() == text
 }
 
 test "a word after a prefix doubles its last consonant as it would by itself" {

@@ -85,7 +85,7 @@ fn longest_match(
       and starts[first] is some(pen)
       and dictionary.get(strokes[first..]) is some(translation)
       and (written == pen.after(translation)
-        or written == pen.after(translation, may_respell: false))
+        or written == pen.after(translation, transcript.final_size))
       and transcript.allows(written.ending)
   }
 
@@ -99,11 +99,13 @@ fn longest_match(
   for first, start in starts {
     pen = start else continue
     translation = dictionary.get(strokes[first..]) else continue
+
+    // The usual spelling may repeat a change that the final text already has.
     respelled = pen.after(translation)
     if transcript.allows(respelled.ending) { return (first, respelled) }
 
     // A misspelled suffix is better than none.
-    plain = pen.after(translation, may_respell: false)
+    plain = pen.after(translation, transcript.final_size)
     if transcript.allows(plain.ending) { return (first, plain) }
   }
 

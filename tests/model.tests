@@ -26,13 +26,15 @@ table Meaning | notation: Str {
 
 type Outline = List<Chord> where 1 <= it.size <= 8
 type Depth = Int where 0 <= it <= 6
-data Entry { outline: Outline, meaning: Meaning }
+type Meanings = List<Meaning> where it.size <= 4
+data Entry { outline: Outline, meanings: Meanings }
 
 fn Entry.raw_outline(self) -> Text { @outline.map(chord => chord.raw).join("/") }
+fn Entry.notation(self) -> Text { @meanings.map(meaning => meaning.notation).join(" ") }
 
 fn dictionary_of(entries: [Entry]) -> Dictionary {
   var dictionary = Dictionary.new()
-  for entry in entries { dictionary.add(entry.raw_outline(), entry.meaning.notation) }
+  for entry in entries { dictionary.add(entry.raw_outline(), entry.notation()) }
   dictionary
 }
 
@@ -63,11 +65,12 @@ fn Page.add_word(edit self, word: Str) {
   @word_start = @text.size - word.size
 }
 
-fn Page.write(edit self, meaning: Meaning, may_respell: Bool = true) {
+fn Page.write(edit self, meaning: Meaning, final_size: Size = 0) {
   match meaning {
     :deny | :plat | :cafe | :long => @add_word(meaning.notation)
     :past => {
-      if may_respell and not @is_capital { @text = before_ed(@text, @word_start) }
+      stem = before_ed(@text, @word_start)
+      if not @is_capital and stem.common_prefix(@text).size >= final_size { @text = stem }
       @add("ed", true)
     }
     :prefix => {
@@ -106,7 +109,7 @@ fn plain_translation(entries: [Entry], chords: [Chord]) -> Text {
   while not rest.is_empty() {
     matching = entries.filter(entry => rest.starts_with(entry.outline))
     if matching.sorted_by(entry => entry.outline.size).last() is some(longest) {
-      page.write(longest.meaning)
+      for meaning in longest.meanings { page.write(meaning) }
       rest = rest[longest.outline.size..]
     } else {
       page.add(rest[0].raw, false)
@@ -183,14 +186,15 @@ test "final text never changes, and only it stands in the way of an undo" (
   }
 }
 
-// Some strokes as the plain version has read them. One that has no meaning is raw.
-data Reading { chords: List<Chord>, meaning: Meaning?, may_respell: Bool = true }
+// Some strokes as the plain version has read them. A raw stroke's meanings are none, and no
+// spelling change was made in the first `final_size` bytes of the text.
+data Reading { chords: List<Chord>, meanings: Meanings?, final_size: Size = 0 }
 
 fn text_of(readings: [Reading]) -> Text {
   var page = Page {}
   for reading in readings {
-    if reading.meaning is some(meaning) {
-      page.write(meaning, reading.may_respell)
+    if reading.meanings is some(meanings) {
+      for meaning in meanings { page.write(meaning, reading.final_size) }
     } else {
       page.add(reading.chords[0].raw, false)
     }
@@ -218,13 +222,13 @@ fn PlainHearing.readings_after(self, chord: Chord) -> List<Reading> {
     chords = readings[kept..].flat_map(reading => reading.chords) + [chord]
     if chords.size - 1 > @now.reach { continue }
     entry = @entries.last_where(entry => entry.outline == chords) else continue
-    for may_respell in [true, false] {
-      revised = readings[..kept] + [Reading { chords, meaning: entry.meaning, may_respell }]
+    for final_size in [0, @final.size] {
+      revised = readings[..kept] + [Reading { chords, meanings: entry.meanings, final_size }]
       if text_of(revised).starts_with(@final) { return revised }
     }
   }
 
-  readings + [Reading { chords: [chord], meaning: none }]
+  readings + [Reading { chords: [chord], meanings: none }]
 }
 
 fn PlainHearing.press(edit self, chord: Chord) {
@@ -270,11 +274,11 @@ fn compare(entries: [Entry], depth: Depth, actions: [Action]) {
         if text.size > plain.final.size { plain.final = text }
       }
       :add(entry) => {
-        dictionary.add(entry.raw_outline(), entry.meaning.notation)
+        dictionary.add(entry.raw_outline(), entry.notation())
         plain.entries.push(entry)
       }
       :load(entry) => {
-        dictionary.load("\{\"{entry.raw_outline()}\": \"{entry.meaning.notation}\"\}")
+        dictionary.load("\{\"{entry.raw_outline()}\": \"{entry.notation()}\"\}")
         plain.entries.push(entry)
       }
       :switch_dictionary => {
@@ -298,10 +302,24 @@ test "the text is the plain version's, as it becomes final and the dictionary ch
 
 // Half of the entries continue an earlier one, so that long ones revise shorter ones.
 fn random_entry(edit rng: random.Rng, entries: [Entry]) -> Entry {
-  var outline = List<Chord>()
-  if rng.below(2) == 0 and rng.choice(entries) is some(earlier) { outline = earlier.outline }
+  var outline = List<Chord>(), meanings = List<Meaning>()
+  if rng.below(2) == 0 and rng.choice(entries) is some(earlier) {
+    outline = earlier.outline
+    if rng.below(2) == 0 { meanings = earlier.meanings }
+  }
+
   for _ in 0..=rng.below(3) { outline.push(rng.choice(Chord.all) else never) }
-  Entry { outline: outline.first_items(8), meaning: rng.choice(Meaning.all) else never }
+
+  // Spelling changes meet final text in the most ways, so half of the entries have little else.
+  choices: List<Meaning> = if rng.below(2) == 0 {
+    [:deny, :plat, :past, :past]
+  } else {
+    Meaning.all
+  }
+
+  for _ in 0..rng.below(4) { meanings.push(rng.choice(choices) else never) }
+
+  Entry { outline: outline.first_items(8), meanings: meanings.first_items(4) }
 }
 
 // Strokes that are drawn one by one seldom complete a long entry. So this reporter writes whole
@@ -318,7 +336,8 @@ test "the text is the plain version's, however a long entry is interrupted" (
     outline = copy (rng.choice(entries) else never).outline
     for chord in outline {
       match rng.below(40) {
-        0..=7 => actions.push(:declare_final(rng.below(13)))
+        0..=4 => actions.push(:declare_final(0))
+        5..=7 => actions.push(:declare_final(rng.below(13)))
         8..=10 => actions.append([:press(rng.choice(Chord.all) else never), :undo])
         11..=12 => for _ in 0..=rng.below(7) { actions.push(:undo) }
         13..=17 => {
