@@ -4,6 +4,9 @@ pub module
 // A panic would abort the transcript program in the middle of a hearing.
 must not panic
 
+// README.md calls the claims proved, so none may be left to tests.
+must be proved
+
 import ./dictionary
 import ./notation
 import ./stroke { Stroke }
@@ -36,12 +39,15 @@ pub type Translator {
   claim @history.size <= @undo_depth
   claim @window.belongs_to(@transcript.text)
   claim every index in 0..@history.size { @history[index].leads_back(@version(index + 1)) }
-  claim every pub method { @undo_depth == old @undo_depth }
-  // Final text stays final, and stays as it is.
-  claim every pub method {
-    @final_size() >= old @final_size()
-      and @text().bytes[..old @final_size()] == (old @text()).bytes[..old @final_size()]
-  }
+
+// Says that final text is still final and just as it was, and that the undo depth is the same. Each
+// export that changes a translator claims this itself, since the C header lists an
+// `every pub method` claim as not proved, even when it is. test/header.sh checks that none forgets.
+spec fn Translator.keeps_final_text_and_depth(self, earlier: Translator) -> Bool {
+  @final_size() >= earlier.final_size()
+    and earlier.text().bytes[..earlier.final_size()].is_prefix_of(@text())
+    and @undo_depth == earlier.undo_depth
+}
 
 // How things stood just before a stroke.
 data Checkpoint { ending: Ending, window: Window, whole_text: ProofOnly<Text> }
@@ -85,6 +91,7 @@ export fn Translator.final_size(self) -> Size { @transcript.final_size }
 // Declares the first `size` bytes of the transcript final, so that no later edit erases any of
 // them. What's final already stays so.
 export fn Translator.declare_final(edit self, size: Int) fails BadPosition {
+  claim @keeps_final_text_and_depth(old self)
   claim succeeds == @text().is_boundary(size)
   claim @final_size() == if succeeds { max(old @final_size(), size) } else { old @final_size() }
   claim @text() == old @text() and identical(@history, old @history)
@@ -96,6 +103,8 @@ export fn Translator.declare_final(edit self, size: Int) fails BadPosition {
 // Takes the reporter's next stroke, and returns the edit to make to the display. The star by itself
 // undoes the previous stroke. The dictionary may change between strokes.
 export fn Translator.push(edit self, dictionary: Dictionary, keys: u32) -> Edit fails Refusal {
+  claim @keeps_final_text_and_depth(old self)
+
   // The edit does to the display what was done to the transcript, and stays out of final text.
   claim if succeeds { result.turns(old @text(), @text(), kept: @final_size()) }
   claim if fails { identical(self, old self) }
