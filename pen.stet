@@ -50,6 +50,12 @@ pub fn Pen.after_raw(self, raw: Str) -> Pen {
   Pen { ending, joint: :space, next_case: :as_written }
 }
 
+// Says that this is the other pen, with just the end of its text.
+pub spec fn Pen.carries_on(self, other: Pen) -> Bool {
+  @ending.text == other.ending.text.last_bytes(kept_bytes)
+    and self == Pen { ..other, ending: @ending }
+}
+
 // Returns the same pen without the text that's too far back to matter.
 pub fn Pen.trimmed(self) -> Pen {
   proved require @ending.at <= 1 << 48  // No text is longer.

@@ -118,6 +118,23 @@ export fn Translator.push(edit self, dictionary: Dictionary, keys: u32) -> Edit 
       }
   }
 
+  // The longest entry wins, of those that the stroke completes and that leave final text alone. Its
+  // translation takes the place of all that its earlier strokes wrote.
+  claim if Stroke.of(keys) is some(pressed) and keys != stroke.undo {
+    every back in 0..=(old @window).reach() {
+      if (old @window).completed(back, pressed, dictionary, old @transcript) is some(pen)
+          and (old @window).completes_none_beyond(back, pressed, dictionary, old @transcript) {
+        @text().bytes == pen.ending.applied_to(old @text())
+          and @window.follows(old @window, back, pen)
+      }
+    }
+  }
+
+  // Enough of the latest strokes stay in reach for the dictionary's longest entry.
+  claim if Stroke.of(keys) is some(pressed) and keys != stroke.undo {
+    @window.strokes == (old @window.strokes + [pressed]).last_items(max(dictionary.longest - 1, 0))
+  }
+
   // A stroke that ends no entry is added in raw form, and erases nothing.
   claim if Stroke.of(keys) is some(pressed)
       and keys != stroke.undo

@@ -45,10 +45,14 @@ fn Transcript.open_part(self, ending: Ending) -> Str? {
   ending.text.strip_prefix(@text[ending.at..@final_size])
 }
 
+pub spec fn Transcript.keeps_final_text(self, ending: Ending) -> Bool {
+  @text.bytes[..@final_size].is_prefix_of(ending.applied_to(@text))
+}
+
 // Returns true if the text can be given this ending with no change to what's final.
 pub fn Transcript.allows(self, ending: Ending) -> Bool {
   require @text.is_boundary(ending.at)
-  claim result == @text.bytes[..@final_size].is_prefix_of(ending.applied_to(@text))
+  claim result == @keeps_final_text(ending)
 
   @open_part(ending) is not none
 }

@@ -11,10 +11,10 @@ import ./transcript { Ending, Transcript }
 
 // The last few strokes, which a later one could still make into a longer entry.
 pub type Window {
-  strokes: List<Stroke> = [],
+  pub readonly strokes: List<Stroke> = [],
   // For each stroke that began a translation, the pen as it was just before.
   starts: List<Pen?> = [],
-  pen: Pen = Pen.new(),
+  pub readonly pen: Pen = Pen.new(),
 } where starts.size == strokes.size
 
 // Says that the pen is at the end of this text, and the earlier pens are at places in it, in order.
@@ -34,6 +34,64 @@ spec fn are_in_order(starts: [Pen?], text: [u8]) -> Bool {
   }
 }
 
+// The pen once it has written the outline's entry from `start`. It's none if no translation began
+// there, if there's no such entry, or if the entry would change final text.
+spec fn written(
+  start: Pen?,
+  outline: [Stroke],
+  dictionary: Dictionary,
+  transcript: Transcript,
+) -> Pen? {
+  pen = try start
+  translation = try dictionary.get(outline)
+  usual = pen.after(translation)
+  if transcript.keeps_final_text(usual.ending) { return usual }
+
+  attached = pen.after(translation, transcript.final_size)
+  if transcript.keeps_final_text(attached.ending) { attached } else { none }
+}
+
+// How many of the latest strokes an entry can still take in.
+pub spec fn Window.reach(self) -> Int { @strokes.size }
+
+// The pen as it was before the last `back` strokes, if a translation began there.
+pub spec fn Window.pen_before(self, back: Int) -> Pen? {
+  if back == 0 { @pen } else if 0 < back <= @reach() { @starts[@reach() - back] } else { none }
+}
+
+// The pen once it has written the entry for the last `back` strokes and this one, if it can.
+pub spec fn Window.completed(
+  self,
+  back: Int,
+  stroke: Stroke,
+  dictionary: Dictionary,
+  transcript: Transcript,
+) -> Pen? {
+  if not 0 <= back <= @reach() { return none }
+  written(@pen_before(back), @strokes[@reach() - back..] + [stroke], dictionary, transcript)
+}
+
+// Says that the stroke completes no entry that takes in more than `back` earlier strokes.
+pub spec fn Window.completes_none_beyond(
+  self,
+  back: Int,
+  stroke: Stroke,
+  dictionary: Dictionary,
+  transcript: Transcript,
+) -> Bool {
+  every further in back + 1..=@reach() {
+    @completed(further, stroke, dictionary, transcript) is none
+  }
+}
+
+// Says that this is the earlier window, once `pen` has written the last `back` of its strokes and a
+// new one as a single translation. All of the translations before that one begin where they did.
+pub spec fn Window.follows(self, earlier: Window, back: Int, pen: Pen) -> Bool {
+  @pen.carries_on(pen) and every count in 1..=@reach() {
+    @pen_before(count) == if count <= back { none } else { earlier.pen_before(count - 1) }
+  }
+}
+
 pub fn Window.new() -> Window { Window {} }
 
 // Returns the window after one more stroke, and how the transcript should then end.
@@ -50,8 +108,26 @@ pub fn Window.after(
   // The window keeps the latest strokes, and enough of them for the longest entry.
   claim result.0.strokes == (@strokes + [stroke]).last_items(max(dictionary.longest - 1, 0))
 
+  // The longest entry that the stroke completes is written, or else the stroke's raw form.
+  claim every back in 0..=@reach() {
+    if @completed(back, stroke, dictionary, transcript) is some(pen)
+        and @completes_none_beyond(back, stroke, dictionary, transcript) {
+      result.1 == pen.ending and result.0.follows(self, back, pen)
+    }
+  }
+
+  claim if @completes_none_beyond(-1, stroke, dictionary, transcript) {
+    pen = @pen.after_raw(raw_form(stroke))
+    result.1 == pen.ending and result.0.follows(self, 0, pen)
+  }
+
   strokes = @strokes + [stroke]
   starts = @starts + [some(@pen)]
+  prove every back in 0..=@reach() {
+    @completed(back, stroke, dictionary, transcript)
+      == written(starts[@reach() - back], strokes[@reach() - back..], dictionary, transcript)
+  }
+
   found = longest_match(strokes, starts, dictionary, transcript)
   (first, pen) = (found else (@strokes.size, @pen.after_raw(raw_form(stroke))))
 
@@ -79,21 +155,12 @@ fn longest_match(
   require starts.size == strokes.size
   proved require are_in_order(starts, transcript.text)
 
-  // What's found is an entry for those strokes, written where the first of them began.
-  claim if result is some((first, written)) {
-    first < strokes.size
-      and starts[first] is some(pen)
-      and dictionary.get(strokes[first..]) is some(translation)
-      and (written == pen.after(translation)
-        or written == pen.after(translation, transcript.final_size))
-      and transcript.allows(written.ending)
+  claim if result is some((first, pen)) {
+    first < strokes.size and written(starts[first], strokes[first..], dictionary, transcript) == pen
   }
 
-  // Any longer entry would have changed final text.
   claim every longer in 0..(result?.0 else strokes.size) {
-    if starts[longer] is some(pen) and dictionary.get(strokes[longer..]) is some(translation) {
-      not transcript.allows(pen.after(translation).ending)
-    }
+    written(starts[longer], strokes[longer..], dictionary, transcript) is none
   }
 
   for first, start in starts {
