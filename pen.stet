@@ -25,6 +25,7 @@ pub fn Pen.new() -> Pen { Pen {} }
 // spelling change would reach into the first `final_size` bytes of the transcript.
 pub fn Pen.after(self, translation: [Piece], final_size: Size = 0) -> Pen {
   claim result.ending.at == @ending.at
+  claim if result.ending.text.is_empty() { @ending.text.is_empty() }
 
   var pen = copy self
   for piece in translation {
@@ -42,12 +43,17 @@ pub fn Pen.after(self, translation: [Piece], final_size: Size = 0) -> Pen {
 // and keeps its capitals, so that it can be read back.
 pub fn Pen.after_raw(self, raw: Str) -> Pen {
   claim result.ending.at == @ending.at
-  claim result.ending.text == @ending.text + raw or result.ending.text == @ending.text + " " + raw
+  claim result.ending.text.bytes == with_word(@ending.text, raw)
 
   var ending = @ending
   add_space(edit ending.text)
   ending.text.add(raw)
   Pen { ending, joint: :space, next_case: :as_written }
+}
+
+// The text and then the word, with a space between unless the text is empty or ends in white space.
+pub spec fn with_word(text: [u8], word: [u8]) -> [u8] {
+  if text.last() is some(last) and not last.is_space() { text + [' '] + word } else { text + word }
 }
 
 // Says that this is the other pen, with just the end of its text.
@@ -59,9 +65,30 @@ pub spec fn Pen.carries_on(self, other: Pen) -> Bool {
 // Returns the same pen without the text that's too far back to matter.
 pub fn Pen.trimmed(self) -> Pen {
   proved require @ending.at <= 1 << 48  // No text is longer.
+  claim result.carries_on(self)
+  claim if result.ending.text.is_empty() { @ending.text.is_empty() }
 
+  proof boundary_is_near(@ending.text, @ending.text.size - kept_bytes)
   text = @ending.text.last_bytes(kept_bytes)
   Pen { ..self, ending: Ending { at: @ending.at + @ending.text.size - text.size, text } }
+}
+
+// No character has more than four bytes, so one begins or the text ends soon after any place.
+proof fn boundary_is_near(text: [u8], at: Int) {
+  require is_utf8(text)
+  decreases text.size
+  claim if 0 <= at <= text.size {
+    text.is_boundary(at)
+      or text.is_boundary(at + 1)
+      or text.is_boundary(at + 2)
+      or text.is_boundary(at + 3)
+  }
+
+  if text.size > 0 {
+    utf8_rest(text)
+    width = utf8_width(text[0])
+    boundary_is_near(text[width..], at - width)
+  }
 }
 
 fn Pen.write_words(edit self, words: Words, final_size: Size) {

@@ -40,6 +40,7 @@ fn word_set(words: Str) -> Set<Text> { Set.of(words.words().map(word => copy wor
 // erases lowercase letters, which keeps abbreviations and raw strokes whole.
 pub fn change_before(text: Str, suffix: Str, joins: Joins = Joins.new()) -> Change {
   claim result.erase <= min(2, text.size)
+  claim if suffix.is_empty() { result.erase == 0 }
   claim every at in text.size - result.erase..text.size { text[at] is 'a'..='z' }
 
   (_, written) = unicode.split_suffix_where(text, unicode.is_letter)

@@ -9,6 +9,7 @@ must be proved
 
 import ./dictionary
 import ./notation
+import ./pen { with_word }
 import ./stroke { Stroke }
 import ./transcript { Ending, Transcript }
 import ./window { Window }
@@ -107,6 +108,7 @@ export fn Translator.push(edit self, dictionary: Dictionary, keys: u32) -> Edit 
 
   // The edit does to the display what was done to the transcript, and stays out of final text.
   claim if succeeds { result.turns(old @text(), @text(), kept: @final_size()) }
+  claim if succeeds { result.is_smallest(old @text()) }
   claim if fails { identical(self, old self) }
 
   // Any other stroke is taken, and the history remembers the text from before it.
@@ -122,12 +124,23 @@ export fn Translator.push(edit self, dictionary: Dictionary, keys: u32) -> Edit 
   // translation takes the place of all that its earlier strokes wrote.
   claim if Stroke.of(keys) is some(pressed) and keys != stroke.undo {
     every back in 0..=(old @window).reach() {
-      if (old @window).completed(back, pressed, dictionary, old @transcript) is some(pen)
+      if (old @window).completed(back, pressed, dictionary, old @transcript) is some(written)
           and (old @window).completes_none_beyond(back, pressed, dictionary, old @transcript) {
-        @text().bytes == pen.ending.applied_to(old @text())
-          and @window.follows(old @window, back, pen)
+        @text().bytes == written.ending.applied_to(old @text())
+          and @window.follows(old @window, back, written)
       }
     }
+  }
+
+  // If there's no such entry, the stroke is added in raw form as a word by itself, and erases
+  // nothing.
+  claim if Stroke.of(keys) is some(pressed)
+      and keys != stroke.undo
+      and (dictionary.ends_no_entry(pressed)
+        or (old @window).completes_none_beyond(-1, pressed, dictionary, old @transcript)) {
+    raw = stroke.raw_form(pressed)
+    @text().bytes == with_word(old @text(), raw)
+      and @window.follows(old @window, 0, (old @window.pen).after_raw(raw))
   }
 
   // Enough of the latest strokes stay in reach for the dictionary's longest entry.
@@ -135,15 +148,8 @@ export fn Translator.push(edit self, dictionary: Dictionary, keys: u32) -> Edit 
     @window.strokes == (old @window.strokes + [pressed]).last_items(max(dictionary.longest - 1, 0))
   }
 
-  // A stroke that ends no entry is added in raw form, and erases nothing.
-  claim if Stroke.of(keys) is some(pressed)
-      and keys != stroke.undo
-      and dictionary.ends_no_entry(pressed) {
-    @text() == old @text() + stroke.raw_form(pressed)
-      or @text() == old @text() + " " + stroke.raw_form(pressed)
-  }
-
-  // An undo restores exactly that text, unless the history is empty or final text would change.
+  // An undo restores exactly the earlier text, unless the history is empty or final text would
+  // change.
   claim if keys == stroke.undo {
     succeeds
       == ((old self).history_size() > 0

@@ -67,6 +67,12 @@ test "an unknown stroke appears in raw form, until it turns out to begin an entr
   expect translated("-T KA TPAEU") == "The café"
 }
 
+test "a stroke that ends an entry is raw unless the rest of the entry comes just before it" {
+  expect translated("TPAEU") == "TPAEU"
+  expect translated("-T KA SET TPAEU") == "The KA set TPAEU"
+  expect translated("-T AOUS PERPLT") == "The use PERPLT"
+}
+
 test "an entry that's added during the hearing applies from the next stroke" {
   var desk = Desk.new()
   expect desk.write("-T HROT HROT") == "The HROT HROT"

@@ -14,6 +14,14 @@ pub spec fn Edit.turns(self, before: [u8], after: [u8], kept: Int) -> Bool {
   0 <= kept <= start and before.is_boundary(start) and after == before[..start] + @insert.bytes
 }
 
+// Says that the edit doesn't erase a character of `before` only to insert it again.
+pub spec fn Edit.is_smallest(self, before: [u8]) -> Bool {
+  erased = before.last_items(@erase)
+  every size in 1..=min(erased.size, @insert.size) {
+    if @insert.is_boundary(size) { erased[..size] != @insert.bytes[..size] }
+  }
+}
+
 // Another version of the transcript, which has the same first `at` bytes, and then `text`.
 pub data Ending { at: Size = 0, text: Text = "" }
 
@@ -62,6 +70,7 @@ pub fn Transcript.revise(edit self, ending: Ending) -> Edit {
   require @text.is_boundary(ending.at), @allows(ending)
   claim @text.bytes == ending.applied_to(old @text)
   claim result.turns(old @text, @text, kept: @final_size)
+  claim result.is_smallest(old @text)
   claim @final_size == old @final_size
 
   wanted = @open_part(ending) else never

@@ -27,7 +27,8 @@ pub spec fn Window.belongs_to(self, text: [u8]) -> Bool {
 spec fn are_in_order(starts: [Pen?], text: [u8]) -> Bool {
   every i in 0..starts.size {
     if starts[i] is some(pen) {
-      text.is_boundary(pen.ending.at) and every j in 0..i {
+      has_last_character = pen.ending.at == 0 or not pen.ending.text.is_empty()
+      text.is_boundary(pen.ending.at) and has_last_character and every j in 0..i {
         if starts[j] is some(earlier) { earlier.ending.at <= pen.ending.at }
       }
     }
@@ -130,6 +131,7 @@ pub fn Window.after(
 
   found = longest_match(strokes, starts, dictionary, transcript)
   (first, pen) = (found else (@strokes.size, @pen.after_raw(raw_form(stroke))))
+  prove pen.ending.at == 0 or not pen.ending.text.is_empty()
 
   // The next stroke is the last of any entry that it completes, so it needs one fewer than that.
   dropped = (strokes.size + 1 - dictionary.longest).clamp(0, strokes.size)
