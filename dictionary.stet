@@ -33,6 +33,8 @@ export fn Dictionary.entry_count(self) -> Size { @entries.size }
 // refused entry changes nothing.
 export fn Dictionary.add(edit self, outline: [u8], translation: [u8]) fails BadEntry {
   claim if fails { identical(self, old self) }
+  claim succeeds == (parse_entry(outline, translation) succeeds)
+  claim if parse_entry(outline, translation) returns entry { @has_added([entry], old self) }
 
   @put(parse_entry(outline, translation))
 }
@@ -41,18 +43,24 @@ export fn Dictionary.add(edit self, outline: [u8], translation: [u8]) fails BadE
 // replaces an earlier one, so load a general dictionary first, and the hearing's own last.
 export fn Dictionary.load(edit self, file: [u8]) fails BadFile {
   claim if fails { identical(self, old self) }
+  claim succeeds == (parse_file(file) returns parsed and parsed.1.is_empty())
+  claim if succeeds { @has_added(parse_file(file).0, old self) }
 
   (entries, refused) = parse_file(file)
   if refused.first() is some(first) { fail :refused(first) }
-  for entry in take entries { @put(entry) }
+  @put_all(entries)
 }
 
 // Does the same as `load`, but leaves out the entries that are refused, and returns them.
 export fn Dictionary.load_lossy(edit self, file: [u8]) -> List<RefusedEntry> fails BadFile {
   claim if fails { identical(self, old self) }
+  claim succeeds == (parse_file(file) succeeds)
+  claim if succeeds {
+    @has_added(parse_file(file).0, old self) and result == parse_file(file).1
+  }
 
   (entries, refused) = parse_file(file)
-  for entry in take entries { @put(entry) }
+  @put_all(entries)
   refused
 }
 
@@ -60,6 +68,30 @@ internal fn Dictionary.get(self, outline: [Stroke]) -> read List<Piece>? { @entr
 
 pub spec fn Dictionary.ends_no_entry(self, keys: u32) -> Bool {
   every outline, _ in @entries { outline.last() != keys }
+}
+
+// Says that this is the earlier dictionary with the entries added. Each outline has the last
+// translation that they give it, or else the one that it had.
+spec fn Dictionary.has_added(self, entries: [Entry], earlier: Dictionary) -> Bool {
+  every outline: List<Stroke> {
+    @get(outline) == (last_translation(entries, outline) else earlier.get(outline))
+  }
+}
+
+spec fn last_translation(entries: [Entry], outline: [Stroke]) -> List<Piece>? {
+  last = try entries.last()
+  if last.outline == outline { return last.translation }
+  last_translation(entries[..entries.size - 1], outline)
+}
+
+fn Dictionary.put_all(edit self, take entries: List<Entry>) {
+  claim @has_added(entries, old self)
+
+  for done, entry in take entries {
+    invariant @has_added((old entries)[..done], old self)
+
+    @put(entry)
+  }
 }
 
 fn Dictionary.put(edit self, take entry: Entry) {
