@@ -26,9 +26,12 @@ pub fn Pen.new() -> Pen { Pen {} }
 pub fn Pen.after(self, translation: [Piece], final_size: Size = 0) -> Pen {
   claim result.ending.at == @ending.at
   claim if result.ending.text.is_empty() { @ending.text.is_empty() }
+  claim result.spares(self, final_size)
 
   var pen = copy self
   for piece in translation {
+    invariant pen.spares(self, final_size)
+
     match piece {
       :words(words) => pen.write_words(words, final_size)
       :next_case(case) => pen.next_case = case
@@ -37,6 +40,14 @@ pub fn Pen.after(self, translation: [Piece], final_size: Size = 0) -> Pen {
   }
 
   pen
+}
+
+// Says that the earlier pen's text is still there, apart from lowercase letters that aren't final.
+// A raw stroke has none of those, so it stays whole.
+pub spec fn Pen.spares(self, earlier: Pen, final_size: Size) -> Bool {
+  every at, byte in earlier.ending.text.bytes {
+    if byte is not 'a'..='z' or earlier.ending.at + at < final_size { @ending.text.get(at) == byte }
+  }
 }
 
 // Returns the pen as it is after writing an unknown stroke. That's never joined to the word before,

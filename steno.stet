@@ -143,6 +143,13 @@ export fn Translator.push(edit self, dictionary: Dictionary, keys: u32) -> Edit 
       and @window.follows(old @window, 0, (old @window.pen).after_raw(raw))
   }
 
+  // That never happens to a stroke that has an entry of its own, whatever text is final.
+  claim if Stroke.of(keys) is some(pressed)
+      and keys != stroke.undo
+      and dictionary.get([pressed]) is not none {
+    not (old @window).completes_none_beyond(-1, pressed, dictionary, old @transcript)
+  }
+
   // Enough of the latest strokes stay in reach for the dictionary's longest entry.
   claim if Stroke.of(keys) is some(pressed) and keys != stroke.undo {
     @window.strokes == (old @window.strokes + [pressed]).last_items(max(dictionary.longest - 1, 0))

@@ -64,6 +64,9 @@ pub fn parse(raw: [u8]) -> Stroke? {
 
 // Returns the stroke's raw form, which `parse` reads back.
 pub fn raw_form(stroke: Stroke) -> Text {
+  claim not result.is_empty()
+  claim every byte in result.bytes { byte is 'A'..='Z' | '0'..='9' | '#' | '*' | '-' }
+
   has_digits =
     Key.number_bar.is_in(stroke) and Key.all.any(key => key.is_in(stroke) and key.digit is not none)
 

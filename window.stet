@@ -122,6 +122,10 @@ pub fn Window.after(
     result.1 == pen.ending and result.0.follows(self, 0, pen)
   }
 
+  claim if dictionary.get([stroke]) is not none {
+    not @completes_none_beyond(-1, stroke, dictionary, transcript)
+  }
+
   strokes = @strokes + [stroke]
   starts = @starts + [some(@pen)]
   prove every back in 0..=@reach() {
@@ -130,6 +134,7 @@ pub fn Window.after(
   }
 
   found = longest_match(strokes, starts, dictionary, transcript)
+  prove strokes[@strokes.size..] == [stroke]
   (first, pen) = (found else (@strokes.size, @pen.after_raw(raw_form(stroke))))
   prove pen.ending.at == 0 or not pen.ending.text.is_empty()
 
@@ -165,6 +170,14 @@ fn longest_match(
     written(starts[longer], strokes[longer..], dictionary, transcript) is none
   }
 
+  // Final text can't rule out an entry that begins at the end of the text.
+  claim every first in 0..(result?.0 else strokes.size) {
+    if starts[first] is some(pen)
+        and transcript.text.bytes[pen.ending.at..] == pen.ending.text.bytes {
+      dictionary.get(strokes[first..]) is none
+    }
+  }
+
   for first, start in starts {
     pen = start else continue
     translation = dictionary.get(strokes[first..]) else continue
@@ -175,6 +188,13 @@ fn longest_match(
 
     // A misspelled suffix is better than none.
     plain = pen.after(translation, transcript.final_size)
+    prove if transcript.text.bytes[pen.ending.at..] == pen.ending.text.bytes {
+      transcript.keeps_final_text(plain.ending)
+    } by {
+      spec last = transcript.final_size - pen.ending.at - 1
+      prove if last >= 0 { plain.ending.text.get(last) == pen.ending.text[last] }
+    }
+
     if transcript.allows(plain.ending) { return (first, plain) }
   }
 
