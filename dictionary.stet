@@ -32,6 +32,7 @@ export fn Dictionary.entry_count(self) -> Size { @entries.size }
 // Adds an entry, such as "KAT/HROG" for "catalog", in place of any that has the same strokes. A
 // refused entry changes nothing.
 export fn Dictionary.add(edit self, outline: [u8], translation: [u8]) fails BadEntry {
+  claim terminates
   claim if fails { identical(self, old self) }
   claim succeeds == (parse_entry(outline, translation) succeeds)
   claim if parse_entry(outline, translation) returns entry { @has_added([entry], old self) }
@@ -42,6 +43,7 @@ export fn Dictionary.add(edit self, outline: [u8], translation: [u8]) fails BadE
 // Adds all the entries of a file in Plover's JSON format, or fails and adds none. A later entry
 // replaces an earlier one, so load a general dictionary first, and the hearing's own last.
 export fn Dictionary.load(edit self, file: [u8]) fails BadFile {
+  claim terminates
   claim if fails { identical(self, old self) }
   claim succeeds == (parse_file(file) returns parsed and parsed.1.is_empty())
   claim if succeeds { @has_added(parse_file(file).0, old self) }
@@ -53,6 +55,7 @@ export fn Dictionary.load(edit self, file: [u8]) fails BadFile {
 
 // Does the same as `load`, but leaves out the entries that are refused, and returns them.
 export fn Dictionary.load_lossy(edit self, file: [u8]) -> List<RefusedEntry> fails BadFile {
+  claim terminates
   claim if fails { identical(self, old self) }
   claim succeeds == (parse_file(file) succeeds)
   claim if succeeds {

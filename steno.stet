@@ -104,6 +104,7 @@ export fn Translator.declare_final(edit self, size: Int) fails BadPosition {
 // Takes the reporter's next stroke, and returns the edit to make to the display. The star by itself
 // undoes the previous stroke. The dictionary may change between strokes.
 export fn Translator.push(edit self, dictionary: Dictionary, keys: u32) -> Edit fails Refusal {
+  claim terminates
   claim @keeps_final_text_and_depth(old self)
 
   // The edit does to the display what was done to the transcript, and stays out of final text.
