@@ -72,9 +72,11 @@ pub spec fn Translator.history_size(self) -> Int { @history.size }
 pub spec fn Translator.text_before(self, strokes: Int) -> [u8] { @version(@history.size - strokes) }
 
 // The window as it was then. Besides the text, it's all that a later stroke is translated from.
-spec fn Translator.window_before(self, strokes: Int) -> Window {
+internal spec fn Translator.window_before(self, strokes: Int) -> Window {
   if 1 <= strokes <= @history.size { @history[@history.size - strokes].window } else { @window }
 }
+
+internal spec fn Translator.whole_transcript(self) -> Transcript { @transcript }
 
 // Begins an empty transcript, which remembers the last `undo_depth` strokes for undoing.
 export fn Translator.new(undo_depth: u32) -> Translator {
