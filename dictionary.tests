@@ -10,7 +10,7 @@ test "an entry is found by its keys, however they were spelled, and the last one
 test "a refused entry changes nothing" {
   var dictionary = Dictionary.new()
   expect dictionary.add(each("", "KAT/", "/KAT", "KAT/cat"), "cat") fails :bad_stroke
-  expect dictionary.add(each("*", "KAT/*"), "cat") fails :has_undo_stroke
+  expect dictionary.add(each("*", "KAT/*", "*/KAT"), "cat") fails :has_undo_stroke
   expect dictionary.add("KAT", [0xff]) fails :not_utf8
   expect dictionary.entry_count() == 0 and dictionary.longest == 0
 }

@@ -20,7 +20,8 @@ test "commands that aren't supported are refused" {
 }
 
 test "an equals sign is ordinary text" {
-  expect parse_translation("=") == [:words(Words { text: "=" })]
+  text = each("=", "=5")
+  expect parse_translation(text) == [:words(Words { text })]
 }
 
 test "a speaker label needs a name" {

@@ -11,11 +11,20 @@ fn written(translations: Str) -> Text {
 test "a sentence begins with a capital" {
   expect written(`yes + {,} + sir + {.} + is it + {?} + élan`) == "Yes, sir. Is it? Élan"
   expect written(`etc + {.} + {,} + and`) == "Etc., and"
+
+  // This one character is two letters, and only the first gets the capital.
+  expect written("\u{1c6}") == "\u{1c5}"
+}
+
+test "each mark attaches, and only those that end a sentence ask for a capital" {
+  (ends, continues) = each((".", ","), ("?", ":"), ("!", ";"))
+  expect written("no + \{{ends}\} + yes + \{{continues}\} + so") == "No{ends} Yes{continues} so"
 }
 
 test "a capital can be asked for, or called off" {
   expect written(`on + {-|} + elm + Mr.{-|} + diaz`) == "On Elm Mr. Diaz"
   expect written(`{>} + Lot + {.} + {} + nine`) == "lot. nine"
+  expect written(`{>} + Élan`) == "élan"
 }
 
 test "a capital passes over quotation marks, but not over a number" {
@@ -30,6 +39,7 @@ test "prefixes and suffixes attach" {
 
 test "spelled letters and digits stick to each other, but not to words" {
   expect written(`zone + {&R} + 2 + 0 + lot + 7 + {>}{&B}`) == "Zone R20 lot 7b"
+  expect written(`12 + 3rd + 4`) == "12 3rd 4"
 }
 
 test "no space is added beside a line break" {
@@ -41,6 +51,11 @@ test "a raw stroke stands apart, in capitals" {
   expect pen.after_raw("STKPW").ending.text == "Re STKPW"
 }
 
+test "a spelled letter or a digit doesn't stick to a raw stroke, where it would read as a key" {
+  (raw, next, text) = each(("KAT", `{&S}`, "KAT S"), ("1", "2", "1 2"))
+  expect Pen.new().after_raw(raw).after(notation.parse_translation(next)).ending.text == text
+}
+
 test "a speaker label begins a line, and a sentence" {
   expect written(`{:speaker:THE CHAIR} + next + {:speaker:MS. McCOY} + thanks`)
     == "THE CHAIR: Next\nMS. McCOY: Thanks"
@@ -49,6 +64,7 @@ test "a speaker label begins a line, and a sentence" {
 test "a label isn't changed by what came before, and adds no blank line" {
   expect written(`{re^}{>} + {:speaker:Q} + {:speaker:A} + no`) == "Re\nQ:\nA: No"
   expect written("one + \n + \{:speaker:Q\}") == "One\nQ:"
+  expect written(`one + {^ ^} + {:speaker:Q}`) == "One \nQ:"
 }
 
 test "a suffix changes the spelling of the word before it" {
@@ -69,6 +85,7 @@ test "a word after a join doubles as it would by itself, however it was put toge
 test "a suffix isn't a word by itself, even after a prefix" {
   expect written(`{un^} + flat + {^en} + {^ed}`) == "Unflattened"
   expect written(`{dark^} + {^en} + {^ed}`) == "Darkened"
+  expect written(`{re^} + up + {^er} + {^ish}`) == "Reupperish"
   expect written(`{histor^} + y + {^ic} + {^al}`) == "Historical"
 }
 

@@ -13,6 +13,7 @@ test "plurals" {
   expect_spellings("""
     lot+s=lots porch+s=porches business+s=businesses annex+s=annexes bush+s=bushes
     property+s=properties alley+s=alleys stomach+s=stomachs fence+s=fences city+es=cities
+    waltz+s=waltzes
     """)
 }
 
@@ -30,6 +31,7 @@ test "a last y" {
   expect_spellings("""
     deny+ed=denied deny+al=denial vary+ance=variance apply+ing=applying survey+or=surveyor
     easy+ly=easily busy+er=busier dry+ness=dryness summary+ize=summarize lobby+ist=lobbyist
+    shy+ly=shyly
     """)
 }
 
@@ -39,7 +41,8 @@ test "a doubled consonant" {
     yap+ing=yapping permit+ed=permitted resubmit+al=resubmittal abut+ers=abutters
     refer+al=referral refer+ence=reference occur+ence=occurrence limit+ed=limited open+ing=opening
     offer+ed=offered need+ed=needed park+ing=parking fix+ed=fixed show+ing=showing
-    ship+ment=shipment travel+ed=traveled traffic+ed=trafficked
+    ship+ment=shipment travel+ed=traveled traffic+ed=trafficked traffic+er=trafficker
+    picnic+ing=picnicking panic+y=panicky uncommit+ed=uncommitted ah+ed=ahed
     """)
 }
 

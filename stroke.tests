@@ -32,3 +32,10 @@ test "what isn't a stroke is refused" {
 test "the keys can be read back from the raw form" (stroke: Stroke) {
   expect parse(raw_form(stroke)) == stroke
 }
+
+test "each key is written with its own letter, or its digit while the number bar is down" {
+  expect Key.all.map(key => raw_form(key.bit())).join(" ")
+    == "# S T K P W H R A O * E U -F -R -P -B -L -G -T -S -D -Z"
+  expect Key.all.map(key => raw_form(key.bit() | Key.number_bar.bit())).join(" ")
+    == "# 1 2 #K 3 #W 4 #R 5 0 #* #E #U -6 #-R -7 #-B -8 #-G -9 #-S #-D #-Z"
+}
