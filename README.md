@@ -119,31 +119,40 @@ The changes go by rule, so a form that breaks the rules needs an entry of its ow
 
 ## What's proved, and what's tested
 
-These are proved for every dictionary and every run of strokes:
+These are proved for every run of strokes and every dictionary, even one that changes between them:
 
 - Text that's declared final stays final and never changes, and no edit erases any of it.
-- Each edit turns the previous transcript into the new one, and erases only whole characters. A
-  refused stroke changes nothing.
+- Each edit turns the previous transcript into the new one, erases only whole characters, and is the
+  smallest that would do. A refused stroke changes nothing.
+- A stroke writes the longest entry that it completes, of those that begin where a translation
+  began, are in reach and leave final text alone. The record of those places is kept exactly, and
+  no stroke goes out of reach while the dictionary's longest entry could still need it.
+- In a new transcript, the strokes of an entry of any length give just that entry's text.
+- A stroke that completes no such entry is added in raw form, apart from the word before it, and
+  erases nothing. That never happens to a stroke that has an entry of its own.
+- An entry's spelling changes erase only lowercase letters from the text before it, and a raw form
+  has none.
 - An undo restores exactly the text from before the stroke. The history holds as many strokes as
   were asked for, and an undo is refused only if it's empty or final text would change.
 - An undo also restores all that the translator remembered for matching and spelling later strokes.
-- A stroke that isn't the last of any entry is added in raw form, and erases nothing.
-- The change that the spelling rules ask for erases only lowercase letters, two at most. That this
-  keeps a raw stroke whole is only tested.
-- Among the recent strokes, the search takes the longest entry that begins where an earlier
-  translation began, and passes over one only if it would change final text. Keeping track of
-  those places, and writing the entry's words, are only tested.
-- A refused entry or file leaves the dictionary as it was.
-- The library never panics. It still aborts if memory runs out, or if C breaks the header's rules,
-  as by passing a key's number that isn't one to `steno_Key_bit`.
+- Once an entry or a file has been read and accepted, its entries are all added, the last for each
+  outline wins, and no other changes. A refused one leaves the dictionary as it was.
+- The library never panics, and no stroke, entry or file makes it loop forever. It still aborts if
+  memory runs out, or if C breaks the header's rules, as by passing a key's number that isn't one to
+  `steno_Key_bit`.
 
-These are only tested:
+The proofs say which entry is written, and where. They take its text from the code that writes it,
+and a file's entries from the code that reads them. So these are only tested:
 
-- That the whole transcript is what the longest entries give, against a plain translator that
-  starts afresh after each stroke, on generated dictionaries and hearings (tests/model.tests).
-- That each edit is the smallest that would do.
+- The whole text, with its spaces and capitals, on generated dictionaries and hearings, against two
+  plain translators (tests/model.tests). One reads all of the strokes afresh from the left. The
+  other also follows final text, and a dictionary that changes or is swapped between strokes.
 - That a raw form reads back as the same keys, for all 8,388,607 strokes.
 - Spelling, by examples, by each listed suffix on each kind of word, and by generated words with
   prefixes, infixes and joins.
-- Capitals, speaker labels and reading dictionaries, by examples.
+- The rest of the notation, and reading dictionaries, by examples.
+- Which reason a refusal gives.
 - The C callers, by test/hosts.sh, which also runs a million strokes and undoes them all.
+
+test/header.sh checks that the released header lists no claim as unproved, and that each function
+that can change a translator has the claim about final text.
