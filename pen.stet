@@ -96,7 +96,6 @@ proof fn boundary_is_near(text: [u8], at: Int) {
   }
 
   if text.size > 0 {
-    utf8_rest(text)
     width = utf8_width(text[0])
     boundary_is_near(text[width..], at - width)
   }

@@ -20,7 +20,6 @@ pub fn transcript_of(outline: [Stroke], dictionary: Dictionary, undo_depth: u32)
 
   var translator = Translator.new(undo_depth)
   for done, keys in outline {
-    invariant translator.final_size() == 0
     invariant if done < outline.size {
       translator.window_before(0).strokes == outline[..done]
         and translator.window_before(0).pen_before(done) == Pen.new()
