@@ -121,7 +121,8 @@ The changes go by rule, so a form that breaks the rules needs an entry of its ow
 
 These are proved for every run of strokes and every dictionary, even one that changes between them:
 
-- Text that's declared final stays final and never changes, and no edit erases any of it.
+- Text that's declared final stays final and never changes, and no edit erases any of it. Only the
+  caller makes text final.
 - Each edit turns the previous transcript into the new one, erases only whole characters, and is the
   smallest that would do. A refused stroke changes nothing.
 - A stroke writes the longest entry that it completes, of those that begin where a translation

@@ -109,12 +109,15 @@ export fn Translator.push(edit self, dictionary: Dictionary, keys: u32) -> Edit 
   claim terminates
   claim @keeps_final_text_and_depth(old self)
 
+  // Only the caller makes text final.
+  claim @final_size() == old @final_size()
+
   // The edit does to the display what was done to the transcript, and stays out of final text.
   claim if succeeds { result.turns(old @text(), @text(), kept: @final_size()) }
   claim if succeeds { result.is_smallest(old @text()) }
   claim if fails { identical(self, old self) }
 
-  // Any other stroke is taken, and the history remembers the text from before it.
+  // Any stroke but an undo is taken, and the history remembers the text from before it.
   claim if Stroke.of(keys) is not none and keys != stroke.undo {
     succeeds
       and @history_size() == min((old self).history_size() + 1, @undo_depth)
