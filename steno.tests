@@ -214,6 +214,25 @@ test "a longer entry keeps the spelling that's final, and changes what comes rig
   expect desk.write("-G") == "Denyed setting"
 }
 
+test "a longer entry wins when final text has one of its spelling changes, and stops another" {
+  var desk = Desk.new()
+  desk.words.add("-D/TKPHAOEU/-S", `{^ed} deny{^al}`)
+  expect desk.write("TKPHAOEU -D TKPHAOEU") == "Denied deny"
+  desk.declare_all_final()
+  expect desk.write("-S") == "Denied denyal"
+}
+
+test "a longer entry wins when it only adds to final text that a shorter one spelled" {
+  var desk = Desk.new()
+  desk.words.add("-D/SET", `{^ed} set{^ing}`)
+  desk.words.add("-D/SET/-P", `{^ed} set{^ing} up`)
+  expect desk.write("TKPHAOEU") == "Deny"
+  desk.declare_all_final()
+  expect desk.write("-D SET") == "Denyed setting"
+  desk.declare_all_final()
+  expect desk.write("-P") == "Denyed setting up"
+}
+
 // Presses a stroke whose entry is this translation.
 fn Desk.press_for(edit self, translation: Str) -> Edit {
   @words.add("WORD", translation)
