@@ -302,6 +302,44 @@ test "final text stops only the spelling change that would reach it, and not an 
   expect desk.translator.text() == text
 }
 
+// Between them, these make each kind of spelling change, and change each other's last letters.
+table Part | notation: Str {
+  carry    | "carry"
+  plan     | "plan"
+  lie      | "lie"
+  full     | "full"
+  able     | `{^able}`
+  ed       | `{^ed}`
+  ify      | `{^ify}`
+  ing      | `{^ing}`
+  ly       | `{^ly}`
+  s        | `{^s}`
+  y        | `{^y}`
+}
+
+// How many bytes are left open when text is declared final.
+type Open = Int where 0 <= it <= 5
+
+test "whatever became final, an entry that goes on from its strokes' words just adds to them" (
+  first: Part,
+  steps: List<(Open?, Part)>,
+) {
+  var desk = Desk.new()
+  desk.words.add(
+    "WORD/".repeat(steps.size) + "-Z",
+    steps.map(step => step.1.notation).join(`{}`) + `{}lot`,
+  )
+
+  var text = desk.spell(first.notation)
+  for (open, part) in steps {
+    if open is some(size) { desk.translator.declare_final(max(text.size - size, 0)) }
+    text = desk.spell(part.notation)
+  }
+
+  desk.declare_all_final()
+  expect desk.press("-Z") == Edit { erase: 0, insert: " lot" }
+}
+
 test "a word after a prefix doubles its last consonant as it would by itself" {
   expect spelled(`{un^} plat {^ed}`) == "Unplatted"
   expect spelled(`{pre^} plan {^ing}`) == "Preplanning"

@@ -65,12 +65,11 @@ fn Page.add_word(edit self, word: Str) {
   @word_start = @text.size - word.size
 }
 
-fn Page.write(edit self, meaning: Meaning, final_size: Size = 0) {
+fn Page.write(edit self, meaning: Meaning, respells: Bool = true) {
   match meaning {
     :deny | :plat | :cafe | :long => @add_word(meaning.notation)
     :past => {
-      stem = before_ed(@text, @word_start)
-      if not @is_capital and stem.common_prefix(@text).size >= final_size { @text = stem }
+      if respells and not @is_capital { @text = before_ed(@text, @word_start) }
       @add("ed", true)
     }
     :prefix => {
@@ -186,15 +185,25 @@ test "final text never changes, and only it stands in the way of an undo" (
   }
 }
 
-// Some strokes as the plain version has read them. A raw stroke's meanings are none, and no
-// spelling change was made in the first `final_size` bytes of the text.
-data Reading { chords: List<Chord>, meanings: Meanings?, final_size: Size = 0 }
+// Some strokes as the plain version has read them. A raw stroke's meanings are none. `respells`
+// says of each meaning whether it makes its spelling change.
+data Reading { chords: List<Chord>, meanings: Meanings?, respells: List<Bool> = [] }
+
+// Every choice of which spelling changes to make. Making one comes before leaving it out.
+fn spelling_choices(count: Size) -> List<List<Bool>> {
+  var choices: List<List<Bool>> = [[]]
+  for _ in 0..count {
+    choices = choices.flat_map(made => [made + [true], made + [false]])
+  }
+
+  choices
+}
 
 fn text_of(readings: [Reading]) -> Text {
   var page = Page {}
   for reading in readings {
     if reading.meanings is some(meanings) {
-      for meaning in meanings { page.write(meaning, reading.final_size) }
+      for at, meaning in meanings { page.write(meaning, reading.respells[at]) }
     } else {
       page.add(reading.chords[0].raw, false)
     }
@@ -222,8 +231,8 @@ fn PlainHearing.readings_after(self, chord: Chord) -> List<Reading> {
     chords = readings[kept..].flat_map(reading => reading.chords) + [chord]
     if chords.size - 1 > @now.reach { continue }
     entry = @entries.last_where(entry => entry.outline == chords) else continue
-    for final_size in [0, @final.size] {
-      revised = readings[..kept] + [Reading { chords, meanings: entry.meanings, final_size }]
+    for respells in spelling_choices(entry.meanings.size) {
+      revised = readings[..kept] + [Reading { chords, meanings: entry.meanings, respells }]
       if text_of(revised).starts_with(@final) { return revised }
     }
   }
