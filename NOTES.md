@@ -18,8 +18,8 @@
 - The calling program declares text final, up to a position that it chooses. The library never does
   so by itself.
 - Final text beats a longer entry, and the next longest is used. It beats a spelling change too, and
-  the suffix is attached as it stands, so a final "carry" becomes "carryed". An entry's other
-  suffixes still change the text that isn't final.
+  the suffix is attached as it stands, so a final "carry" becomes "carryed". That's settled for each
+  of an entry's suffixes by itself, so the others still make their changes.
 - The dictionary is in Plover's JSON format, with the part of its notation that README.md gives, and
   one addition for speaker labels.
 - The transcript begins with a capital. Words and sentences have one space between them, which is

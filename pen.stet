@@ -21,19 +21,19 @@ const kept_bytes = 32
 
 pub fn Pen.new() -> Pen { Pen {} }
 
-// Returns the pen as it is after writing a translation. A suffix is attached as it stands if its
-// spelling change would reach into the first `final_size` bytes of the transcript.
-pub fn Pen.after(self, translation: [Piece], final_size: Size = 0) -> Pen {
+// Returns the pen as it is after writing a translation. `final` is the final text, from where the
+// pen's begins. A suffix makes its spelling change unless it fits that text better as it stands.
+pub fn Pen.after(self, translation: [Piece], final: [u8] = []) -> Pen {
   claim result.ending.at == @ending.at
   claim if result.ending.text.is_empty() { @ending.text.is_empty() }
-  claim result.spares(self, final_size)
+  claim result.spares(self, final)
 
   var pen = copy self
   for piece in translation {
-    invariant pen.spares(self, final_size)
+    invariant pen.spares(self, final)
 
     match piece {
-      :words(words) => pen.write_words(words, final_size)
+      :words(words) => pen.write_words(words, final)
       :next_case(case) => pen.next_case = case
       :speaker(name) => pen.write_label(name)
     }
@@ -43,10 +43,12 @@ pub fn Pen.after(self, translation: [Piece], final_size: Size = 0) -> Pen {
 }
 
 // Says that the earlier pen's text is still there, apart from lowercase letters that aren't final.
-// A raw stroke has none of those, so it stays whole.
-pub spec fn Pen.spares(self, earlier: Pen, final_size: Size) -> Bool {
+// A raw stroke has none of those, so it stays whole. Final text that goes on past the pen's, or
+// differs from it, may itself call for a change.
+pub spec fn Pen.spares(self, earlier: Pen, final: [u8]) -> Bool {
+  final_size = if final.is_prefix_of(earlier.ending.text) { final.size } else { 0 }
   every at, byte in earlier.ending.text.bytes {
-    if byte is not 'a'..='z' or earlier.ending.at + at < final_size { @ending.text.get(at) == byte }
+    if byte is not 'a'..='z' or at < final_size { @ending.text.get(at) == byte }
   }
 }
 
@@ -101,7 +103,7 @@ proof fn boundary_is_near(text: [u8], at: Int) {
   }
 }
 
-fn Pen.write_words(edit self, words: Words, final_size: Size) {
+fn Pen.write_words(edit self, words: Words, final: [u8]) {
   if needs_space(@joint, words) {
     add_space(edit @ending.text)
     @joins = Joins.new()
@@ -111,7 +113,7 @@ fn Pen.write_words(edit self, words: Words, final_size: Size) {
   (marks, rest) = unicode.split_prefix_where(words.text, char => not is_alphanumeric(char))
   text = marks + in_case(rest, @next_case)
   is_suffix = words.before == :attach and words.after != :attach
-  if is_suffix { @respell(text, final_size) }
+  if is_suffix { @respell(text, final) }
   if @joint == :attach and words.before != :attach { @joins.mark() }
   @ending.text.add(text)
   @joins.grow(text.size)
@@ -134,11 +136,17 @@ fn needs_space(previous: Joint, words: Words) -> Bool {
   not is_joined and words.text.get(0) is some(first) and not first.is_space()
 }
 
-fn Pen.respell(edit self, suffix: Str, final_size: Size) {
+fn Pen.respell(edit self, suffix: Str, final: [u8]) {
   change = spelling.change_before(@ending.text, suffix, @joins)
-  if @ending.at + @ending.text.size - change.erase < final_size { return }
+  kept = @ending.text.size - change.erase
+  if kept < final.size {
+    // Neither may fit in full, since the next suffix can still change this one's last letters.
+    wanted = final[kept..]
+    plain_fit = wanted.common_prefix(@ending.text[kept..] + suffix).size
+    if plain_fit > wanted.common_prefix(change.link + suffix).size { return }
+  }
 
-  @ending.text.truncate(@ending.text.size - change.erase)
+  @ending.text.truncate(kept)
   @joins.shrink(change.erase)
   @ending.text.add(change.link)
   @joins.grow(change.link.size)

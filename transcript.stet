@@ -44,6 +44,11 @@ pub fn Transcript.ending_from(self, at: Size) -> Ending {
   Ending { at, text: @text[at..] }
 }
 
+// Returns the final text from `at` on, which is empty if it ends sooner.
+pub fn Transcript.final_from(self, at: Size) -> [u8] {
+  @text.bytes[min(at, @final_size)..@final_size]
+}
+
 // Returns the part of the ending that comes after the final text, or none if it would change that.
 fn Transcript.open_part(self, ending: Ending) -> Str? {
   from ending

@@ -48,7 +48,7 @@ spec fn written(
   usual = pen.after(translation)
   if transcript.keeps_final_text(usual.ending) { return usual }
 
-  attached = pen.after(translation, transcript.final_size)
+  attached = pen.after(translation, transcript.final_from(pen.ending.at))
   if transcript.keeps_final_text(attached.ending) { attached } else { none }
 }
 
@@ -187,7 +187,7 @@ fn longest_match(
     if transcript.allows(respelled.ending) { return (first, respelled) }
 
     // A misspelled suffix is better than none.
-    plain = pen.after(translation, transcript.final_size)
+    plain = pen.after(translation, transcript.final_from(pen.ending.at))
     prove if transcript.text.bytes[pen.ending.at..] == pen.ending.text.bytes {
       transcript.keeps_final_text(plain.ending)
     } by {
