@@ -42,6 +42,11 @@ test "spelled letters and digits stick to each other, but not to words" {
   expect written(`12 + 3rd + 4`) == "12 3rd 4"
 }
 
+test "a number in a longer translation doesn't run into the one beside it" {
+  expect written(`lot + 7 + 20{^-foot} + lane`) == "Lot 7 20-foot lane"
+  expect written(`January 6{,} 2027 + 5 + members`) == "January 6, 2027 5 members"
+}
+
 test "no space is added beside a line break" {
   expect written("one + \n + two + \{^\n^}\{-|} + three") == "One\ntwo\nThree"
 }
