@@ -6,6 +6,16 @@ test "a translation is split at its braces" {
   ]
 }
 
+test "bare digits stick to others just when they're the whole translation" {
+  others = ["", "lot ", `{^}`, `{}`, `{,}`, `{.}`, `{-|}`, `{^th}`, `{$^}`, `{&B}`, `{:speaker:Q}`]
+  translation = "{each(others)}20{each(others)}"
+  sticks = parse_translation(translation).any(piece => {
+    piece is :words(words) and words.text.contains("20") and [words.before, words.after].has(:glue)
+  })
+
+  expect sticks == (translation == "20")
+}
+
 test "a backslash makes a brace ordinary, and is otherwise ordinary itself" {
   expect parse_translation(`\{a\b\}`) == [:words(Words { text: `{a\b}` })]
 }
