@@ -76,7 +76,7 @@ those that it refuses and returns them, which suits a file that has commands for
 | `lot line` | Words, with a space before them |
 | `{^ing}` | A suffix, with the regular spelling changes, as in zoning, denied, platted and porches |
 | `{re^}` `{^-^}` `{^}` | A prefix, an infix and a bare join, with no spelling change |
-| `{&B}` `12` | A spelled letter or digits, which stick to others like them |
+| `{&B}` `12` | A spelled letter, or a translation that's all digits. These stick to others like them |
 | `{.}` `{?}` `{!}` | Ends a sentence, so the next word gets a capital |
 | `{,}` `{:}` `{;}` | Other punctuation |
 | `{-\|}` `{>}` | Begins the next word with a capital, or in lowercase |

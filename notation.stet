@@ -38,6 +38,12 @@ pub fn parse_translation(translation: [u8]) -> List<Piece> fails BadEntry {
   var rest = translation.utf8() else fail :not_utf8
   if is_macro(rest) { fail :unknown_command }
 
+  // A translation that's all digits is glued, so that several of them build up a number.
+  whole = rest.trim_chars(" ")
+  if not whole.is_empty() and whole.bytes.all(byte => byte.is_digit()) {
+    return [:words(Words { text: whole, before: :glue, after: :glue })]
+  }
+
   var pieces = List<Piece>(), text = "", is_in_braces = false
   while rest.next_char() is some(char) {
     match char {
@@ -61,13 +67,10 @@ fn is_macro(translation: Str) -> Bool {
   translation.get(0) == '=' and translation.get(1) is some(byte) and byte.is_letter()
 }
 
-// Reads what's outside braces. Digits by themselves are glued, so that they build up a number.
+// Reads what's outside braces.
 fn plain(written: Str) -> List<Piece> {
   text = written.trim_chars(" ")
-  if text.is_empty() { return [] }
-
-  joint: Joint = if text.bytes.all(byte => byte.is_digit()) { :glue } else { :space }
-  [:words(Words { text, before: joint, after: joint })]
+  if text.is_empty() { [] } else { [:words(Words { text })] }
 }
 
 // Reads what's between a pair of braces.
