@@ -29,6 +29,10 @@ test "commands that aren't supported are refused" {
   expect parse_translation(translation) fails :unknown_command
 }
 
+test "a command whose argument ends in a caret isn't taken for a prefix" {
+  expect parse_translation(each(`{:attach:re^}`, `{:carry_capitalize:"^}`)) fails :unknown_command
+}
+
 test "an equals sign is ordinary text" {
   text = each("=", "=5")
   expect parse_translation(text) == [:words(Words { text })]
