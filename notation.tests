@@ -33,6 +33,17 @@ test "a command whose argument ends in a caret isn't taken for a prefix" {
   expect parse_translation(each(`{:attach:re^}`, `{:carry_capitalize:"^}`)) fails :unknown_command
 }
 
+test "a command that isn't supported is refused, whatever its argument is" (argument: Text) {
+  name = each(":attach:", ":retro_currency:", "#Shift_L", "PLOVER:", "plover:", "MODE:", "Mode:")
+  escaped = argument.replace(`{`, `\{`).replace(`}`, `\}`) + each("x", "^", "~|^", "&")
+  expect parse_translation("\{{name}{escaped}\}") fails :unknown_command
+}
+
+test "a prefix may begin as a command does" {
+  text = each("#", "#1", ":", "mode", "Plover-", "re:")
+  expect parse_translation("\{{text}^\}") == [:words(Words { text, after: :attach })]
+}
+
 test "an equals sign is ordinary text" {
   text = each("=", "=5")
   expect parse_translation(text) == [:words(Words { text })]
