@@ -86,8 +86,16 @@ fn command(text: Str) -> List<Piece> fails BadEntry {
     "-|" => [:next_case(:capital)]
     ">" => [:next_case(:lower)]
     "^" => [:words(Words { text: "", before: :attach, after: :attach })]
+    _ if is_named_command(text) => fail :unknown_command
     else => [:words(joined_words(text) else fail :unknown_command)]
   }
+}
+
+// Plover's other commands begin with a name, as "#Return" does. One such as ":attach:re^" would
+// otherwise pass for a prefix.
+fn is_named_command(text: Str) -> Bool {
+  if text.bytes is [':' | '#', second, ..] { return second.is_letter() }
+  ["plover:", "mode:"].any(name => text.bytes.starts_with_no_case_ascii(name))
 }
 
 // Reads a spelled letter such as "&a", a suffix such as "^ing", a prefix such as "re^", or "^-^".
