@@ -32,6 +32,11 @@ test "a capital passes over quotation marks, but not over a number" {
   expect written(`40 + feet`) == "40 feet"
 }
 
+test "a capital doesn't pass over a fraction, or land on a possessive" {
+  expect written(`no + {.} + ½ + acre`) == "No. ½ acre"
+  expect written(`the + Dr.{-|} + {^'s} + lot`) == "The Dr.'s lot"
+}
+
 test "prefixes and suffixes attach" {
   expect written(`{re^} + build + {^ing} + off + {^-^} + street`) == "Rebuilding off-street"
   expect written(`set + {^} + back + {re^} + {} + it`) == "Setback re it"
