@@ -37,6 +37,22 @@ test "a capital doesn't pass over a fraction, or land on a possessive" {
   expect written(`the + Dr.{-|} + {^'s} + lot`) == "The Dr.'s lot"
 }
 
+test "a capital stops at any kind of letter or number, and passes over what's neither" {
+  expect written("{each("½¾⅓²Ⅳ①٣7中É".char_list())} + acre").ends_with(" acre")
+  expect written("{each("\"'“‘«([¿—…§\n\u{a0}\u{200b}\u{fe0f}".char_list())} + acre")
+    .ends_with("Acre")
+}
+
+test "an apostrophe that goes on from the word before takes no capital, and one that opens does" {
+  (due, mark) = (each(`Inc{.}`, `Inc.{-|}`), each("'", "’"))
+  ending = each("s", "d", "ll", "s own")
+  expect written("{due} + \{^{mark}{ending}\} + lot") == "Inc.{mark}{ending} lot"
+
+  opening = each("{mark}lot", "\{{mark}^\} + lot", "\{^ {mark}lot\}")
+  expect written("{due} + {opening}") == "Inc. {mark}Lot"
+  expect written("{due} + \{^{mark}\} + lot") == "Inc.{mark} Lot"
+}
+
 test "prefixes and suffixes attach" {
   expect written(`{re^} + build + {^ing} + off + {^-^} + street`) == "Rebuilding off-street"
   expect written(`set + {^} + back + {re^} + {} + it`) == "Setback re it"
