@@ -24,7 +24,8 @@
   one addition for speaker labels.
 - The transcript begins with a capital. Words and sentences have one space between them, which is
   written with the later word.
-- A capital that's due passes over quotation marks and brackets, to the next letter or digit.
+- A capital that's due passes over punctuation and symbols, to the next letter or number, even one
+  such as ½. A suffix such as `{^'s}` uses it up and stays as it is, as in "Dr.'s lot".
 - A speaker label is printed exactly as the dictionary has it, and adds no period to the line before.
 - A raw stroke is never joined to the word before it, and keeps its capitals. A suffix attaches to
   it as it stands. A stroke with the number bar is raw too, such as "1-9", unless it has an entry.

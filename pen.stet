@@ -109,9 +109,11 @@ fn Pen.write_words(edit self, words: Words, final: [u8]) {
     @joins = Joins.new()
   }
 
-  // A capital waits for a letter or a digit, so it passes over quotation marks and brackets.
+  // A capital waits for a letter or a number, so it passes over quotation marks and brackets. But
+  // an ending such as "'s" is part of the word before, and takes none.
   (marks, rest) = unicode.split_prefix_where(words.text, char => not is_alphanumeric(char))
-  text = marks + in_case(rest, @next_case)
+  continues_word = words.before == :attach and marks is "'" | "’"
+  text = marks + in_case(rest, if continues_word { :as_written } else { @next_case })
   is_suffix = words.before == :attach and words.after != :attach
   if is_suffix { @respell(text, final) }
   if @joint == :attach and words.before != :attach { @joins.mark() }
@@ -157,7 +159,10 @@ fn add_space(edit text: Text) {
   if text.bytes.last() is some(last) and not last.is_space() { text.push(' ') }
 }
 
-fn is_alphanumeric(char: Char) -> Bool { unicode.is_letter(char) or unicode.is_digit(char) }
+fn is_alphanumeric(char: Char) -> Bool {
+  unicode.is_letter(char)
+    or unicode.category(char) is :decimal_number | :letter_number | :other_number
+}
 
 fn in_case(text: Str, case: Case) -> Text {
   var rest = text
