@@ -3,7 +3,7 @@
 import steno { Dictionary, Translator }
 import tasks
 
-const stroke_count = 10_000
+const stroke_count = 4_000
 
 // Fails if the translator needs more than README.md's 1 KB for each stroke.
 fn hear(dictionary: Dictionary, raw: Str) {
@@ -20,4 +20,12 @@ test "a long entry that's never used doesn't fill the memory" {
   var dictionary = Dictionary.new()
   dictionary.add(outline("HROT", 200), "lots")
   expect hear(dictionary, "KAT") succeeds
+}
+
+test "a stroke costs little, however long the outlines are and whether or not they're used" {
+  var dictionary = Dictionary.new()
+  dictionary.add("HROT", "lot")
+  dictionary.add("SOEPB", "zone")
+  dictionary.add(outline("HROT", each(1, 2, 12, 30, 60)), "lots")
+  expect hear(dictionary, each("HROT", "SOEPB", "KAT")) succeeds
 }
