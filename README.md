@@ -62,8 +62,11 @@ dist/c/steno.h describes every function, and hosts/c/transcribe.c is a fuller ca
 - `steno_Translator_text` lends the whole transcript, until the translator next changes.
 - The dictionary may change between strokes. While a call changes a dictionary or a translator, no
   other thread may use it.
-- A stroke takes about 2 µs with 300,000 entries, which load in under half a second. A translator
-  keeps its text, and about 1 KB for each stroke in the undo history.
+- A stroke takes about 2 µs with 300,000 entries of up to 12 strokes, which load in under half a
+  second. That grows with the longest outline, to about 0.1 ms if one has 1,000 strokes.
+- A translator keeps its text, and under 1 KB for each stroke in the undo history. A stroke that
+  completes a long entry also keeps the text that it replaced, and about 100 bytes for each stroke
+  that it took in.
 
 ## The dictionary
 

@@ -12,7 +12,7 @@ import ./notation
 import ./pen { with_word }
 import ./stroke { Stroke }
 import ./transcript { Ending, Transcript }
-import ./window { Window }
+import ./window { Rewind, Window }
 
 pub type Key = stroke.Key
 pub type Dictionary = dictionary.Dictionary
@@ -40,6 +40,9 @@ pub type Translator {
   claim @history.size <= @undo_depth
   claim @window.belongs_to(@transcript.text)
   claim every index in 0..@history.size { @history[index].leads_back(@version(index + 1)) }
+  claim every index in 0..@history.size {
+    @history[index].rewind.turns(@window_version(index + 1), @window_version(index))
+  }
 
 // Says that final text is still final and just as it was, and that the undo depth is the same. Each
 // export that changes a translator claims this itself, since the C header lists an
@@ -50,8 +53,13 @@ spec fn Translator.keeps_final_text_and_depth(self, earlier: Translator) -> Bool
     and @undo_depth == earlier.undo_depth
 }
 
-// How things stood just before a stroke.
-data Checkpoint { ending: Ending, window: Window, whole_text: ProofOnly<Text> }
+// How to get back to the text and the window from just before a stroke.
+data Checkpoint {
+  ending: Ending,
+  rewind: Rewind,
+  whole_text: ProofOnly<Text>,
+  window: ProofOnly<Window>,
+}
 
 // Says that the checkpoint restores its text from the one that the stroke left.
 spec fn Checkpoint.leads_back(self, later: [u8]) -> Bool {
@@ -65,6 +73,11 @@ spec fn Translator.version(self, index: Int) -> [u8] {
   if 0 <= index < @history.size { @history[index].whole_text.bytes } else { @transcript.text.bytes }
 }
 
+// The same for the window.
+spec fn Translator.window_version(self, index: Int) -> Window {
+  if 0 <= index < @history.size { @history[index].window } else { @window }
+}
+
 // How many strokes the history holds.
 pub spec fn Translator.history_size(self) -> Int { @history.size }
 
@@ -73,7 +86,7 @@ pub spec fn Translator.text_before(self, strokes: Int) -> [u8] { @version(@histo
 
 // The window as it was then. Besides the text, it's all that a later stroke is translated from.
 internal spec fn Translator.window_before(self, strokes: Int) -> Window {
-  if 1 <= strokes <= @history.size { @history[@history.size - strokes].window } else { @window }
+  @window_version(@history.size - strokes)
 }
 
 internal spec fn Translator.whole_transcript(self) -> Transcript { @transcript }
@@ -196,13 +209,15 @@ export fn Translator.push(edit self, dictionary: Dictionary, keys: u32) -> Edit 
 }
 
 fn Translator.translate(edit self, pressed: Stroke, dictionary: Dictionary) -> Edit {
-  (next, ending) = @window.after(pressed, dictionary, @transcript)
+  (next, ending, rewind) = @window.after(pressed, dictionary, @transcript)
   @history.push_back(Checkpoint {
     ending: @transcript.ending_from(ending.at),
-    window: replace(edit @window, next),
+    rewind,
     whole_text: proof_only(@transcript.text),
+    window: proof_only(@window),
   })
 
+  @window = next
   if @history.size > @undo_depth { @history.pop_front() }
   @transcript.revise(ending)
 }
@@ -212,7 +227,7 @@ fn Translator.undo(edit self) -> Edit fails Refusal {
   if not @transcript.allows(latest.ending) { fail :text_is_final }
 
   checkpoint = @history.pop_back() else never
-  @window = checkpoint.window
+  @window.go_back(checkpoint.rewind, checkpoint.window)
   @transcript.revise(checkpoint.ending)
 }
 

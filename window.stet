@@ -17,6 +17,26 @@ pub type Window {
   pub readonly pen: Pen = Pen.new(),
 } where starts.size == strokes.size
 
+// What a stroke took out of the window, which is all that's needed to get the earlier one back. The
+// undo history has one for each stroke, and a whole window is as long as the longest entry.
+pub type Rewind {
+  // The strokes that went out of reach, and their starts.
+  strokes: List<Stroke>,
+  starts: List<Pen?>,
+  // The starts of the strokes that are still in reach, and that the stroke's entry took in.
+  replaced: List<Pen?>,
+  pen: Pen,
+} where starts.size == strokes.size
+
+// Says that this turns the later window back into the earlier one.
+pub spec fn Rewind.turns(self, later: Window, earlier: Window) -> Bool {
+  kept = max(later.reach() - 1, 0)
+  @replaced.size <= kept
+    and earlier.strokes == @strokes + later.strokes[..kept]
+    and earlier.starts == @starts + later.starts[..kept - @replaced.size] + @replaced
+    and earlier.pen == @pen
+}
+
 // Says that the pen is at the end of this text, and the earlier pens are at places in it, in order.
 pub spec fn Window.belongs_to(self, text: [u8]) -> Bool {
   text.is_boundary(@pen.ending.at)
@@ -95,16 +115,17 @@ pub spec fn Window.follows(self, earlier: Window, back: Int, pen: Pen) -> Bool {
 
 pub fn Window.new() -> Window { Window {} }
 
-// Returns the window after one more stroke, and how the transcript should then end.
+// Returns the window after one more stroke, how the transcript should then end, and the way back.
 pub fn Window.after(
   self,
   stroke: Stroke,
   dictionary: Dictionary,
   transcript: Transcript,
-) -> (Window, Ending) {
+) -> (Window, Ending, Rewind) {
   proved require @belongs_to(transcript.text)
   claim transcript.text.is_boundary(result.1.at) and transcript.allows(result.1)
   claim result.0.belongs_to(result.1.applied_to(transcript.text))
+  claim result.2.turns(result.0, self)
 
   // The window keeps the latest strokes, and enough of them for the longest entry.
   claim result.0.strokes == (@strokes + [stroke]).last_items(max(dictionary.longest - 1, 0))
@@ -148,7 +169,28 @@ pub fn Window.after(
     pen: pen.trimmed(),
   }
 
-  (window, pen.ending)
+  gone = min(dropped, @strokes.size)
+  rewind = Rewind {
+    strokes: @strokes[..gone],
+    starts: @starts[..gone],
+    replaced: @starts[(first + 1).clamp(gone, @starts.size)..],
+    pen: @pen,
+  }
+
+  (window, pen.ending, rewind)
+}
+
+// Makes the window as it was before its last stroke.
+pub fn Window.go_back(edit self, rewind: Rewind, earlier: ProofOnly<Window>) {
+  proved require rewind.turns(self, earlier)
+  claim identical(self, earlier)
+
+  kept = max(@strokes.size - 1, 0)
+  self = Window {
+    strokes: rewind.strokes + @strokes[..kept],
+    starts: rewind.starts + @starts[..kept - rewind.replaced.size] + rewind.replaced,
+    pen: rewind.pen,
+  }
 }
 
 // Returns where the longest entry that ends the strokes begins, and the pen that has written it. It
