@@ -24,7 +24,11 @@ pub type BadFile =
 data Entry { outline: List<Stroke>, translation: List<Piece> }
 
 // Makes an empty dictionary.
-export fn Dictionary.new() -> Dictionary { Dictionary {} }
+export fn Dictionary.new() -> Dictionary {
+  claim every outline: List<Stroke> { result.get(outline) is none }
+
+  Dictionary {}
+}
 
 // Returns the number of entries.
 export fn Dictionary.entry_count(self) -> Size { @entries.size }

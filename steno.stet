@@ -109,6 +109,7 @@ export fn Translator.final_size(self) -> Size { @transcript.final_size }
 export fn Translator.declare_final(edit self, size: Int) fails BadPosition {
   claim @keeps_final_text_and_depth(old self)
   claim succeeds == @text().is_boundary(size)
+  claim (fails :outside_text) == (size < 0 or size > @text().size)
   claim @final_size() == if succeeds { max(old @final_size(), size) } else { old @final_size() }
   claim @text() == old @text() and identical(@history, old @history)
   claim identical(@window, old @window)
@@ -129,6 +130,10 @@ export fn Translator.push(edit self, dictionary: Dictionary, keys: u32) -> Edit 
   claim if succeeds { result.turns(old @text(), @text(), kept: @final_size()) }
   claim if succeeds { result.is_smallest(old @text()) }
   claim if fails { identical(self, old self) }
+
+  // Keys that aren't a stroke are refused, and each refusal gives the true reason.
+  claim (fails :not_a_stroke) == (keys == 0 or keys >= 1 << Key.all.size)
+  claim (fails :nothing_to_undo) == (keys == stroke.undo and (old self).history_size() == 0)
 
   // Any stroke but an undo is taken, and the history remembers the text from before it.
   claim if Stroke.of(keys) is not none and keys != stroke.undo {
