@@ -1,5 +1,26 @@
 # Notes
 
+## Open questions
+- **Should these spellings be mended?** They're left, since the owner said that every other spelling
+  stays as it is. Each needs an entry today, and each could be a rule.
+  - A last -ble before -ity gives "feasiblity", and a y after qu gives "colloquys".
+  - -ities, -encies and -ated aren't listed suffixes, which gives "activeities".
+  - After a prefix, only doubling goes by the word itself. So `{well^}` `be` `{^ing}` gives
+    "wellbing", and `{re^}` `argue` `{^ment}` gives "rearguement".
+- **May a capital or a digit be joined to a raw stroke?** It is today, if the dictionary asks for a
+  join. An unknown KAT and then `{^}` `{&S}` give "KATS", which reads back as other keys, against
+  rule 2. A space would prevent that, but an unknown 1 and then `{^0}` would no longer give "10".
+- **Should number strokes work without entries?** Today they're raw, so the strokes 1, 2 and 1-9
+  give "1 2 1-9". They could be digits that stick together, as "1219". The same goes for a -G or -S
+  that's folded into a known stroke, which could be read as a suffix.
+- **Should a new entry reach further back?** If it's longer than all the others, and is added partway
+  through its own strokes, it may miss that once, against rule 1. Always keeping a set number of
+  strokes in reach would prevent that for entries up to that length.
+- **Should there be a limit on an outline's length?** There's none, and one of many thousands of
+  strokes would slow every stroke. A limit would refuse such an entry.
+- **Should `steno_Key_bit` return 0 for a number that isn't a key's?** Today it aborts, as a mistake
+  in the C program. To return 0, it would have to take a plain number in place of a `steno_Key`.
+
 ## Rules that must always hold
 1. The longest matching entry wins.
 2. Nothing said is lost: a stroke that the dictionary doesn't know appears in raw form, from which
@@ -27,6 +48,7 @@
 - A capital that's due passes over punctuation and symbols, to the next letter or number, even one
   such as ½. A suffix such as `{^'s}` uses it up and stays as it is, as in "Dr.'s lot".
 - A speaker label is printed exactly as the dictionary has it, and adds no period to the line before.
+  Text that attaches follows its colon with no space, as in "Q:--No".
 - A raw stroke is never joined to the word before it, and keeps its capitals. A suffix attaches to
   it as it stands. A stroke with the number bar is raw too, such as "1-9", unless it has an entry.
 - A suffix has to be a stroke of its own, or part of an entry. A -G or -S key that's folded into a
@@ -39,6 +61,8 @@
 - Text in a suffix's form, such as `{^en}` or `{^owner}`, continues the word before it, even after a
   prefix. It never doubles as a word by itself would, so `{dark^}` `{^en}` `{^ed}` gives "darkened".
 - Final text may still be added to, so a final "cat" can become "catalog".
+- Control characters in a translation are written as they are. In a file, an escape for half of a
+  surrogate pair is read as U+FFFD.
 - An undo can't itself be undone. It takes back one stroke, and not a whole entry.
 - An outline can't contain the undo stroke.
 - A later entry for the same keys replaces an earlier one, in the same file or another.

@@ -127,7 +127,9 @@ These are proved for every run of strokes and every dictionary, even one that ch
 - Text that's declared final stays final and never changes, and no edit erases any of it. Only the
   caller makes text final.
 - Each edit turns the previous transcript into the new one, erases only whole characters, and is the
-  smallest that would do. A refused stroke changes nothing.
+  smallest that would do.
+- Keys that aren't a stroke are refused. A refused stroke or position changes nothing, and gives the
+  true reason.
 - A stroke writes the longest entry that it completes, of those that begin where a translation
   began, are in reach and leave final text alone. The record of those places is kept exactly, and
   no stroke goes out of reach while the dictionary's longest entry could still need it.
@@ -139,8 +141,8 @@ These are proved for every run of strokes and every dictionary, even one that ch
 - An undo restores exactly the text from before the stroke. The history holds as many strokes as
   were asked for, and an undo is refused only if it's empty or final text would change.
 - An undo also restores all that the translator remembered for matching and spelling later strokes.
-- Once an entry or a file has been read and accepted, its entries are all added, the last for each
-  outline wins, and no other changes. A refused one leaves the dictionary as it was.
+- A dictionary begins empty. Once an entry or a file has been read and accepted, its entries are all
+  added, the last for each outline wins, and no other changes. A refused one leaves it as it was.
 - The library never panics, and no stroke, entry or file makes it loop forever. It still aborts if
   memory runs out, or if C breaks the header's rules, as by passing a key's number that isn't one to
   `steno_Key_bit`.
@@ -151,11 +153,14 @@ and a file's entries from the code that reads them. So these are only tested:
 - The whole text, with its spaces and capitals, on generated dictionaries and hearings, against two
   plain translators (tests/model.tests). One reads all of the strokes afresh from the left. The
   other also follows final text, and a dictionary that changes or is swapped between strokes.
+- That an entry is spelled to fit the final text whenever it can be. The proofs count an entry as
+  leaving final text alone only if the code finds such a spelling.
 - That a raw form reads back as the same keys, for all 8,388,607 strokes.
 - Spelling, by examples, by each listed suffix on each kind of word, and by generated words with
   prefixes, infixes and joins.
 - The rest of the notation, and reading dictionaries, by examples.
-- Which reason a refusal gives.
+- Which reason a refused entry or file gives.
+- The memory that the undo history takes (tests/memory.tests).
 - The C callers, by test/hosts.sh, which also runs a million strokes and undoes them all.
 
 test/header.sh checks that the released header lists no claim as unproved, and that each function
