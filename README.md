@@ -153,8 +153,8 @@ and a file's entries from the code that reads them. So these are only tested:
 - The whole text, with its spaces and capitals, on generated dictionaries and hearings, against two
   plain translators (tests/model.tests). One reads all of the strokes afresh from the left. The
   other also follows final text, and a dictionary that changes or is swapped between strokes.
-- That an entry is spelled to fit the final text whenever it can be. The proofs count an entry as
-  leaving final text alone only if the code finds such a spelling.
+- How an entry's suffixes are spelled to fit final text. The proofs count an entry as leaving final
+  text alone only if the code finds such a spelling.
 - That a raw form reads back as the same keys, for all 8,388,607 strokes.
 - Spelling, by examples, by each listed suffix on each kind of word, and by generated words with
   prefixes, infixes and joins.
