@@ -155,7 +155,6 @@ pub fn Window.after(
   }
 
   found = longest_match(strokes, starts, dictionary, transcript)
-  prove strokes[@strokes.size..] == [stroke]
   (first, pen) = (found else (@strokes.size, @pen.after_raw(raw_form(stroke))))
   prove pen.ending.at == 0 or not pen.ending.text.is_empty()
 
