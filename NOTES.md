@@ -1,25 +1,7 @@
 # Notes
 
 ## Open questions
-- **Should these spellings be mended?** They're left, since the owner said that every other spelling
-  stays as it is. Each needs an entry today, and each could be a rule.
-  - A last -ble before -ity gives "feasiblity", and a y after qu gives "colloquys".
-  - -ities, -encies and -ated aren't listed suffixes, which gives "activeities".
-  - After a prefix, only doubling goes by the word itself. So `{well^}` `be` `{^ing}` gives
-    "wellbing", and `{re^}` `argue` `{^ment}` gives "rearguement".
-- **May a capital or a digit be joined to a raw stroke?** It is today, if the dictionary asks for a
-  join. An unknown KAT and then `{^}` `{&S}` give "KATS", which reads back as other keys, against
-  rule 2. A space would prevent that, but an unknown 1 and then `{^0}` would no longer give "10".
-- **Should number strokes work without entries?** Today they're raw, so the strokes 1, 2 and 1-9
-  give "1 2 1-9". They could be digits that stick together, as "1219". The same goes for a -G or -S
-  that's folded into a known stroke, which could be read as a suffix.
-- **Should a new entry reach further back?** If it's longer than all the others, and is added partway
-  through its own strokes, it may miss that once, against rule 1. Always keeping a set number of
-  strokes in reach would prevent that for entries up to that length.
-- **Should there be a limit on an outline's length?** There's none, and one of many thousands of
-  strokes would slow every stroke. A limit would refuse such an entry.
-- **Should `steno_Key_bit` return 0 for a number that isn't a key's?** Today it aborts, as a mistake
-  in the C program. To return 0, it would have to take a plain number in place of a `steno_Key`.
+None.
 
 ## Rules that must always hold
 1. The longest matching entry wins.
@@ -42,7 +24,10 @@
   the suffix is attached as it stands, so a final "carry" becomes "carryed". That's settled for each
   of an entry's suffixes by itself, so the others still make their changes.
 - The dictionary is in Plover's JSON format, with the part of its notation that README.md gives, and
-  one addition for speaker labels.
+  one addition for speaker labels. A named command is refused even if it ends in a caret, as
+  `{:attach:re^}` does. So is `{#lot^}`, which can be written `#lot{^}`.
+- Digits stick to others only if they're the whole translation, so `7` and `20{^-foot}` give
+  "7 20-foot".
 - The transcript begins with a capital. Words and sentences have one space between them, which is
   written with the later word.
 - A capital that's due passes over punctuation and symbols, to the next letter or number, even one
@@ -56,6 +41,9 @@
 - Spelling changes are American and go by rule, with no word list. They apply to the common suffixes
   in README.md, and only to a word that ends in a lowercase letter. An irregular form such as
   "paid" or "Kellys" needs an entry of its own.
+- The list of suffixes is fixed. An entry for another, such as -ated, can be written `{^ate}{^ed}`.
+- After a prefix, only doubling goes by the word itself, so "wellbeing" and "reargument" need
+  entries.
 - A last e that's sounded stays before a suffix, as in "agreeing", unless the suffix begins with
   another, as in "agreed" and "seeth".
 - Text in a suffix's form, such as `{^en}` or `{^owner}`, continues the word before it, even after a
@@ -64,10 +52,14 @@
 - Control characters in a translation are written as they are. In a file, an escape for half of a
   surrogate pair is read as U+FFFD.
 - An undo can't itself be undone. It takes back one stroke, and not a whole entry.
-- An outline can't contain the undo stroke.
+- An outline can't contain the undo stroke. Its length has no limit, and a long one adds nothing to
+  the undo history's memory until it's used.
 - A later entry for the same keys replaces an earlier one, in the same file or another.
 - An entry that's added during a hearing changes no text until a later stroke completes it. It can
   take in strokes from before it was added, if they're still in reach. Each stroke leaves at most
-  one fewer in reach than the longest entry then has, and only an undo brings any back.
+  one fewer in reach than the longest entry then has, and only an undo brings any back. So one
+  that's longer than all the others, and is added partway through its own strokes, may miss that
+  once. The owner accepts this exception to rule 1.
+- `steno_Key_bit` aborts on a number that isn't a key's, as a mistake in the C program.
 - In the sample program, the word "final" among the strokes declares all the text so far final. A
   word that isn't a stroke is reported and skipped, and the program exits with 1 at the end.

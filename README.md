@@ -62,6 +62,8 @@ dist/c/steno.h describes every function, and hosts/c/transcribe.c is a fuller ca
 - `steno_Translator_text` lends the whole transcript, until the translator next changes.
 - The dictionary may change between strokes. While a call changes a dictionary or a translator, no
   other thread may use it.
+- An entry that's added partway through its own strokes may miss that once, if it's longer than all
+  the others.
 - A stroke takes about 2 µs with 300,000 entries of up to 12 strokes, which load in under half a
   second. That grows with the longest outline, to about 0.1 ms if one has 1,000 strokes.
 - A translator keeps its text, and under 1 KB for each stroke in the undo history. A stroke that
@@ -92,7 +94,8 @@ Any other command in braces, or a macro such as `=undo`, is refused.
 ## Spelling
 
 Only these suffixes change the word before them, and each may have -s, -ly or -ness on its end. Any
-other is attached as it stands, as in homeowner, everyone and thereafter.
+other is attached as it stands, as in homeowner, everyone and thereafter. The list is fixed, so
+write an entry for another in parts, as `{^ate}{^ed}` for -ated.
 
 - These can double a last consonant: -able, -ably, -age, -al, -ance, -ancy, -ant, -ed, -ee, -en,
   -ence, -ency, -ened, -ening, -ent, -er, -ery, -est, -ing, -ish, -ist, -or and -y.
@@ -109,7 +112,8 @@ The main changes are these:
 - A last consonant doubles after a word's only vowel, as in flattened, and in a short list of
   longer words that are stressed at the end, as in permitted.
 - A word that's written after a prefix, an infix or a bare join also doubles whenever it would by
-  itself, as in unplatted and nonpermitted.
+  itself, as in unplatted and nonpermitted. Only doubling goes by the word itself. Every other
+  change goes by the whole word, with its prefix.
 
 The changes go by rule, so a form that breaks the rules needs an entry of its own:
 
@@ -119,6 +123,8 @@ The changes go by rule, so a form that breaks the rules needs an entry of its ow
 | `pay` `{^ed}` | payed | paid |
 | `occupy` `{^ancy}` | occupiancy | occupancy |
 | `{pro^}` `fit` `{^ed}` | profitted | profited |
+| `{well^}` `be` `{^ing}` | wellbing | wellbeing |
+| `{re^}` `argue` `{^ment}` | rearguement | reargument |
 
 ## What's proved, and what's tested
 

@@ -352,6 +352,13 @@ test "a word after a prefix doubles its last consonant as it would by itself" {
   expect spelled(`{pro^} fit {^ed}`) == "Profitted"
 }
 
+test "the limits that README.md gives: the list is fixed, and only doubling looks past a prefix" {
+  expect spelled(`active {^ated}`) == "Activeated"
+  expect spelled(`active {^ate}{^ed}`) == "Activated"
+  expect spelled(`{well^} be {^ing}`) == "Wellbing"
+  expect spelled(`{re^} argue {^ment}`) == "Rearguement"
+}
+
 test "after an undo, a word is spelled as if the undone strokes had never been pressed" {
   expect spelled(`{un^} plat {^ed} *`) == "Unplat"
   expect spelled(`{un^} plat {^ed} * * map {^ed}`) == "Unmapped"
