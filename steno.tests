@@ -31,6 +31,8 @@ fn Desk.new(undo_depth: u32 = 100) -> Desk {
   Desk { words, translator: Translator.new(undo_depth) }
 }
 
+fn Desk.with_no_entries() -> Desk { Desk { ..Desk.new(), words: Dictionary.new() } }
+
 fn Desk.press(edit self, raw: Str) -> Edit {
   @translator.push(@words, parse_stroke(raw) else panic("{raw} isn't a stroke"))
 }
@@ -90,7 +92,7 @@ test "a longer entry that's added can't take in a stroke that was already out of
 }
 
 test "with no entries, every stroke is raw" {
-  var desk = Desk { ..Desk.new(), words: Dictionary.new() }
+  var desk = Desk.with_no_entries()
   expect desk.write("KAT HROG") == "KAT HROG"
 }
 
@@ -412,4 +414,46 @@ test "however a word is joined together, it doubles just if it or a word that en
   doubles = words.any(word => doubles_by_itself(word, suffix.name))
   link = if doubles { last.name.last_bytes(1) } else { "" }
   expect desk.press_for("\{^{suffix.name}\}") == Edit { erase: 0, insert: link + suffix.name }
+}
+
+// Does the same as `spell`, but KAT, TK, 1 and 50 are strokes with no entry, and "final" declares
+// all of the text final.
+fn Desk.hear(edit self, steps: Str) -> Text {
+  for step in steps.words() {
+    match step {
+      "KAT" | "TK" | "1" | "50" => _ = @press(step)
+      "final" => @declare_all_final()
+      else => _ = @spell(step)
+    }
+  }
+
+  @translator.text()
+}
+
+fn heard(steps: Str) -> Text {
+  var desk = Desk.with_no_entries()
+  desk.hear(steps)
+}
+
+test "a space keeps a joined capital off a raw stroke, and an undo takes it back" {
+  var desk = Desk.with_no_entries()
+  expect desk.hear(`KAT {^}`) == "KAT"
+  expect desk.press_for(`{&S}`) == Edit { erase: 0, insert: " S" }
+  expect desk.translator.text() == "KAT S"
+  expect desk.hear(`* * {^s}`) == "KATs"
+}
+
+test heard {
+  `TK {^-^} {&S}`      => "TK- S"
+  `TK {^-S}`           => "TK- S"
+  `KAT {^} {-|} the`   => "KAT The"
+  `KAT {^*}`           => "KAT *"
+  `1 {^0}`             => "1 0"
+  `KAT {.} yes`        => "KAT. Yes"
+  `TK {^-^} lot`       => "TK-lot"
+  `50 {^-foot}`        => "50-foot"
+  `KAT {^s} {^} {&B}`  => "KATsB"
+  `HUD {^-^} {&B}`     => "HUD-B"
+  `KAT final {^} {&S}` => "KAT S"
+  `KAT {^s} * {^S}`    => "KAT S"
 }
