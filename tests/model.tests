@@ -52,12 +52,21 @@ type Page {
   is_capital: Bool = true,
   // Where the last word or prefix began.
   word_start: Size = 0,
+  // Where the last raw stroke ended.
+  raw_end: Size? = none,
 }
 
 fn Page.add(edit self, words: Str, is_joined: Bool) {
-  if not is_joined and not @text.is_empty() { @text.add(" ") }
-  @text.add(if @is_capital { words[..1].upper_ascii() + words[1..] } else { words })
+  written = if @is_capital { words[..1].upper_ascii() + words[1..] } else { words }
+  reads_as_key = @raw_end == @text.size and written[0] is 'A'..='Z'
+  if (reads_as_key or not is_joined) and not @text.is_empty() { @text.add(" ") }
+  @text.add(written)
   (@is_joined, @is_capital) = (false, false)
+}
+
+fn Page.add_raw(edit self, chord: Chord) {
+  @add(chord.raw, false)
+  @raw_end = @text.size
 }
 
 fn Page.add_word(edit self, word: Str) {
@@ -111,7 +120,7 @@ fn plain_translation(entries: [Entry], chords: [Chord]) -> Text {
       for meaning in longest.meanings { page.write(meaning) }
       rest = rest[longest.outline.size..]
     } else {
-      page.add(rest[0].raw, false)
+      page.add_raw(rest[0])
       rest = rest[1..]
     }
   }
@@ -205,7 +214,7 @@ fn text_of(readings: [Reading]) -> Text {
     if reading.meanings is some(meanings) {
       for at, meaning in meanings { page.write(meaning, reading.respells[at]) }
     } else {
-      page.add(reading.chords[0].raw, false)
+      page.add_raw(reading.chords[0])
     }
   }
 

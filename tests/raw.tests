@@ -1,0 +1,125 @@
+// Reads raw strokes back from the transcript, as a reporter would, whatever was written after them.
+
+import steno { Dictionary, Translator }
+
+// Any stroke but the three that these hearings give a meaning, which are A, O and the undo stroke.
+type Unknown = u32 where 0 < it < 1 << 23 and raw_form(it) is not "A" | "O" | "*"
+
+fn keys(raw: Str) -> u32 { steno.parse_stroke(raw) else panic("{raw} isn't a stroke") }
+
+fn raw_form(stroke: u32) -> Text {
+  steno.format_stroke(stroke) else panic("{stroke} isn't a stroke")
+}
+
+// Everything that a raw form can be made of, going by the keys' own, with and without the number
+// bar.
+const symbols = steno.Key.all.map(key => raw_form(key.bit()) + raw_form(key.bit() | 1)).join("")
+
+// Reads on from `at` for as long as the text could still be a raw form.
+fn read_back(text: Str, at: Size) -> u32? {
+  rest = text[at..]
+  run = rest[..rest.bytes.find_where(byte => not symbols.has(byte)) else rest.size]
+  steno.parse_stroke(run.trim_end_chars("-"))
+}
+
+// Each kind of join, text that could pass for keys, and letters that a later suffix erases.
+table Part   | notation: Str {
+  join       | `{^}`
+  no_join    | `{}`
+  empty_glue | `{&}`
+  capital    | `{-|}`
+  lower      | `{>}`
+  hyphen     | `{^-}`
+  infix      | `{^-^}`
+  dashes     | `{^----------------------------------------^}`
+  letter     | `{&S}`
+  digit      | `{^9}`
+  star       | `{^-*}`
+  bar        | `{^#}`
+  word       | "the"
+  long_s     | "ſo"
+  silent_e   | `{^le}`
+  last_y     | `{^y}`
+  ed         | `{^ed}`
+  ity        | `{^ity}`
+  ly         | `{^ly}`
+  period     | `{.}`
+  speaker    | `{:speaker:S}`
+}
+
+type Back = Int where 0 <= it <= 3
+type Parts = List<Part> where it.size <= 4
+
+type Step =
+  | unknown(Unknown)
+  | entry(Parts)
+  // A stroke that's an entry by itself, and a longer one with the entry's stroke before it.
+  | longer_entry(Parts)
+  | undo
+  | declare_final(Back)
+
+test "the keys of every raw stroke can be read back, whatever is written after it" (
+  first: Unknown,
+  steps: List<Step>,
+) {
+  // For each stroke that stands, where its raw form begins and its keys, if it has one.
+  var dictionary = Dictionary.new(), translator = Translator.new(1_000)
+  var strokes = List<(Size, u32)?>()
+  for step in [Step.unknown(first)] + steps {
+    match step {
+      :unknown(stroke) => {
+        _ = translator.push(dictionary, stroke)
+        strokes.push((translator.text().size - raw_form(stroke).size, stroke))
+      }
+      :entry(parts) | :longer_entry(parts) => {
+        raw = if step is :entry(_) { "A" } else { "O" }
+        translation = parts.map(part => part.notation).join("")
+        dictionary.add(raw, translation)
+        dictionary.add("A/O", translation)
+        _ = translator.push(dictionary, keys(raw))
+        strokes.push(none)
+      }
+      :undo => {
+        _ = translator.push(dictionary, keys("*")) catch _ { continue }
+        _ = strokes.pop()
+      }
+      :declare_final(back) => {
+        text = translator.text()
+        translator.declare_final(text.first_bytes(max(text.size - back, 0)).size)
+      }
+    }
+
+    for written in strokes {
+      if written is some((at, stroke)) { expect read_back(translator.text(), at) == stroke }
+    }
+  }
+}
+
+// Returns the transcript of the stroke KAT, and then a stroke for each translation.
+fn after_kat(known: Bool, translations: [Text]) -> Text {
+  var dictionary = Dictionary.new(), translator = Translator.new(0)
+  if known { dictionary.add("KAT", "KAT") }
+  _ = translator.push(dictionary, keys("KAT"))
+  for translation in translations {
+    dictionary.add("A", translation)
+    _ = translator.push(dictionary, keys("A"))
+  }
+
+  translator.text()
+}
+
+test "just capitals, digits, # and * get a space, and only after a raw stroke and its hyphens" {
+  hyphens = each(0, 1, 2, 40)
+  parts = List.filled(hyphens, `{^-}`).map(part => copy part)
+  dashes = "-".repeat(hyphens)
+  spaced = "ABCDEFGHIJKLMNOPQRSTUVWXYZ0123456789#*"
+  joined = `abcdefghijklmnopqrstuvwxyz !"$%&'()+,./:;<=>?@[]_|~éÉ½٣–`
+  for char in (spaced + joined).chars {
+    space = if spaced.contains("{char}") { " " } else { "" }
+    last = "\{^{char}S\}"
+    for translations in [parts + [last], [parts.join("") + last], ["\{^{dashes}{char}S\}"]] {
+      expect after_kat(false, translations) == "KAT{dashes}{space}{char}S"
+      expect after_kat(true, translations) == "KAT{dashes}{char}S"
+    }
+  }
+}
