@@ -6,7 +6,7 @@ None.
 ## Rules that must always hold
 1. The longest matching entry wins.
 2. Nothing said is lost: a stroke that the dictionary doesn't know appears in raw form, from which
-   its keys can be read back.
+   its keys can be read back, whatever is written after it.
 3. Within the undo history, undoing a stroke restores exactly the earlier text, and the strokes
    after an undo are spelled as if the undone ones had never been pressed.
 4. No edit reaches into text that was declared final, and no spelling change erases any of a raw
@@ -36,6 +36,8 @@ None.
   Text that attaches follows its colon with no space, as in "Q:--No".
 - A raw stroke is never joined to the word before it, and keeps its capitals. A suffix attaches to
   it as it stands. A stroke with the number bar is raw too, such as "1-9", unless it has an entry.
+- Text that a space keeps off a raw stroke is then spelled like any word after a space, so KAT `{^}`
+  `Plat` `{^ed}` gives "KAT Platted".
 - A suffix has to be a stroke of its own, or part of an entry. A -G or -S key that's folded into a
   known stroke makes an unknown one.
 - Spelling changes are American and go by rule, with no word list. They apply to the common suffixes

@@ -91,6 +91,13 @@ those that it refuses and returns them, which suits a file that has commands for
 
 Any other command in braces, or a macro such as `=undo`, is refused.
 
+A stroke with no entry appears in raw form. A capital from A to Z, a digit, # or * never follows it
+directly, or with only hyphens between, since that could read as other keys. One space goes just
+before such a character, as it's written after any capital that was due. So with no entry for KAT,
+TK or 1, KAT `{^}` `{&S}` gives "KAT S", TK `{^-S}` gives "TK- S" and 1 `{^0}` gives "1 0". Other
+text joins as usual, as in "KATs" and "TK-lot". An entry's text is never a raw stroke, whatever it
+looks like.
+
 ## Spelling
 
 Only these suffixes change the word before them, and each may have -s, -ly or -ness on its end. Any
@@ -161,7 +168,8 @@ and a file's entries from the code that reads them. So these are only tested:
   other also follows final text, and a dictionary that changes or is swapped between strokes.
 - How an entry's suffixes are spelled to fit final text. The proofs count an entry as leaving final
   text alone only if the code finds such a spelling.
-- That a raw form reads back as the same keys, for all 8,388,607 strokes.
+- That a raw form reads back as the same keys, for all 8,388,607 strokes, and in generated
+  hearings whatever is written after it (tests/raw.tests).
 - Spelling, by examples, by each listed suffix on each kind of word, and by generated words with
   prefixes, infixes and joins.
 - The rest of the notation, and reading dictionaries, by examples.

@@ -14,6 +14,8 @@ pub type Pen {
   joint: Joint = :space,
   next_case: Case = :capital,
   joins: Joins = Joins.new(),
+  // Whether the text ends in a raw stroke, or in one and then only hyphens.
+  is_after_raw: Bool = false,
 }
 
 // How much of the text a pen keeps, which is room for the last word.
@@ -61,7 +63,7 @@ pub fn Pen.after_raw(self, raw: Str) -> Pen {
   var ending = @ending
   add_space(edit ending.text)
   ending.text.add(raw)
-  Pen { ending, joint: :space, next_case: :as_written }
+  Pen { ending, joint: :space, next_case: :as_written, is_after_raw: true }
 }
 
 // The text and then the word, with a space between unless the text is empty or ends in white space.
@@ -107,6 +109,7 @@ fn Pen.write_words(edit self, words: Words, final: [u8]) {
   if needs_space(@joint, words) {
     add_space(edit @ending.text)
     @joins = Joins.new()
+    @is_after_raw = false
   }
 
   // A capital waits for a letter or a number, so it passes over quotation marks and brackets. But
@@ -117,10 +120,24 @@ fn Pen.write_words(edit self, words: Words, final: [u8]) {
   is_suffix = words.before == :attach and words.after != :attach
   if is_suffix { @respell(text, final) }
   if @joint == :attach and words.before != :attach { @joins.mark() }
-  @ending.text.add(text)
-  @joins.grow(text.size)
+  @add(text)
   if not rest.is_empty() { @next_case = :as_written }
   @joint = words.after
+}
+
+// Adds text as it stands, but for a space before what would read as another key of a raw stroke.
+fn Pen.add(edit self, text: Str) {
+  rest = text.trim_start_chars("-")
+  is_key = @is_after_raw and rest.get(0) is some('A'..='Z' | '0'..='9' | '#' | '*')
+  if is_key {
+    @ending.text.add("{text[..text.size - rest.size]} {rest}")
+    @joins = Joins.new()
+  } else {
+    @ending.text.add(text)
+    @joins.grow(text.size)
+  }
+
+  if not rest.is_empty() { @is_after_raw = false }
 }
 
 // Begins a line with the speaker's name, exactly as the dictionary has it.
@@ -128,6 +145,7 @@ fn Pen.write_label(edit self, name: Str) {
   if @ending.text.bytes.last() is some(last) and last != '\n' { @ending.text.push('\n') }
   @ending.text.add("{name}:")
   @joins = Joins.new()
+  @is_after_raw = false
   @joint = :space
   @next_case = :capital
 }
@@ -150,8 +168,7 @@ fn Pen.respell(edit self, suffix: Str, final: [u8]) {
 
   @ending.text.truncate(kept)
   @joins.shrink(change.erase)
-  @ending.text.add(change.link)
-  @joins.grow(change.link.size)
+  @add(change.link)
 }
 
 // Adds a space, unless the text is empty or already ends with one or a line break.

@@ -456,4 +456,5 @@ test heard {
   `HUD {^-^} {&B}`     => "HUD-B"
   `KAT final {^} {&S}` => "KAT S"
   `KAT {^s} * {^S}`    => "KAT S"
+  `KAT {^} Plat {^ed}` => "KAT Platted"
 }
