@@ -285,6 +285,20 @@ test spelled {
   `home {^owner}`       => "Homeowner"
   `every {^one}`        => "Everyone"
   `there {^after}`      => "Thereafter"
+  `able {^ity}`         => "Ability"
+  `stable {^ization}`   => "Stabilization"
+  `table {^ing}`        => "Tabling"
+  `possible {^ly}`      => "Possibly"
+}
+
+test "-ble becomes -bil by a small edit, which an undo takes back and final text stops" {
+  var desk = Desk.new()
+  expect desk.spell("feasible") == "Feasible"
+  expect desk.press_for(`{^ity}`) == Edit { erase: 2, insert: "ility" }
+  expect desk.translator.text() == "Feasibility"
+  expect desk.write("*") == "Feasible"
+  desk.declare_all_final()
+  expect desk.spell(`{^ity}`) == "Feasibleity"
 }
 
 test "a silent e stays once it's final" {
