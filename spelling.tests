@@ -108,6 +108,33 @@ test "-ancy, -ency, -ened and -ening change any word as -ance, -ence and -en do"
   }
 }
 
+// Every listed suffix, with and without each thing that it may have on its end.
+fn all_suffixes() -> List<Text> {
+  listed = suffixes_by_stems.flat_map(row => row.1.words().map(suffix => copy suffix))
+  listed.flat_map(suffix => ["", "s", "ly", "ness"].map(extra => suffix + extra))
+}
+
+test "any -ble becomes -bil before -ity and iz, and otherwise changes as -ple does" (
+  parts: List<Letters>,
+) {
+  start = parts.map(part => part.name).join("")
+  for suffix in all_suffixes() {
+    like_ple = stem("{start}ple", suffix)
+    if suffix.starts_with("ity") or suffix.starts_with("iz") {
+      expect stem("{start}ble", suffix) == "{start}bil" and like_ple.starts_with("{start}pl")
+    } else {
+      expect stem("{start}ble", suffix) == "{start}b{like_ple[start.size + 1..]}"
+    }
+  }
+}
+
+test "-bil needs a listed suffix and a lowercase l, and otherwise the spelling is as usual" {
+  expect_spellings("""
+    stable+izer=stableizer stable+ityish=stableityish ABle+ity=ABility ABLe+ity=ABLity
+    ABLE+ity=ABLEity
+    """)
+}
+
 test "the forms that README.md says need an entry go by the rules" {
   expect_spellings("go+s=gos pay+ed=payed occupy+ancy=occupiancy")
 }
