@@ -113,6 +113,8 @@ write an entry for another in parts, as `{^ate}{^ed}` for -ated.
 The main changes are these:
 
 - A silent e goes before a vowel, as in zoning and financial.
+- A last -ble becomes -bil before -ity and those that begin with iz, as in feasibility and
+  stabilization.
 - A y after a consonant goes before -ial, -ic, -ical, -ify, -ious and those that begin with iz, as
   in historic. It stays before -y and the others that begin with i, as in lobbyist. Otherwise it
   becomes i, as in denied and twentieth.

@@ -45,8 +45,7 @@ pub fn change_before(text: Str, suffix: Str, joins: Joins = Joins.new()) -> Chan
 
   (_, written) = unicode.split_suffix_where(text, unicode.is_letter)
   ending = known_suffix(suffix) else return no_change
-  word = written.lower_ascii()
-  change = regular_change(word, ending, joins.words_in(word))
+  change = regular_change(written, ending, joins)
   is_lowercase = written.bytes.last_items(max(change.erase, 1)).all(byte => byte is 'a'..='z')
   if is_lowercase and change.erase <= written.size { change } else { no_change }
 }
@@ -62,9 +61,17 @@ fn known_suffix(text: Str) -> Str? {
   none
 }
 
-// The word ends with each of `joined_words`, and doubles its last letter if any of them would.
-fn regular_change(word: Str, suffix: Str, joined_words: [Str]) -> Change {
+// The word doubles its last letter if it would, or if any word that began at a join in it would.
+fn regular_change(written: Str, suffix: Str, joins: Joins) -> Change {
+  word = written.lower_ascii()
   if suffix == "s" { return plural_change(word) }
+
+  // A capital L can't be erased, so after one the e just goes as any other does.
+  ends_in_ble = word.ends_with("ble") and written.ends_with("le")
+  if ends_in_ble and (suffix == "ity" or suffix.starts_with("iz")) {
+    return Change { erase: 2, link: "il" }  // feasibility, stabilize
+  }
+
   if word.strip_suffix("e") is some(stem) { return change_after_e(stem, suffix) }
   if word.strip_suffix("y") is some(stem) { return change_after_y(stem, suffix) }
 
@@ -72,7 +79,7 @@ fn regular_change(word: Str, suffix: Str, joined_words: [Str]) -> Change {
     "ly" if word.ends_with("ll") => Change { erase: 1 }                         // fully
     "ly" if word.ends_with("ic") and word != "public" => Change { link: "al" }  // basically
     "ed" | "er" | "ing" | "y" if word.ends_with("ic") => Change { link: "k" }   // trafficked
-    _ if doubles(word, suffix) or joined_words.any(joined => doubles(joined, suffix)) => {
+    _ if doubles(word, suffix) or joins.words_in(word).any(joined => doubles(joined, suffix)) => {
       Change { link: word.last_bytes(1) }  // platted, unplatted
     }
     else => no_change
