@@ -289,6 +289,11 @@ test spelled {
   `stable {^ization}`   => "Stabilization"
   `table {^ing}`        => "Tabling"
   `possible {^ly}`      => "Possibly"
+  `colloquy {^s}`       => "Colloquies"
+  `colloquy {^ial}`     => "Colloquial"
+  `soliloquy {^ize}`    => "Soliloquize"
+  `buy {^s}`            => "Buys"
+  `guy {^ed}`           => "Guyed"
 }
 
 test "-ble becomes -bil by a small edit, which an undo takes back and final text stops" {
