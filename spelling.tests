@@ -135,6 +135,17 @@ test "-bil needs a listed suffix and a lowercase l, and otherwise the spelling i
     """)
 }
 
+test "a last y changes after qu as it does after a consonant, and stays after any other u" (
+  parts: List<Letters>,
+) {
+  start = parts.map(part => part.name).join("")
+  for suffix in all_suffixes() {
+    after_t = stem("{start}ty", suffix)[start.size + 1..]
+    expect stem("{start}quy", suffix) == "{start}qu{after_t}"
+    for word in ["{start}uy", "{start}guy", "{start}quay"] { expect stem(word, suffix) == word }
+  }
+}
+
 test "the forms that README.md says need an entry go by the rules" {
   expect_spellings("go+s=gos pay+ed=payed occupy+ancy=occupiancy")
 }
