@@ -117,7 +117,7 @@ The main changes are these:
   stabilization.
 - A y after a consonant goes before -ial, -ic, -ical, -ify, -ious and those that begin with iz, as
   in historic. It stays before -y and the others that begin with i, as in lobbyist. Otherwise it
-  becomes i, as in denied and twentieth.
+  becomes i, as in denied and twentieth. A y after qu changes in the same way, as in colloquies.
 - A last consonant doubles after a word's only vowel, as in flattened, and in a short list of
   longer words that are stressed at the end, as in permitted.
 - A word that's written after a prefix, an infix or a bare join also doubles whenever it would by

@@ -73,7 +73,7 @@ fn regular_change(written: Str, suffix: Str, joins: Joins) -> Change {
   }
 
   if word.strip_suffix("e") is some(stem) { return change_after_e(stem, suffix) }
-  if word.strip_suffix("y") is some(stem) { return change_after_y(stem, suffix) }
+  if before_y(word) is some(stem) { return change_after_y(stem, suffix) }
 
   match suffix {
     "ly" if word.ends_with("ll") => Change { erase: 1 }                         // fully
@@ -87,7 +87,7 @@ fn regular_change(written: Str, suffix: Str, joins: Joins) -> Change {
 }
 
 fn plural_change(word: Str) -> Change {
-  if word.strip_suffix("y") is some(stem) and ends_in_consonant(stem) {
+  if before_y(word) is some(stem) and ends_in_consonant(stem) {
     return Change { erase: 1, link: "ie" }
   }
 
@@ -117,7 +117,12 @@ fn drops_e(stem: Str, suffix: Str) -> Bool {
   not is_sounded and not softens  // noticeable
 }
 
-// The word is `stem` and then "y".
+// Returns the letters before a last "y". The "u" of "quy" isn't a vowel, so it's left out too.
+fn before_y(word: Str) -> Str? {
+  word.strip_suffix(if word.ends_with("quy") { "uy" } else { "y" })
+}
+
+// The word ends in "y", and `stem` is what `before_y` makes of it.
 fn change_after_y(stem: Str, suffix: Str) -> Change {
   if not ends_in_consonant(stem) { return no_change }  // surveyed
   if suffix is "ial" | "ic" | "ical" | "ify" | "ious" or suffix.starts_with("iz") {
