@@ -264,36 +264,45 @@ test "a suffix erases just the silent e, and an undo brings it back" {
 }
 
 test spelled {
-  `finance {^ial}`      => "Financial"
-  `reside {^ency}`      => "Residency"
-  `note {^ify}`         => "Notify"
-  `active {^ate}`       => "Activate"
-  `oppose {^ition}`     => "Opposition"
-  `organize {^ational}` => "Organizational"
-  `scene {^ic}`         => "Scenic"
-  `history {^ic}`       => "Historic"
-  `history {^ically}`   => "Historically"
-  `industry {^ial}`     => "Industrial"
-  `vary {^ious}`        => "Various"
-  `twenty {^eth}`       => "Twentieth"
-  `comply {^ancy}`      => "Compliancy"
-  `lobby {^ist}`        => "Lobbyist"
-  `wide {^ening}`       => "Widening"
-  `flat {^ened}`        => "Flattened"
-  `broad {^ening}`      => "Broadening"
-  `cub {^ic}`           => "Cubic"
-  `home {^owner}`       => "Homeowner"
-  `every {^one}`        => "Everyone"
-  `there {^after}`      => "Thereafter"
-  `able {^ity}`         => "Ability"
-  `stable {^ization}`   => "Stabilization"
-  `table {^ing}`        => "Tabling"
-  `possible {^ly}`      => "Possibly"
-  `colloquy {^s}`       => "Colloquies"
-  `colloquy {^ial}`     => "Colloquial"
-  `soliloquy {^ize}`    => "Soliloquize"
-  `buy {^s}`            => "Buys"
-  `guy {^ed}`           => "Guyed"
+  `finance {^ial}`       => "Financial"
+  `reside {^ency}`       => "Residency"
+  `note {^ify}`          => "Notify"
+  `active {^ate}`        => "Activate"
+  `oppose {^ition}`      => "Opposition"
+  `organize {^ational}`  => "Organizational"
+  `scene {^ic}`          => "Scenic"
+  `history {^ic}`        => "Historic"
+  `history {^ically}`    => "Historically"
+  `industry {^ial}`      => "Industrial"
+  `vary {^ious}`         => "Various"
+  `twenty {^eth}`        => "Twentieth"
+  `comply {^ancy}`       => "Compliancy"
+  `lobby {^ist}`         => "Lobbyist"
+  `wide {^ening}`        => "Widening"
+  `flat {^ened}`         => "Flattened"
+  `broad {^ening}`       => "Broadening"
+  `cub {^ic}`            => "Cubic"
+  `home {^owner}`        => "Homeowner"
+  `every {^one}`         => "Everyone"
+  `there {^after}`       => "Thereafter"
+  `able {^ity}`          => "Ability"
+  `stable {^ization}`    => "Stabilization"
+  `table {^ing}`         => "Tabling"
+  `possible {^ly}`       => "Possibly"
+  `colloquy {^s}`        => "Colloquies"
+  `colloquy {^ial}`      => "Colloquial"
+  `soliloquy {^ize}`     => "Soliloquize"
+  `buy {^s}`             => "Buys"
+  `guy {^ed}`            => "Guyed"
+  `active {^ities}`      => "Activities"
+  `responsible {^ities}` => "Responsibilities"
+  `reside {^encies}`     => "Residencies"
+  `excel {^encies}`      => "Excellencies"
+  `comply {^ancies}`     => "Compliancies"
+  `advise {^ories}`      => "Advisories"
+  `note {^aries}`        => "Notaries"
+  `bake {^eries}`        => "Bakeries"
+  `change {^abilities}`  => "Changeabilities"
 }
 
 test "-ble becomes -bil by a small edit, which an undo takes back and final text stops" {
