@@ -108,7 +108,7 @@ test "-ancy, -ency, -ened and -ening change any word as -ance, -ence and -en do"
   }
 }
 
-// Every listed suffix, with and without each thing that it may have on its end.
+// Every listed suffix, with and without -s, -ly or -ness.
 fn all_suffixes() -> List<Text> {
   listed = suffixes_by_stems.flat_map(row => row.1.words().map(suffix => copy suffix))
   listed.flat_map(suffix => ["", "s", "ly", "ness"].map(extra => suffix + extra))
@@ -144,6 +144,25 @@ test "a last y changes after qu as it does after a consonant, and stays after an
     expect stem("{start}quy", suffix) == "{start}qu{after_t}"
     for word in ["{start}uy", "{start}guy", "{start}quay"] { expect stem(word, suffix) == word }
   }
+}
+
+// Between them, these take each kind of change, and each exception to one.
+type LastLetters = ble | ce | ee | ge | ic | ie | quy | at | ty | ze | fer | excel
+
+test "a plural in -ies changes any word as its singular does" (
+  parts: List<Letters>,
+  last: LastLetters,
+) {
+  word = parts.map(part => part.name).join("") + last.name
+  for singular in "ability ancy ary ency ery ity ory".words() {
+    plural = singular.trim_suffix("y") + "ies"
+    for after in ["", "'", " of"] { expect stem(word, plural + after) == stem(word, singular) }
+  }
+}
+
+test "no other ending in -ies is a listed suffix" {
+  word = each("zone", "deny", "plat", "stable", "full")
+  expect stem(word, each("ies", "ifies", "lies", "ablies", "itiess", "itiesly", "cities")) == word
 }
 
 test "the forms that README.md says need an entry go by the rules" {
