@@ -102,13 +102,15 @@ looks like.
 
 Only these suffixes change the word before them, and each may have -s, -ly or -ness on its end. Any
 other is attached as it stands, as in homeowner, everyone and thereafter. The list is fixed, so
-write an entry for another in parts, as `{^ate}{^ed}` for -ated.
+write an entry for another in parts, as `{^ate}{^ed}` for -ated and `{^ify}{^s}` for -ifies.
 
 - These can double a last consonant: -able, -ably, -age, -al, -ance, -ancy, -ant, -ed, -ee, -en,
   -ence, -ency, -ened, -ening, -ent, -er, -ery, -est, -ing, -ish, -ist, -or and -y.
 - These double none: -ability, -ary, -ate, -ation, -ational, -es, -eth, -ful, -hood, -ial, -ic,
   -ical, -ify, -ion, -ional, -ious, -ism, -ition, -ity, -ive, -ization, -ize, -ized, -izing, -less,
   -ly, -ment, -ness, -ory, -ous, -s and -ure.
+- These plurals each make the change that their singular makes: -abilities, -ancies, -aries,
+  -encies, -eries, -ities and -ories.
 
 The main changes are these:
 

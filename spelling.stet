@@ -18,6 +18,9 @@ const other_suffixes = word_set("""
   ization ize ized izing less ly ment ness ory ous s ure
   """)
 
+// These also have a plural in "ies".
+const plural_suffixes = word_set("ability ancy ary ency ery ity ory")
+
 // Longer words double their last letter if the stress is there, which their spelling doesn't show.
 const stressed_at_end = word_set("""
   abet abut acquit admit allot annul befit begin commit compel concur confer control debug defer
@@ -50,9 +53,12 @@ pub fn change_before(text: Str, suffix: Str, joins: Joins = Joins.new()) -> Chan
   if is_lowercase and change.erase <= written.size { change } else { no_change }
 }
 
-// Returns the suffix that the text begins with, so "ings" and "ingly" both act as "ing".
-fn known_suffix(text: Str) -> Str? {
+// Returns the suffix that the text begins with, so "ings" and "ingly" both act as "ing", and
+// "ities" as "ity".
+fn known_suffix(text: Str) -> Text? {
   (word, _) = unicode.split_prefix_where(text, unicode.is_letter)
+  if word.strip_suffix("ies") is some(stem) and plural_suffixes.has("{stem}y") { return "{stem}y" }
+
   for extra in ["", "s", "ly", "ness"] {
     suffix = word.strip_suffix(extra) else continue
     if doubling_suffixes.has(suffix) or other_suffixes.has(suffix) { return suffix }

@@ -338,7 +338,12 @@ table Part | notation: Str {
   plan     | "plan"
   lie      | "lie"
   full     | "full"
+  stable   | "stable"
+  colloquy | "colloquy"
   able     | `{^able}`
+  ities    | `{^ities}`
+  ity      | `{^ity}`
+  ize      | `{^ize}`
   ed       | `{^ed}`
   ify      | `{^ify}`
   ing      | `{^ing}`
@@ -385,6 +390,7 @@ test "a word after a prefix doubles its last consonant as it would by itself" {
 test "the limits that README.md gives: the list is fixed, and only doubling looks past a prefix" {
   expect spelled(`active {^ated}`) == "Activeated"
   expect spelled(`active {^ate}{^ed}`) == "Activated"
+  expect spelled(`note {^ify}{^s}`) == "Notifies"
   expect spelled(`{well^} be {^ing}`) == "Wellbing"
   expect spelled(`{re^} argue {^ment}`) == "Rearguement"
 }
