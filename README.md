@@ -153,6 +153,8 @@ These are proved for every run of strokes and every dictionary, even one that ch
 - In a new transcript, the strokes of an entry of any length give just that entry's text.
 - A stroke that completes no such entry is added in raw form, apart from the word before it, and
   erases nothing. That never happens to a stroke that has an entry of its own.
+- No capital from A to Z, digit, # or * ever follows a raw stroke, directly or with only hyphens
+  between, whatever is written, revised, undone or declared final after it.
 - An entry's spelling changes erase only lowercase letters from the text before it, and a raw form
   has none.
 - An undo restores exactly the text from before the stroke. The history holds as many strokes as
@@ -174,6 +176,7 @@ and a file's entries from the code that reads them. So these are only tested:
   text alone only if the code finds such a spelling.
 - That a raw form reads back as the same keys, for all 8,388,607 strokes, and in generated
   hearings whatever is written after it (tests/raw.tests).
+- That a space is what keeps a key's character off a raw stroke, and that other text still joins.
 - Spelling, by examples, by each listed suffix on each kind of word, and by generated words with
   prefixes, infixes and joins.
 - The rest of the notation, and reading dictionaries, by examples.

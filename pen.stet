@@ -1,5 +1,7 @@
 // Writes translations one after another, with their spaces, capitals, spelling and speaker labels.
 
+part shielding
+
 import unicode
 import ./joins { Joins }
 import ./notation { Case, Joint, Piece, Words }
@@ -16,6 +18,8 @@ pub type Pen {
   joins: Joins = Joins.new(),
   // Whether the text ends in a raw stroke, or in one and then only hyphens.
   is_after_raw: Bool = false,
+  // Where each raw stroke ends in the whole text.
+  pub readonly raw_ends: ProofOnly<List<Int>> = proof_only([]),
 }
 
 // How much of the text a pen keeps, which is room for the last word.
@@ -29,10 +33,12 @@ pub fn Pen.after(self, translation: [Piece], final: [u8] = []) -> Pen {
   claim result.ending.at == @ending.at
   claim if result.ending.text.is_empty() { @ending.text.is_empty() }
   claim result.spares(self, final)
+  claim result.still_shields(self) and result.raw_ends == @raw_ends
 
   var pen = copy self
   for piece in translation {
     invariant pen.spares(self, final)
+    invariant pen.still_shields(self) and pen.raw_ends == @raw_ends
 
     match piece {
       :words(words) => pen.write_words(words, final)
@@ -59,11 +65,22 @@ pub spec fn Pen.spares(self, earlier: Pen, final: [u8]) -> Bool {
 pub fn Pen.after_raw(self, raw: Str) -> Pen {
   claim result.ending.at == @ending.at
   claim result.ending.text.bytes == with_word(@ending.text, raw)
+  claim result.still_shields(self)
+  claim result.raw_ends == @raw_ends + [@ending.at + result.ending.text.size]
+  claim if raw.bytes.last() is some('A'..='Z' | '0'..='9' | '#' | '*' | '-') {
+    result.shields(result.ending.text, result.ending.text.size)
+  }
 
   var ending = @ending
   add_space(edit ending.text)
   ending.text.add(raw)
-  Pen { ending, joint: :space, next_case: :as_written, is_after_raw: true }
+  Pen {
+    ending,
+    joint: :space,
+    next_case: :as_written,
+    is_after_raw: true,
+    raw_ends: proof_only(@raw_ends + [ending.at + ending.text.size]),
+  }
 }
 
 // The text and then the word, with a space between unless the text is empty or ends in white space.
@@ -106,6 +123,8 @@ proof fn boundary_is_near(text: [u8], at: Int) {
 }
 
 fn Pen.write_words(edit self, words: Words, final: [u8]) {
+  claim @still_shields(old self)
+
   if needs_space(@joint, words) {
     add_space(edit @ending.text)
     @joins = Joins.new()
@@ -118,15 +137,16 @@ fn Pen.write_words(edit self, words: Words, final: [u8]) {
   continues_word = words.before == :attach and marks is "'" | "’"
   text = marks + in_case(rest, if continues_word { :as_written } else { @next_case })
   is_suffix = words.before == :attach and words.after != :attach
-  if is_suffix { @respell(text, final) }
   if @joint == :attach and words.before != :attach { @joins.mark() }
-  @add(text)
+  if is_suffix { @add_suffix(text, final) } else { @add(text) }
   if not rest.is_empty() { @next_case = :as_written }
   @joint = words.after
 }
 
 // Adds text as it stands, but for a space before what would read as another key of a raw stroke.
 fn Pen.add(edit self, text: Str) {
+  claim @still_shields(old self)
+
   rest = text.trim_start_chars("-")
   is_key = @is_after_raw and rest.get(0) is some('A'..='Z' | '0'..='9' | '#' | '*')
   if is_key {
@@ -142,6 +162,8 @@ fn Pen.add(edit self, text: Str) {
 
 // Begins a line with the speaker's name, exactly as the dictionary has it.
 fn Pen.write_label(edit self, name: Str) {
+  claim @still_shields(old self)
+
   if @ending.text.bytes.last() is some(last) and last != '\n' { @ending.text.push('\n') }
   @ending.text.add("{name}:")
   @joins = Joins.new()
@@ -156,19 +178,21 @@ fn needs_space(previous: Joint, words: Words) -> Bool {
   not is_joined and words.text.get(0) is some(first) and not first.is_space()
 }
 
-fn Pen.respell(edit self, suffix: Str, final: [u8]) {
+fn Pen.add_suffix(edit self, suffix: Str, final: [u8]) {
+  claim @still_shields(old self)
+
   change = spelling.change_before(@ending.text, suffix, @joins)
   kept = @ending.text.size - change.erase
   if kept < final.size {
     // Neither may fit in full, since the next suffix can still change this one's last letters.
     wanted = final[kept..]
     plain_fit = wanted.common_prefix(@ending.text[kept..] + suffix).size
-    if plain_fit > wanted.common_prefix(change.link + suffix).size { return }
+    if plain_fit > wanted.common_prefix(change.link + suffix).size { return @add(suffix) }
   }
 
   @ending.text.truncate(kept)
   @joins.shrink(change.erase)
-  @add(change.link)
+  @add(change.link + suffix)
 }
 
 // Adds a space, unless the text is empty or already ends with one or a line break.

@@ -46,6 +46,11 @@ pub fn change_before(text: Str, suffix: Str, joins: Joins = Joins.new()) -> Chan
   claim if suffix.is_empty() { result.erase == 0 }
   claim every at in text.size - result.erase..text.size { text[at] is 'a'..='z' }
 
+  // What takes the place of erased letters begins with a lowercase letter too.
+  claim if result.erase > 0 {
+    (result.link.bytes + suffix.bytes).first() is some('a'..='z')
+  }
+
   (_, written) = unicode.split_suffix_where(text, unicode.is_letter)
   ending = known_suffix(suffix) else return no_change
   change = regular_change(written, ending, joins)
@@ -56,6 +61,8 @@ pub fn change_before(text: Str, suffix: Str, joins: Joins = Joins.new()) -> Chan
 // Returns the suffix that the text begins with, so "ings" and "ingly" both act as "ing", and
 // "ities" as "ity".
 fn known_suffix(text: Str) -> Text? {
+  claim if result is not none { text.get(0) is some('a'..='z') }
+
   (word, _) = unicode.split_prefix_where(text, unicode.is_letter)
   if word.strip_suffix("ies") is some(stem) and plural_suffixes.has("{stem}y") { return "{stem}y" }
 

@@ -9,7 +9,7 @@ must be proved
 
 import ./dictionary
 import ./notation
-import ./pen { with_word }
+import ./pen { no_key_follows, with_word }
 import ./stroke { Stroke }
 import ./transcript { Ending, Transcript }
 import ./window { Rewind, Window }
@@ -39,6 +39,7 @@ pub type Translator {
 }
   claim @history.size <= @undo_depth
   claim @window.belongs_to(@transcript.text)
+  claim @window.shields_raw_strokes(@transcript.text)
   claim every index in 0..@history.size { @history[index].leads_back(@version(index + 1)) }
   claim every index in 0..@history.size {
     @history[index].rewind.turns(@window_version(index + 1), @window_version(index))
@@ -66,6 +67,7 @@ spec fn Checkpoint.leads_back(self, later: [u8]) -> Bool {
   later.is_boundary(@ending.at)
     and @ending.applied_to(later) == @whole_text.bytes
     and @window.belongs_to(@whole_text)
+    and @window.shields_raw_strokes(@whole_text)
 }
 
 // The text as it was before each stroke in the history, and then as it is now.
@@ -165,6 +167,7 @@ export fn Translator.push(edit self, dictionary: Dictionary, keys: u32) -> Edit 
     raw = stroke.raw_form(pressed)
     @text().bytes == with_word(old @text(), raw)
       and @window.follows(old @window, 0, (old @window.pen).after_raw(raw))
+      and @window.pen.raw_ends == old @window.pen.raw_ends + [@text().size]
   }
 
   // That never happens to a stroke that has an entry of its own, whatever text is final.
@@ -173,6 +176,9 @@ export fn Translator.push(edit self, dictionary: Dictionary, keys: u32) -> Edit 
       and dictionary.get([pressed]) is not none {
     not (old @window).completes_none_beyond(-1, pressed, dictionary, old @transcript)
   }
+
+  // Nothing that follows a raw stroke can be read as more of its keys.
+  claim every end in @window.pen.raw_ends { no_key_follows(@text(), end) }
 
   // Enough of the latest strokes stay in reach for the dictionary's longest entry.
   claim if Stroke.of(keys) is some(pressed) and keys != stroke.undo {

@@ -5,7 +5,7 @@
 // entry at each place.
 
 import ./dictionary { Dictionary }
-import ./pen { Pen }
+import ./pen { Pen, still_shields_all }
 import ./stroke { Stroke, raw_form }
 import ./transcript { Ending, Transcript }
 
@@ -52,6 +52,14 @@ spec fn are_in_order(starts: [Pen?], text: [u8]) -> Bool {
         if starts[j] is some(earlier) { earlier.ending.at <= pen.ending.at }
       }
     }
+  }
+}
+
+// Says that no pen, now or from earlier, has let a key follow any of its raw strokes.
+pub spec fn Window.shields_raw_strokes(self, text: [u8]) -> Bool {
+  opaque
+  @pen.shields_all(text) and every start in @starts {
+    if start is some(pen) { pen.shields_all(text) }
   }
 }
 
@@ -122,9 +130,10 @@ pub fn Window.after(
   dictionary: Dictionary,
   transcript: Transcript,
 ) -> (Window, Ending, Rewind) {
-  proved require @belongs_to(transcript.text)
+  proved require @belongs_to(transcript.text), @shields_raw_strokes(transcript.text)
   claim transcript.text.is_boundary(result.1.at) and transcript.allows(result.1)
   claim result.0.belongs_to(result.1.applied_to(transcript.text))
+  claim result.0.shields_raw_strokes(result.1.applied_to(transcript.text))
   claim result.2.turns(result.0, self)
 
   // The window keeps the latest strokes, and enough of them for the longest entry.
@@ -157,6 +166,9 @@ pub fn Window.after(
   found = longest_match(strokes, starts, dictionary, transcript)
   (first, pen) = (found else (@strokes.size, @pen.after_raw(raw_form(stroke))))
   prove pen.ending.at == 0 or not pen.ending.text.is_empty()
+  spec start = starts[first] else @pen
+  prove start.shields_all(transcript.text)
+  proof still_shields_all(start, pen, transcript.text)
 
   // The next stroke is the last of any entry that it completes, so it needs one fewer than that.
   dropped = (strokes.size + 1 - dictionary.longest).clamp(0, strokes.size)
@@ -166,6 +178,20 @@ pub fn Window.after(
       if dropped + i <= first { starts[dropped + i] } else { none }
     }),
     pen: pen.trimmed(),
+  }
+
+  spec text = pen.ending.applied_to(transcript.text)
+  prove window.pen.ending.applied_to(text) == text
+  prove window.pen.shields_all(text)
+  prove every i in 0..=first {
+    if starts[i] is some(earlier) {
+      earlier.shields_all(transcript.text)
+        and earlier.ending.applied_to(text) == earlier.ending.applied_to(transcript.text)
+    }
+  }
+
+  prove every i in 0..=first {
+    if starts[i] is some(earlier) { earlier.shields_all(text) }
   }
 
   gone = min(dropped, @strokes.size)
