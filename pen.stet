@@ -37,6 +37,7 @@ pub fn Pen.after(self, translation: [Piece], final: [u8] = []) -> Pen {
 
   var pen = copy self
   for piece in translation {
+    // Both promises hold after each piece, and not only at the end.
     invariant pen.spares(self, final)
     invariant pen.still_shields(self) and pen.raw_ends == @raw_ends
 

@@ -31,7 +31,6 @@ pub fn transcript_of(outline: [Stroke], dictionary: Dictionary, undo_depth: u32)
       translator.text() == written.ending.text
     }
 
-    prove outline[..done] + [keys] == outline[..done + 1]
     spec window = translator.window_before(0)
     spec transcript = translator.whole_transcript()
     spec back = furthest_back(window, done, keys, dictionary, transcript)

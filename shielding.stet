@@ -58,6 +58,5 @@ proof fn still_shields_one(earlier: Pen, later: Pen, transcript: [u8], end: Int)
   at = earlier.ending.at
   if earlier.ending.applied_to(transcript).skip(end, "-") >= at {
     prove earlier.shields(earlier.ending.text, max(end - at, 0))
-    prove later.shields(later.ending.text, max(end - at, 0))
   }
 }

@@ -180,6 +180,7 @@ pub fn Window.after(
     pen: pen.trimmed(),
   }
 
+  // The starts that are kept come before the change, so their versions of the text stay the same.
   spec text = pen.ending.applied_to(transcript.text)
   prove window.pen.ending.applied_to(text) == text
   prove window.pen.shields_all(text)
