@@ -15,11 +15,12 @@ pub type Pen {
   // What the last words asked for on their right.
   joint: Joint = :space,
   next_case: Case = :capital,
-  joins: Joins = Joins.new(),
   // Whether the text ends in a raw stroke, or in one and then only hyphens.
   is_after_raw: Bool = false,
   // Where each raw stroke ends in the whole text.
   pub readonly raw_ends: ProofOnly<List<Int>> = proof_only([]),
+  // This comes after the one-byte fields, so that they pack. Each stroke copies many pens.
+  joins: Joins = Joins.new(),
 }
 
 // How much of the text a pen keeps, which is room for the last word.
