@@ -1,23 +1,27 @@
 # Notes
 
 ## Open questions
-None.
+- If final text rules out a fold's irregular form, such as "paid", should the regular one be tried?
+  For now it isn't, since the dictionary says that "payed" is wrong. The next fold is tried, and with
+  none left the stroke is raw. Only a fold that takes in earlier strokes can meet this.
 
 ## Rules that must always hold
 1. The longest matching entry wins.
-2. Nothing said is lost: a stroke that the dictionary doesn't know appears in raw form, from which
-   its keys can be read back, whatever is written after it.
+2. Nothing said is lost: a stroke that makes no entry, number or fold appears in raw form, from
+   which its keys can be read back, whatever is written after it.
 3. Within the undo history, undoing a stroke restores exactly the earlier text, and the strokes
    after an undo are spelled as if the undone ones had never been pressed.
 4. No edit reaches into text that was declared final, and no spelling change erases any of a raw
    stroke.
 5. A display that applies each edit shows exactly the transcript, and never half a character.
 6. No stroke and no dictionary file can crash the transcript program during a hearing.
+7. Folds never cost an entry. With no text declared final, a run of strokes that would leave no raw
+   stroke without folds and numbers gives exactly the same text with them.
 
 ## Other rules
 - Entries are read from the left, and the longest wins at each place, so a later entry replaces whole
   earlier ones and never splits one. With entries for A/B and B/C/D, the strokes A B C D give A/B,
-  then C, then D.
+  then C, then D. Only a fold can be split, since it gives way.
 - The calling program declares text final, up to a position that it chooses. The library never does
   so by itself.
 - Final text beats a longer entry, and the next longest is used. It beats a spelling change too, and
@@ -35,11 +39,19 @@ None.
 - A speaker label is printed exactly as the dictionary has it, and adds no period to the line before.
   Text that attaches follows its colon with no space, as in "Q:--No".
 - A raw stroke is never joined to the word before it, and keeps its capitals. A suffix attaches to
-  it as it stands. A stroke with the number bar is raw too, such as "1-9", unless it has an entry.
+  it as it stands.
 - Text that a space keeps off a raw stroke is then spelled like any word after a space, so KAT `{^}`
   `Plat` `{^ed}` gives "KAT Platted".
-- A suffix has to be a stroke of its own, or part of an entry. A -G or -S key that's folded into a
-  known stroke makes an unknown one.
+- A number acts as an entry in every way, so it uses up a capital that's due, and 50/-S can be the
+  irregular form of 50S. If a real entry hides a number, a fold goes by that entry alone.
+- A folding key's entry may be any text in a suffix's form, listed or not, such as `{^'s}`. It can't
+  be empty, or have anything beside it, as `{^ate}{^ed}` and `{^s}{-|}` do.
+- A fold can follow a letter or a digit of any script, as in "cafés", but not a sign such as ½. An
+  entry that ends in a command, as `lot{-|}` and `lot{}` do, takes no fold.
+- If the longest entry can't take a fold, a shorter one still can. An irregular form is used only
+  where the regular fold could be made, and may itself end in anything.
+- A fold that gives way to a later fold comes back if that one gives way in turn, since the text
+  goes back to what it was just before the stroke.
 - Spelling changes are American and go by rule, with no word list. They apply to the common suffixes
   in README.md, and only to a word that ends in a lowercase letter. An irregular form such as
   "paid" or "Kellys" needs an entry of its own.
