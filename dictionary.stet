@@ -73,8 +73,20 @@ export fn Dictionary.load_lossy(edit self, file: [u8]) -> List<RefusedEntry> fai
 
 internal fn Dictionary.get(self, outline: [Stroke]) -> read List<Piece>? { @entries.get(outline) }
 
+// Does the same as `get`, but a number that has no entry acts as if it had one of its digits.
+internal fn Dictionary.translation(self, outline: [Stroke]) -> List<Piece>? {
+  claim if @get(outline) is not none { result == @get(outline) }
+  claim (result is not none)
+    == (@get(outline) is not none or (outline.size == 1 and stroke.is_number(outline[0])))
+
+  if @get(outline) is some(entry) { return entry }
+  [only] = outline else return none
+  if stroke.is_number(only) { notation.number(stroke.digits(only)) } else { none }
+}
+
+// Says that the keys aren't a number, or the last stroke of any entry.
 pub spec fn Dictionary.ends_no_entry(self, keys: u32) -> Bool {
-  every outline, _ in @entries { outline.last() != keys }
+  not stroke.is_number(keys) and every outline, _ in @entries { outline.last() != keys }
 }
 
 // Says that this is the earlier dictionary with the entries added. Each outline has the last

@@ -38,11 +38,8 @@ pub fn parse_translation(translation: [u8]) -> List<Piece> fails BadEntry {
   var rest = translation.utf8() else fail :not_utf8
   if is_macro(rest) { fail :unknown_command }
 
-  // A translation that's all digits is glued, so that several of them build up a number.
   whole = rest.trim_chars(" ")
-  if not whole.is_empty() and whole.bytes.all(byte => byte.is_digit()) {
-    return [:words(Words { text: whole, before: :glue, after: :glue })]
-  }
+  if not whole.is_empty() and whole.bytes.all(byte => byte.is_digit()) { return number(whole) }
 
   var pieces = List<Piece>(), text = "", is_in_braces = false
   while rest.next_char() is some(char) {
@@ -60,6 +57,11 @@ pub fn parse_translation(translation: [u8]) -> List<Piece> fails BadEntry {
 
   if is_in_braces { fail :unmatched_brace }
   pieces + plain(text)
+}
+
+// A translation that's all digits is glued, so that several of them build up a number.
+pub fn number(digits: Str) -> List<Piece> {
+  [:words(Words { text: digits, before: :glue, after: :glue })]
 }
 
 // Plover's macros look like "=repeat_last_stroke".

@@ -170,10 +170,11 @@ export fn Translator.push(edit self, dictionary: Dictionary, keys: u32) -> Edit 
       and @window.pen.raw_ends == old @window.pen.raw_ends + [@text().size]
   }
 
-  // That never happens to a stroke that has an entry of its own, whatever text is final.
+  // That never happens to a stroke that has an entry of its own or is a number, whatever text is
+  // final.
   claim if Stroke.of(keys) is some(pressed)
       and keys != stroke.undo
-      and dictionary.get([pressed]) is not none {
+      and (dictionary.get([pressed]) is not none or stroke.is_number(pressed)) {
     not (old @window).completes_none_beyond(-1, pressed, dictionary, old @transcript)
   }
 

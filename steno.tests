@@ -64,7 +64,7 @@ test "an entry replaces whole translations, and never splits one" {
 }
 
 test "an unknown stroke appears in raw form, until it turns out to begin an entry" {
-  expect translated("-T STKPW 1-9 KAT") == "The STKPW 1-9 cat"
+  expect translated("-T STKPW 1K-9 KAT") == "The STKPW 1K-9 cat"
   expect translated("-T KA") == "The KA"
   expect translated("-T KA TPAEU") == "The café"
 }
@@ -91,9 +91,10 @@ test "a longer entry that's added can't take in a stroke that was already out of
   expect desk.write("KAT SET AOUS TPEPBS") == "The cat three strokes four strokes"
 }
 
-test "with no entries, every stroke is raw" {
+test "with no entries, every stroke but a number is raw" {
   var desk = Desk.with_no_entries()
   expect desk.write("KAT HROG") == "KAT HROG"
+  expect desk.write("1-9 50") == "KAT HROG 1950"
 }
 
 test "keys that aren't a stroke are refused" {
@@ -450,12 +451,12 @@ test "however a word is joined together, it doubles just if it or a word that en
   expect desk.press_for("\{^{suffix.name}\}") == Edit { erase: 0, insert: link + suffix.name }
 }
 
-// Does the same as `spell`, but KAT, TK, 1 and 50 are strokes with no entry, and "final" declares
-// all of the text final.
+// Does the same as `spell`, but KAT, TK, K5, 1 and 50 are strokes with no entry, and "final"
+// declares all of the text final.
 fn Desk.hear(edit self, steps: Str) -> Text {
   for step in steps.words() {
     match step {
-      "KAT" | "TK" | "1" | "50" => _ = @press(step)
+      "KAT" | "TK" | "K5" | "1" | "50" => _ = @press(step)
       "final" => @declare_all_final()
       else => _ = @spell(step)
     }
@@ -482,9 +483,12 @@ test heard {
   `TK {^-S}`           => "TK- S"
   `KAT {^} {-|} the`   => "KAT The"
   `KAT {^*}`           => "KAT *"
-  `1 {^0}`             => "1 0"
+  `K5 {^0}`            => "K5 0"
+  `K5 {^} 1`           => "K5 1"
+  `1 {^0}`             => "10"
   `KAT {.} yes`        => "KAT. Yes"
   `TK {^-^} lot`       => "TK-lot"
+  `K5 {^-foot}`        => "K5-foot"
   `50 {^-foot}`        => "50-foot"
   `KAT {^s} {^} {&B}`  => "KATsB"
   `HUD {^-^} {&B}`     => "HUD-B"

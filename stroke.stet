@@ -39,6 +39,24 @@ pub const undo: Stroke = Key.star.bit()
 
 fn Key.is_in(self, keys: u32) -> Bool { (keys & @bit()) != 0 }
 
+// The bits of all the keys that have a digit.
+const digit_keys = u32(Key.all.filter(key => key.digit is not none).sum(key => key.bit()))
+
+// Returns true if the keys are the number bar and one or more that have a digit, and no other.
+pub fn is_number(keys: u32) -> Bool {
+  (keys & ~digit_keys) == Key.number_bar.bit() and (keys & digit_keys) != 0
+}
+
+// Returns the digits of the stroke's keys, in steno order.
+pub fn digits(stroke: Stroke) -> Text {
+  var text = ""
+  for key in Key.all {
+    if key.is_in(stroke) and key.digit is some(digit) { text.push_char(digit) }
+  }
+
+  text
+}
+
 // Reads a stroke's raw form. Returns none if it isn't one, as when its keys are out of order.
 pub fn parse(raw: [u8]) -> Stroke? {
   var keys: u32 = 0, next = 0

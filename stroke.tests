@@ -39,3 +39,23 @@ test "each key is written with its own letter, or its digit while the number bar
   expect Key.all.map(key => raw_form(key.bit() | Key.number_bar.bit())).join(" ")
     == "# 1 2 #K 3 #W 4 #R 5 0 #* #E #U -6 #-R -7 #-B -8 #-G -9 #-S #-D #-Z"
 }
+
+test "a number is the number bar and any digit keys, and no other key" {
+  chosen = each(1..1024)
+  numerals = "1234506789"
+  keys = ["S", "T", "P", "H", "A", "O", "-F", "-P", "-L", "-T"].map(raw => parse(raw) else never)
+  var stroke = Key.number_bar.bit(), wanted = ""
+  for at, key in keys {
+    if ((chosen >> at) & 1) == 0 { continue }
+    stroke |= key
+    wanted.add(numerals[at..at + 1])
+  }
+
+  expect is_number(stroke) and digits(stroke) == wanted
+  expect not is_number(stroke & ~Key.number_bar.bit())
+  for other in "K W R * E U -R -B -G -S -D -Z".words() {
+    expect not is_number(stroke | (parse(other) else never))
+  }
+}
+
+expect not is_number(Key.number_bar.bit())

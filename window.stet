@@ -72,7 +72,7 @@ spec fn written(
   transcript: Transcript,
 ) -> Pen? {
   pen = try start
-  translation = try dictionary.get(outline)
+  translation = try dictionary.translation(outline)
   usual = pen.after(translation)
   if transcript.keeps_final_text(usual.ending) { return usual }
 
@@ -152,7 +152,7 @@ pub fn Window.after(
     result.1 == pen.ending and result.0.follows(self, 0, pen)
   }
 
-  claim if dictionary.get([stroke]) is not none {
+  claim if dictionary.translation([stroke]) is not none {
     not @completes_none_beyond(-1, stroke, dictionary, transcript)
   }
 
@@ -242,13 +242,13 @@ fn longest_match(
   claim every first in 0..(result?.0 else strokes.size) {
     if starts[first] is some(pen)
         and transcript.text.bytes[pen.ending.at..] == pen.ending.text.bytes {
-      dictionary.get(strokes[first..]) is none
+      dictionary.translation(strokes[first..]) is none
     }
   }
 
   for first, start in starts {
     pen = start else continue
-    translation = dictionary.get(strokes[first..]) else continue
+    translation = dictionary.translation(strokes[first..]) else continue
 
     // The usual spelling may repeat a change that the final text already has.
     respelled = pen.after(translation)

@@ -22,6 +22,7 @@ table Meaning | notation: Str {
   period      | `{.}`
   speaker     | `{:speaker:Q}`
   capital     | `{-|}`
+  nineteen    | `{&19}`
 }
 
 type Outline = List<Chord> where 1 <= it.size <= 8
@@ -50,6 +51,7 @@ type Page {
   text: Text = "",
   is_joined: Bool = true,
   is_capital: Bool = true,
+  is_after_digits: Bool = false,
   // Where the last word or prefix began.
   word_start: Size = 0,
   // Where the last raw stroke ended.
@@ -58,10 +60,10 @@ type Page {
 
 fn Page.add(edit self, words: Str, is_joined: Bool) {
   written = if @is_capital { words[..1].upper_ascii() + words[1..] } else { words }
-  reads_as_key = @raw_end == @text.size and written[0] is 'A'..='Z'
+  reads_as_key = @raw_end == @text.size and written[0] is 'A'..='Z' | '0'..='9'
   if (reads_as_key or not is_joined) and not @text.is_empty() { @text.add(" ") }
   @text.add(written)
-  (@is_joined, @is_capital) = (false, false)
+  (@is_joined, @is_capital, @is_after_digits) = (false, false, false)
 }
 
 fn Page.add_raw(edit self, chord: Chord) {
@@ -92,9 +94,13 @@ fn Page.write(edit self, meaning: Meaning, respells: Bool = true) {
     }
     :speaker => {
       @text.add(if @text.is_empty() { "Q:" } else { "\nQ:" })
-      (@is_joined, @is_capital) = (false, true)
+      (@is_joined, @is_capital, @is_after_digits) = (false, true, false)
     }
     :capital => @is_capital = true
+    :nineteen => {
+      @add("19", @is_joined or @is_after_digits)
+      @is_after_digits = true
+    }
   }
 }
 
@@ -111,11 +117,16 @@ fn doubles(text: Str) -> Bool {
   vowels == 1 and (word.lower_ascii().ends_with("ed") or word.ends_with("at"))
 }
 
+// The number acts as if it had this entry, unless a real one comes after it.
+fn with_number(entries: [Entry]) -> List<Entry> {
+  [Entry { outline: [:number], meanings: [:nineteen] }] + entries
+}
+
 // Translates all of the strokes afresh, from the left, taking the longest entry at each place.
 fn plain_translation(entries: [Entry], chords: [Chord]) -> Text {
   var page = Page {}, rest = chords
   while not rest.is_empty() {
-    matching = entries.filter(entry => rest.starts_with(entry.outline))
+    matching = with_number(entries).filter(entry => rest.starts_with(entry.outline))
     if matching.sorted_by(entry => entry.outline.size).last() is some(longest) {
       for meaning in longest.meanings { page.write(meaning) }
       rest = rest[longest.outline.size..]
@@ -239,7 +250,7 @@ fn PlainHearing.readings_after(self, chord: Chord) -> List<Reading> {
   for kept in max(readings.size - @now.reach, 0)..=readings.size {
     chords = readings[kept..].flat_map(reading => reading.chords) + [chord]
     if chords.size - 1 > @now.reach { continue }
-    entry = @entries.last_where(entry => entry.outline == chords) else continue
+    entry = with_number(@entries).last_where(entry => entry.outline == chords) else continue
     for respells in spelling_choices(entry.meanings.size) {
       revised = readings[..kept] + [Reading { chords, meanings: entry.meanings, respells }]
       if text_of(revised).starts_with(@final) { return revised }

@@ -2,8 +2,12 @@
 
 import steno { Dictionary, Translator }
 
-// Any stroke but the three that these hearings give a meaning, which are A, O and the undo stroke.
-type Unknown = u32 where 0 < it < 1 << 23 and raw_form(it) is not "A" | "O" | "*"
+// Any stroke but those that mean something here, which are A, O, the undo stroke and the numbers.
+type Unknown = u32 where 0 < it < 1 << 23 and not has_meaning(raw_form(it))
+
+fn has_meaning(raw: Str) -> Bool {
+  raw is "A" | "O" | "*" or raw.bytes.all(byte => byte is '0'..='9' | '-')
+}
 
 fn keys(raw: Str) -> u32 { steno.parse_stroke(raw) else panic("{raw} isn't a stroke") }
 
@@ -55,6 +59,7 @@ type Step =
   | entry(Parts)
   // A stroke that's an entry by itself, and a longer one with the entry's stroke before it.
   | longer_entry(Parts)
+  | number
   | undo
   | declare_final(Back)
 
@@ -77,6 +82,10 @@ test "the keys of every raw stroke can be read back, whatever is written after i
         dictionary.add(raw, translation)
         dictionary.add("A/O", translation)
         _ = translator.push(dictionary, keys(raw))
+        strokes.push(none)
+      }
+      :number => {
+        _ = translator.push(dictionary, keys("1-9"))
         strokes.push(none)
       }
       :undo => {
