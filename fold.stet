@@ -1,0 +1,45 @@
+// Reads a stroke as the end of an entry, with a suffix's key folded into it.
+
+import unicode
+import ./dictionary { Dictionary }
+import ./notation { Piece }
+import ./stroke { Key, Stroke }
+
+// The keys that fold, each with the stroke that it is by itself. A tie goes to the earlier one.
+pub table Fold | alone: Stroke {
+  z            | Key.right_z.bit()
+  d            | Key.right_d.bit()
+  s            | Key.right_s.bit()
+  g            | Key.right_g.bit()
+}
+
+// Returns the stroke with the key left out, or none unless it has that key and another.
+pub fn Fold.left_out_of(self, stroke: Stroke) -> Stroke? {
+  if (stroke & @alone) == 0 { none } else { Stroke.of(stroke & ~@alone) }
+}
+
+// Returns what to write for the outline, if the key is folded into its last stroke.
+pub fn Fold.translation(self, outline: [Stroke], dictionary: Dictionary) -> List<Piece>? {
+  rest = try @left_out_of(try outline.last())
+  suffix = try dictionary.get([@alone])
+  if not is_one_suffix(suffix) { return none }
+
+  stem = outline[..outline.size - 1] + [rest]
+  entry = try dictionary.translation(stem)
+  if not takes_suffix(entry) { return none }
+
+  if dictionary.get(stem + [@alone]) is some(irregular) { irregular } else { entry + suffix }
+}
+
+fn is_one_suffix(translation: [Piece]) -> Bool {
+  [:words(words)] = translation else return false
+  words.before == :attach and words.after == :space and not words.text.is_empty()
+}
+
+// After anything but a word, a suffix or a spelled letter, the key was more likely a slip.
+fn takes_suffix(translation: [Piece]) -> Bool {
+  [.., :words(words)] = translation else return false
+  var text = words.text[..]
+  last = text.next_back() else return false
+  words.after != :attach and (unicode.is_letter(last) or unicode.category(last) == :decimal_number)
+}
