@@ -11,7 +11,7 @@ import ./dictionary
 import ./notation
 import ./pen { no_key_follows, with_word }
 import ./stroke { Stroke }
-import ./transcript { Ending, Transcript }
+import ./transcript { Transcript, WayBack }
 import ./window { Rewind, Window }
 
 pub type Key = stroke.Key
@@ -55,24 +55,22 @@ spec fn Translator.keeps_final_text_and_depth(self, earlier: Translator) -> Bool
 }
 
 // How to get back to the text and the window from just before a stroke.
-data Checkpoint {
-  ending: Ending,
-  rewind: Rewind,
-  whole_text: ProofOnly<Text>,
-  window: ProofOnly<Window>,
-}
+data Checkpoint { way_back: WayBack, rewind: Rewind, window: ProofOnly<Window> }
 
 // Says that the checkpoint restores its text from the one that the stroke left.
 spec fn Checkpoint.leads_back(self, later: [u8]) -> Bool {
-  later.is_boundary(@ending.at)
-    and @ending.applied_to(later) == @whole_text.bytes
-    and @window.belongs_to(@whole_text)
-    and @window.shields_raw_strokes(@whole_text)
+  @way_back.leads_from(later)
+    and @window.belongs_to(@way_back.whole_text)
+    and @window.shields_raw_strokes(@way_back.whole_text)
 }
 
 // The text as it was before each stroke in the history, and then as it is now.
 spec fn Translator.version(self, index: Int) -> [u8] {
-  if 0 <= index < @history.size { @history[index].whole_text.bytes } else { @transcript.text.bytes }
+  if 0 <= index < @history.size {
+    @history[index].way_back.whole_text.bytes
+  } else {
+    @transcript.text.bytes
+  }
 }
 
 // The same for the window.
@@ -147,12 +145,12 @@ export fn Translator.push(edit self, dictionary: Dictionary, keys: u32) -> Edit 
   }
 
   // The longest entry wins, of those that the stroke completes and that leave final text alone. Its
-  // translation takes the place of all that its earlier strokes wrote.
+  // translation follows the text as it was just before its first stroke.
   claim if Stroke.of(keys) is some(pressed) and keys != stroke.undo {
     every back in 0..=(old @window).reach() {
       if (old @window).completed(back, pressed, dictionary, old @transcript) is some(written)
           and (old @window).completes_none_beyond(back, pressed, dictionary, old @transcript) {
-        @text().bytes == written.ending.applied_to(old @text())
+        @text().bytes == written.ending.applied_to((old @window).text_before(back, old @text()))
           and @window.follows(old @window, back, written)
       }
     }
@@ -185,6 +183,9 @@ export fn Translator.push(edit self, dictionary: Dictionary, keys: u32) -> Edit 
   claim if Stroke.of(keys) is some(pressed) and keys != stroke.undo {
     @window.strokes == (old @window.strokes + [pressed]).last_items(max(dictionary.longest - 1, 0))
   }
+
+  // The text from just before each of them is remembered exactly.
+  claim if keys != stroke.undo and succeeds { @window.remembers(old @window, old @text()) }
 
   // An undo restores exactly the earlier text, unless the history is empty or final text would
   // change.
@@ -223,9 +224,8 @@ export fn Translator.push(edit self, dictionary: Dictionary, keys: u32) -> Edit 
 fn Translator.translate(edit self, pressed: Stroke, dictionary: Dictionary) -> Edit {
   (next, ending, rewind) = @window.after(pressed, dictionary, @transcript)
   @history.push_back(Checkpoint {
-    ending: @transcript.ending_from(ending.at),
+    way_back: @transcript.way_back_from(ending),
     rewind,
-    whole_text: proof_only(@transcript.text),
     window: proof_only(@window),
   })
 
@@ -236,11 +236,11 @@ fn Translator.translate(edit self, pressed: Stroke, dictionary: Dictionary) -> E
 
 fn Translator.undo(edit self) -> Edit fails Refusal {
   latest = @history.last() else fail :nothing_to_undo
-  if not @transcript.allows(latest.ending) { fail :text_is_final }
+  if not @transcript.allows(latest.way_back.ending) { fail :text_is_final }
 
   checkpoint = @history.pop_back() else never
   @window.go_back(checkpoint.rewind, checkpoint.window)
-  @transcript.revise(checkpoint.ending)
+  @transcript.revise(checkpoint.way_back.ending)
 }
 
 // Returns a phrase that says why the stroke changed nothing.

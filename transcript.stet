@@ -29,6 +29,13 @@ pub spec fn Ending.applied_to(self, text: [u8]) -> [u8] {
   text[..min(@at, text.size)] + @text.bytes
 }
 
+// How to get an earlier version of the transcript back from the one that followed it.
+pub data WayBack { ending: Ending, whole_text: ProofOnly<Text> }
+
+pub spec fn WayBack.leads_from(self, later: [u8]) -> Bool {
+  later.is_boundary(@ending.at) and @ending.applied_to(later) == @whole_text.bytes
+}
+
 pub type BadPosition = outside_text | inside_character
 
 pub type Transcript { pub readonly text: Text = "", pub readonly final_size: Size = 0 }
@@ -36,12 +43,14 @@ pub type Transcript { pub readonly text: Text = "", pub readonly final_size: Siz
 
 pub fn Transcript.new() -> Transcript { Transcript {} }
 
-// Returns the ending that would bring back the present text, after a change from `at` on.
-pub fn Transcript.ending_from(self, at: Size) -> Ending {
-  require @text.is_boundary(at)
-  claim result.at == at and result.applied_to(@text) == @text.bytes
+// Returns the way back to the present text, once it has been given this ending. That holds only
+// what the ending really changes, which is usually nothing.
+pub fn Transcript.way_back_from(self, ending: Ending) -> WayBack {
+  require @text.is_boundary(ending.at)
+  claim result.whole_text == @text and result.leads_from(ending.applied_to(@text))
 
-  Ending { at, text: @text[at..] }
+  at = ending.at + @text[ending.at..].common_prefix(ending.text).size
+  WayBack { ending: Ending { at, text: @text[at..] }, whole_text: proof_only(@text) }
 }
 
 // Returns the final text from `at` on, which is empty if it ends sooner.
@@ -58,14 +67,15 @@ fn Transcript.open_part(self, ending: Ending) -> Str? {
   ending.text.strip_prefix(@text[ending.at..@final_size])
 }
 
-pub spec fn Transcript.keeps_final_text(self, ending: Ending) -> Bool {
-  @text.bytes[..@final_size].is_prefix_of(ending.applied_to(@text))
+// Says that this version of the text has all that's final.
+pub spec fn Transcript.keeps_final_text(self, version: [u8]) -> Bool {
+  @text.bytes[..@final_size].is_prefix_of(version)
 }
 
 // Returns true if the text can be given this ending with no change to what's final.
 pub fn Transcript.allows(self, ending: Ending) -> Bool {
   require @text.is_boundary(ending.at)
-  claim result == @keeps_final_text(ending)
+  claim result == @keeps_final_text(ending.applied_to(@text))
 
   @open_part(ending) is not none
 }

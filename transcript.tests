@@ -31,3 +31,10 @@ test "final text has to end between two characters of the transcript" {
   expect transcript.declare_final(4) fails :inside_character
   expect transcript.final_size == 0
 }
+
+test "the way back holds only the whole characters that an ending changes" {
+  transcript = holding("The café")
+  expect transcript.way_back_from(Ending { at: 4, text: "cafés" }).ending == Ending { at: 9 }
+  expect transcript.way_back_from(Ending { at: 4, text: "cafè" }).ending
+    == Ending { at: 7, text: "é" }
+}

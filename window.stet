@@ -5,28 +5,32 @@
 // entry at each place.
 
 import ./dictionary { Dictionary }
+import ./notation { Piece }
 import ./pen { Pen, still_shields_all }
 import ./stroke { Stroke, raw_form }
-import ./transcript { Ending, Transcript }
+import ./transcript { Ending, Transcript, WayBack }
 
 // The last few strokes, which a later one could still make into a longer entry.
 pub type Window {
   pub readonly strokes: List<Stroke> = [],
   // For each stroke that began a translation, the pen as it was just before.
   starts: List<Pen?> = [],
+  // For each stroke, the way back to the text from just before it.
+  ways_back: List<WayBack> = [],
   pub readonly pen: Pen = Pen.new(),
-} where starts.size == strokes.size
+} where starts.size == strokes.size and ways_back.size == strokes.size
 
 // What a stroke took out of the window, which is all that's needed to get the earlier one back. The
 // undo history has one for each stroke, and a whole window is as long as the longest entry.
 pub type Rewind {
-  // The strokes that went out of reach, and their starts.
+  // The strokes that went out of reach, with their starts and their ways back.
   strokes: List<Stroke>,
   starts: List<Pen?>,
+  ways_back: List<WayBack>,
   // The starts of the strokes that are still in reach, and that the stroke's entry took in.
   replaced: List<Pen?>,
   pen: Pen,
-} where starts.size == strokes.size
+} where starts.size == strokes.size and ways_back.size == strokes.size
 
 // Says that this turns the later window back into the earlier one.
 pub spec fn Rewind.turns(self, later: Window, earlier: Window) -> Bool {
@@ -34,50 +38,53 @@ pub spec fn Rewind.turns(self, later: Window, earlier: Window) -> Bool {
   @replaced.size <= kept
     and earlier.strokes == @strokes + later.strokes[..kept]
     and earlier.starts == @starts + later.starts[..kept - @replaced.size] + @replaced
+    and earlier.ways_back == @ways_back + later.ways_back[..kept]
     and earlier.pen == @pen
 }
 
-// Says that the pen is at the end of this text, and the earlier pens are at places in it, in order.
-pub spec fn Window.belongs_to(self, text: [u8]) -> Bool {
-  text.is_boundary(@pen.ending.at)
-    and text[@pen.ending.at..] == @pen.ending.text.bytes
-    and are_in_order(@starts + [some(@pen)], text)
+// The text as it was just before the stroke at this index, or past the last one, as it is now.
+spec fn Window.version(self, index: Int, now: [u8]) -> [u8] {
+  if 0 <= index < @ways_back.size { @ways_back[index].whole_text.bytes } else { now }
 }
 
-spec fn are_in_order(starts: [Pen?], text: [u8]) -> Bool {
-  every i in 0..starts.size {
-    if starts[i] is some(pen) {
-      has_last_character = pen.ending.at == 0 or not pen.ending.text.is_empty()
-      text.is_boundary(pen.ending.at) and has_last_character and every j in 0..i {
-        if starts[j] is some(earlier) { earlier.ending.at <= pen.ending.at }
-      }
-    }
+// The same for the pen, if a translation began there.
+spec fn Window.start(self, index: Int) -> Pen? {
+  if 0 <= index < @starts.size { @starts[index] } else { @pen }
+}
+
+// Says that the ways back lead from this text to each earlier version of it, and that every pen is
+// at the end of its own version.
+pub spec fn Window.belongs_to(self, text: [u8]) -> Bool {
+  is_at_end(@pen, text) and every index in 0..@reach() {
+    @ways_back[index].leads_from(@version(index + 1, text))
+      and if @starts[index] is some(pen) { is_at_end(pen, @ways_back[index].whole_text) }
   }
+}
+
+spec fn is_at_end(pen: Pen, text: [u8]) -> Bool {
+  text.is_boundary(pen.ending.at)
+    and text[pen.ending.at..] == pen.ending.text.bytes
+    and (pen.ending.at == 0 or not pen.ending.text.is_empty())
 }
 
 // Says that no pen, now or from earlier, has let a key follow any of its raw strokes.
 pub spec fn Window.shields_raw_strokes(self, text: [u8]) -> Bool {
   opaque
-  @pen.shields_all(text) and every start in @starts {
-    if start is some(pen) { pen.shields_all(text) }
+  @pen.shields_all(text) and every index in 0..@reach() {
+    if @starts[index] is some(pen) { pen.shields_all(@ways_back[index].whole_text) }
   }
 }
 
-// The pen once it has written the outline's entry from `start`. It's none if no translation began
-// there, if there's no such entry, or if the entry would change final text.
-spec fn written(
-  start: Pen?,
-  outline: [Stroke],
-  dictionary: Dictionary,
-  transcript: Transcript,
-) -> Pen? {
-  pen = try start
-  translation = try dictionary.translation(outline)
+// The pen once it has written the translation in place of the strokes from `first` on. It's none if
+// no translation began there, or if that would change final text.
+spec fn Window.written(self, first: Int, translation: [Piece], transcript: Transcript) -> Pen? {
+  pen = try @start(first)
+  earlier = @version(first, transcript.text)
   usual = pen.after(translation)
-  if transcript.keeps_final_text(usual.ending) { return usual }
+  if transcript.keeps_final_text(usual.ending.applied_to(earlier)) { return usual }
 
   attached = pen.after(translation, transcript.final_from(pen.ending.at))
-  if transcript.keeps_final_text(attached.ending) { attached } else { none }
+  if transcript.keeps_final_text(attached.ending.applied_to(earlier)) { attached } else { none }
 }
 
 // How many of the latest strokes an entry can still take in.
@@ -86,6 +93,11 @@ pub spec fn Window.reach(self) -> Int { @strokes.size }
 // The pen as it was before the last `back` strokes, if a translation began there.
 pub spec fn Window.pen_before(self, back: Int) -> Pen? {
   if back == 0 { @pen } else if 0 < back <= @reach() { @starts[@reach() - back] } else { none }
+}
+
+// The text as it was before the last `back` strokes.
+pub spec fn Window.text_before(self, back: Int, now: [u8]) -> [u8] {
+  @version(@reach() - back, now)
 }
 
 // The pen once it has written the entry for the last `back` strokes and this one, if it can.
@@ -97,7 +109,8 @@ pub spec fn Window.completed(
   transcript: Transcript,
 ) -> Pen? {
   if not 0 <= back <= @reach() { return none }
-  written(@pen_before(back), @strokes[@reach() - back..] + [stroke], dictionary, transcript)
+  first = @reach() - back
+  @written(first, try dictionary.translation(@strokes[first..] + [stroke]), transcript)
 }
 
 // Says that the stroke completes no entry that takes in more than `back` earlier strokes.
@@ -121,6 +134,14 @@ pub spec fn Window.follows(self, earlier: Window, back: Int, pen: Pen) -> Bool {
   }
 }
 
+// Says that this has the text from before each of its strokes, given the window and the text from
+// before its last one.
+pub spec fn Window.remembers(self, earlier: Window, text: [u8]) -> Bool {
+  every count in 1..=@reach() {
+    @text_before(count, []) == earlier.text_before(count - 1, text)
+  }
+}
+
 pub fn Window.new() -> Window { Window {} }
 
 // Returns the window after one more stroke, how the transcript should then end, and the way back.
@@ -135,6 +156,7 @@ pub fn Window.after(
   claim result.0.belongs_to(result.1.applied_to(transcript.text))
   claim result.0.shields_raw_strokes(result.1.applied_to(transcript.text))
   claim result.2.turns(result.0, self)
+  claim result.0.remembers(self, transcript.text)
 
   // The window keeps the latest strokes, and enough of them for the longest entry.
   claim result.0.strokes == (@strokes + [stroke]).last_items(max(dictionary.longest - 1, 0))
@@ -143,7 +165,9 @@ pub fn Window.after(
   claim every back in 0..=@reach() {
     if @completed(back, stroke, dictionary, transcript) is some(pen)
         and @completes_none_beyond(back, stroke, dictionary, transcript) {
-      result.1 == pen.ending and result.0.follows(self, back, pen)
+      result.1.applied_to(transcript.text)
+          == pen.ending.applied_to(@text_before(back, transcript.text))
+        and result.0.follows(self, back, pen)
     }
   }
 
@@ -157,53 +181,34 @@ pub fn Window.after(
   }
 
   strokes = @strokes + [stroke]
-  starts = @starts + [some(@pen)]
-  prove every back in 0..=@reach() {
-    @completed(back, stroke, dictionary, transcript)
-      == written(starts[@reach() - back], strokes[@reach() - back..], dictionary, transcript)
-  }
-
-  found = longest_match(strokes, starts, dictionary, transcript)
-  (first, pen) = (found else (@strokes.size, @pen.after_raw(raw_form(stroke))))
-  prove pen.ending.at == 0 or not pen.ending.text.is_empty()
-  spec start = starts[first] else @pen
-  prove start.shields_all(transcript.text)
-  proof still_shields_all(start, pen, transcript.text)
+  found = @longest_entry(strokes, dictionary, transcript) else @raw(stroke)
+  Match { first, pen, ending } = take found
+  spec start = @start(first) else @pen
+  proof still_shields_all(start, pen, @version(first, transcript.text))
 
   // The next stroke is the last of any entry that it completes, so it needs one fewer than that.
   dropped = (strokes.size + 1 - dictionary.longest).clamp(0, strokes.size)
   window = Window {
     strokes: strokes[dropped..],
     starts: List.filled_by(strokes.size - dropped, i => {
-      if dropped + i <= first { starts[dropped + i] } else { none }
+      if dropped + i <= first { @pen_at(dropped + i) } else { none }
+    }),
+    ways_back: List.filled_by(strokes.size - dropped, i => {
+      @ways_back.get(dropped + i) else transcript.way_back_from(ending)
     }),
     pen: pen.trimmed(),
-  }
-
-  // The starts that are kept come before the change, so their versions of the text stay the same.
-  spec text = pen.ending.applied_to(transcript.text)
-  prove window.pen.ending.applied_to(text) == text
-  prove window.pen.shields_all(text)
-  prove every i in 0..=first {
-    if starts[i] is some(earlier) {
-      earlier.shields_all(transcript.text)
-        and earlier.ending.applied_to(text) == earlier.ending.applied_to(transcript.text)
-    }
-  }
-
-  prove every i in 0..=first {
-    if starts[i] is some(earlier) { earlier.shields_all(text) }
   }
 
   gone = min(dropped, @strokes.size)
   rewind = Rewind {
     strokes: @strokes[..gone],
     starts: @starts[..gone],
+    ways_back: @ways_back[..gone],
     replaced: @starts[(first + 1).clamp(gone, @starts.size)..],
     pen: @pen,
   }
 
-  (window, pen.ending, rewind)
+  (window, ending, rewind)
 }
 
 // Makes the window as it was before its last stroke.
@@ -215,56 +220,64 @@ pub fn Window.go_back(edit self, rewind: Rewind, earlier: ProofOnly<Window>) {
   self = Window {
     strokes: rewind.strokes + @strokes[..kept],
     starts: rewind.starts + @starts[..kept - rewind.replaced.size] + rewind.replaced,
+    ways_back: rewind.ways_back + @ways_back[..kept],
     pen: rewind.pen,
   }
 }
 
-// Returns where the longest entry that ends the strokes begins, and the pen that has written it. It
-// passes over any entry that would change final text.
-fn longest_match(
+// What's written for the strokes from `first` on. The pen's ending is for the text as it was just
+// before them, and `ending` makes the same of the text as it is now.
+data Match { first: Size, pen: Pen, ending: Ending }
+
+fn Window.pen_at(self, index: Size) -> read Pen? {
+  if index < @starts.size { @starts[index] } else { @pen }
+}
+
+fn Window.raw(self, stroke: Stroke) -> Match {
+  pen = @pen.after_raw(raw_form(stroke))
+  Match { first: @strokes.size, pen, ending: pen.ending }
+}
+
+// Finds the longest entry that ends the strokes, which are the window's and a new one. It passes
+// over any entry that would change final text.
+fn Window.longest_entry(
+  self,
   strokes: [Stroke],
-  starts: [Pen?],
   dictionary: Dictionary,
   transcript: Transcript,
-) -> (Size, Pen)? {
-  require starts.size == strokes.size
-  proved require are_in_order(starts, transcript.text)
-
-  claim if result is some((first, pen)) {
-    first < strokes.size and written(starts[first], strokes[first..], dictionary, transcript) == pen
-  }
-
-  claim every longer in 0..(result?.0 else strokes.size) {
-    written(starts[longer], strokes[longer..], dictionary, transcript) is none
-  }
-
-  // Final text can't rule out an entry that begins at the end of the text.
-  claim every first in 0..(result?.0 else strokes.size) {
-    if starts[first] is some(pen)
-        and transcript.text.bytes[pen.ending.at..] == pen.ending.text.bytes {
-      dictionary.translation(strokes[first..]) is none
-    }
-  }
-
-  for first, start in starts {
-    pen = start else continue
+) -> Match? {
+  for first in 0..strokes.size {
+    if @pen_at(first) is none { continue }
     translation = dictionary.translation(strokes[first..]) else continue
-
-    // The usual spelling may repeat a change that the final text already has.
-    respelled = pen.after(translation)
-    if transcript.allows(respelled.ending) { return (first, respelled) }
-
-    // A misspelled suffix is better than none.
-    plain = pen.after(translation, transcript.final_from(pen.ending.at))
-    prove if transcript.text.bytes[pen.ending.at..] == pen.ending.text.bytes {
-      transcript.keeps_final_text(plain.ending)
-    } by {
-      spec last = transcript.final_size - pen.ending.at - 1
-      prove if last >= 0 { plain.ending.text.get(last) == pen.ending.text[last] }
-    }
-
-    if transcript.allows(plain.ending) { return (first, plain) }
+    return @write(first, translation, transcript) else continue
   }
 
   none
+}
+
+// Writes the translation in place of the strokes from `first` on, if it can.
+fn Window.write(self, first: Size, translation: [Piece], transcript: Transcript) -> Match? {
+  pen = try @pen_at(first)
+
+  // The usual spelling may repeat a change that the final text already has.
+  respelled = @in_place_of(first, pen.after(translation))
+  if transcript.allows(respelled.ending) { return respelled }
+
+  // A misspelled suffix is better than none.
+  plain = @in_place_of(first, pen.after(translation, transcript.final_from(pen.ending.at)))
+  if transcript.allows(plain.ending) { plain } else { none }
+}
+
+// A pen keeps only the end of its text. If the strokes from `first` on changed any before that, the
+// match's ending puts it back.
+fn Window.in_place_of(self, first: Size, take pen: Pen) -> Match {
+  var ending = pen.ending
+  for index in first..@ways_back.size {
+    earlier = @ways_back[index].ending
+    if earlier.at < ending.at {
+      ending = Ending { at: earlier.at, text: earlier.text[..ending.at - earlier.at] + ending.text }
+    }
+  }
+
+  Match { first, pen, ending }
 }
