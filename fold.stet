@@ -18,6 +18,13 @@ pub fn Fold.left_out_of(self, stroke: Stroke) -> Stroke? {
   if (stroke & @alone) == 0 { none } else { Stroke.of(stroke & ~@alone) }
 }
 
+// Says that the stroke isn't a number and ends no entry, with or without any key that folds.
+pub spec fn makes_nothing(stroke: Stroke, dictionary: Dictionary) -> Bool {
+  dictionary.ends_no_entry(stroke) and every fold: Fold {
+    if fold.left_out_of(stroke) is some(rest) { dictionary.ends_no_entry(rest) }
+  }
+}
+
 // Returns what to write for the outline, if the key is folded into its last stroke.
 pub fn Fold.translation(self, outline: [Stroke], dictionary: Dictionary) -> List<Piece>? {
   rest = try @left_out_of(try outline.last())

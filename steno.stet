@@ -8,6 +8,7 @@ must not panic
 must be proved
 
 import ./dictionary
+import ./fold { Fold, makes_nothing }
 import ./notation
 import ./pen { no_key_follows, with_word }
 import ./stroke { Stroke }
@@ -156,19 +157,36 @@ export fn Translator.push(edit self, dictionary: Dictionary, keys: u32) -> Edit 
     }
   }
 
-  // If there's no such entry, the stroke is added in raw form as a word by itself, and erases
+  // If there's no such entry, the best fold is written in the same way. But later translations can
+  // begin just where they could have if the stroke had stayed raw.
+  claim if Stroke.of(keys) is some(pressed)
+      and keys != stroke.undo
+      and (old @window).completes_none_beyond(-1, pressed, dictionary, old @transcript) {
+    every back in 0..=(old @window).reach() {
+      every fold: Fold {
+        if (old @window).folded(back, fold, pressed, dictionary, old @transcript) is some(written)
+            and (old @window).folds_none_better(back, fold, pressed, dictionary, old @transcript) {
+          @text().bytes == written.ending.applied_to((old @window).text_before(back, old @text()))
+            and @window.follows(old @window, 0, written)
+        }
+      }
+    }
+  }
+
+  // If there's no fold either, the stroke is added in raw form as a word by itself, and erases
   // nothing.
   claim if Stroke.of(keys) is some(pressed)
       and keys != stroke.undo
-      and (dictionary.ends_no_entry(pressed)
-        or (old @window).completes_none_beyond(-1, pressed, dictionary, old @transcript)) {
+      and (makes_nothing(pressed, dictionary)
+        or ((old @window).completes_none_beyond(-1, pressed, dictionary, old @transcript)
+          and (old @window).folds_none_better(-1, :z, pressed, dictionary, old @transcript))) {
     raw = stroke.raw_form(pressed)
     @text().bytes == with_word(old @text(), raw)
       and @window.follows(old @window, 0, (old @window.pen).after_raw(raw))
       and @window.pen.raw_ends == old @window.pen.raw_ends + [@text().size]
   }
 
-  // That never happens to a stroke that has an entry of its own or is a number, whatever text is
+  // Neither happens to a stroke that has an entry of its own or is a number, whatever text is
   // final.
   claim if Stroke.of(keys) is some(pressed)
       and keys != stroke.undo

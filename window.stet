@@ -1,10 +1,11 @@
-// Finds the longest entry that a new stroke completes.
+// Finds the longest entry that a new stroke completes, or else the best fold.
 //
 // An entry may only begin where an earlier translation began, so it replaces whole translations.
 // That gives the same text as reading all of the strokes from the left, and taking the longest
-// entry at each place.
+// entry at each place. A fold is only a guess, so it leaves those places as a raw stroke would.
 
 import ./dictionary { Dictionary }
+import ./fold { Fold }
 import ./notation { Piece }
 import ./pen { Pen, still_shields_all }
 import ./stroke { Stroke, raw_form }
@@ -13,7 +14,7 @@ import ./transcript { Ending, Transcript, WayBack }
 // The last few strokes, which a later one could still make into a longer entry.
 pub type Window {
   pub readonly strokes: List<Stroke> = [],
-  // For each stroke that began a translation, the pen as it was just before.
+  // For each stroke where a translation can begin, the pen as it was just before.
   starts: List<Pen?> = [],
   // For each stroke, the way back to the text from just before it.
   ways_back: List<WayBack> = [],
@@ -126,6 +127,39 @@ pub spec fn Window.completes_none_beyond(
   }
 }
 
+// The pen once it has written the fold of the last `back` strokes and this one, if it can.
+pub spec fn Window.folded(
+  self,
+  back: Int,
+  fold: Fold,
+  stroke: Stroke,
+  dictionary: Dictionary,
+  transcript: Transcript,
+) -> Pen? {
+  if not 0 <= back <= @reach() { return none }
+  first = @reach() - back
+  @written(first, try fold.translation(@strokes[first..] + [stroke], dictionary), transcript)
+}
+
+// Says that the stroke makes no fold that takes in more than `back` earlier strokes, and none that
+// takes in as many with a key that comes before `fold`.
+pub spec fn Window.folds_none_better(
+  self,
+  back: Int,
+  fold: Fold,
+  stroke: Stroke,
+  dictionary: Dictionary,
+  transcript: Transcript,
+) -> Bool {
+  every further in 0..=@reach() {
+    every other: Fold {
+      if further > back or (further == back and Int(other) < Int(fold)) {
+        @folded(further, other, stroke, dictionary, transcript) is none
+      }
+    }
+  }
+}
+
 // Says that this is the earlier window, once `pen` has written the last `back` of its strokes and a
 // new one as a single translation. All of the translations before that one begin where they did.
 pub spec fn Window.follows(self, earlier: Window, back: Int, pen: Pen) -> Bool {
@@ -161,7 +195,7 @@ pub fn Window.after(
   // The window keeps the latest strokes, and enough of them for the longest entry.
   claim result.0.strokes == (@strokes + [stroke]).last_items(max(dictionary.longest - 1, 0))
 
-  // The longest entry that the stroke completes is written, or else the stroke's raw form.
+  // The longest entry that the stroke completes is written, or else its best fold or raw form.
   claim every back in 0..=@reach() {
     if @completed(back, stroke, dictionary, transcript) is some(pen)
         and @completes_none_beyond(back, stroke, dictionary, transcript) {
@@ -171,7 +205,20 @@ pub fn Window.after(
     }
   }
 
-  claim if @completes_none_beyond(-1, stroke, dictionary, transcript) {
+  claim every back in 0..=@reach() {
+    every fold: Fold {
+      if @completes_none_beyond(-1, stroke, dictionary, transcript)
+          and @folded(back, fold, stroke, dictionary, transcript) is some(pen)
+          and @folds_none_better(back, fold, stroke, dictionary, transcript) {
+        result.1.applied_to(transcript.text)
+            == pen.ending.applied_to(@text_before(back, transcript.text))
+          and result.0.follows(self, 0, pen)
+      }
+    }
+  }
+
+  claim if @completes_none_beyond(-1, stroke, dictionary, transcript)
+      and @folds_none_better(-1, :z, stroke, dictionary, transcript) {
     pen = @pen.after_raw(raw_form(stroke))
     result.1 == pen.ending and result.0.follows(self, 0, pen)
   }
@@ -181,7 +228,11 @@ pub fn Window.after(
   }
 
   strokes = @strokes + [stroke]
-  found = @longest_entry(strokes, dictionary, transcript) else @raw(stroke)
+  entry = @longest_entry(strokes, dictionary, transcript)
+
+  // Only an entry stops later ones from beginning at the strokes that it takes in.
+  last_start = entry?.first else @strokes.size
+  found = entry else @best_fold(strokes, dictionary, transcript) else @raw(stroke)
   Match { first, pen, ending } = take found
   spec start = @start(first) else @pen
   proof still_shields_all(start, pen, @version(first, transcript.text))
@@ -191,7 +242,7 @@ pub fn Window.after(
   window = Window {
     strokes: strokes[dropped..],
     starts: List.filled_by(strokes.size - dropped, i => {
-      if dropped + i <= first { @pen_at(dropped + i) } else { none }
+      if dropped + i <= last_start { @pen_at(dropped + i) } else { none }
     }),
     ways_back: List.filled_by(strokes.size - dropped, i => {
       @ways_back.get(dropped + i) else transcript.way_back_from(ending)
@@ -204,7 +255,7 @@ pub fn Window.after(
     strokes: @strokes[..gone],
     starts: @starts[..gone],
     ways_back: @ways_back[..gone],
-    replaced: @starts[(first + 1).clamp(gone, @starts.size)..],
+    replaced: @starts[(last_start + 1).clamp(gone, @starts.size)..],
     pen: @pen,
   }
 
@@ -250,6 +301,24 @@ fn Window.longest_entry(
     if @pen_at(first) is none { continue }
     translation = dictionary.translation(strokes[first..]) else continue
     return @write(first, translation, transcript) else continue
+  }
+
+  none
+}
+
+// Does the same for the fold that takes in the most strokes.
+fn Window.best_fold(
+  self,
+  strokes: [Stroke],
+  dictionary: Dictionary,
+  transcript: Transcript,
+) -> Match? {
+  for first in 0..strokes.size {
+    if @pen_at(first) is none { continue }
+    for fold in Fold.all {
+      translation = fold.translation(strokes[first..], dictionary) else continue
+      return @write(first, translation, transcript) else continue
+    }
   }
 
   none
