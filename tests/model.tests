@@ -3,7 +3,7 @@
 import random
 import steno { Dictionary, Edit, Translator }
 
-// There are only three strokes, so that entries often overlap.
+// There are only three strokes, so that entries often overlap. None folds: see folds.tests.
 table Chord | raw: Str {
   cat       | "KAT"
   suffix    | "-G"
@@ -11,18 +11,19 @@ table Chord | raw: Str {
 }
 
 // The long one pushes earlier words out of the text that the library keeps at hand.
-table Meaning | notation: Str {
-  deny        | "deny"
-  plat        | "plat"
-  cafe        | "café"
-  long        | "notwithstanding the ordinance’s requirements"
-  past        | `{^ed}`
-  prefix      | `{re^}`
-  join        | `{^}`
-  period      | `{.}`
-  speaker     | `{:speaker:Q}`
-  capital     | `{-|}`
-  nineteen    | `{&19}`
+pub table Meaning | notation: Str {
+  deny            | "deny"
+  plat            | "plat"
+  cafe            | "café"
+  long            | "notwithstanding the ordinance’s requirements"
+  past            | `{^ed}`
+  owns            | `{^'s}`
+  prefix          | `{re^}`
+  join            | `{^}`
+  period          | `{.}`
+  speaker         | `{:speaker:Q}`
+  capital         | `{-|}`
+  nineteen        | `{&19}`
 }
 
 type Outline = List<Chord> where 1 <= it.size <= 8
@@ -39,16 +40,16 @@ fn dictionary_of(entries: [Entry]) -> Dictionary {
   dictionary
 }
 
-fn keys(raw: Str) -> u32 { steno.parse_stroke(raw) else panic("{raw} isn't a stroke") }
+pub fn keys(raw: Str) -> u32 { steno.parse_stroke(raw) else panic("{raw} isn't a stroke") }
 
-fn apply(edit display: Text, change: Edit) {
+pub fn apply(edit display: Text, change: Edit) {
   display.truncate(display.size - change.erase)
   display.add(change.insert)
 }
 
 // The plain version's page, which knows how to write just the meanings above.
-type Page {
-  text: Text = "",
+pub type Page {
+  pub readonly text: Text = "",
   is_joined: Bool = true,
   is_capital: Bool = true,
   is_after_digits: Bool = false,
@@ -66,8 +67,10 @@ fn Page.add(edit self, words: Str, is_joined: Bool) {
   (@is_joined, @is_capital, @is_after_digits) = (false, false, false)
 }
 
-fn Page.add_raw(edit self, chord: Chord) {
-  @add(chord.raw, false)
+pub fn Page.new() -> Page { Page {} }
+
+pub fn Page.add_raw(edit self, raw: Str) {
+  @add(raw, false)
   @raw_end = @text.size
 }
 
@@ -76,13 +79,14 @@ fn Page.add_word(edit self, word: Str) {
   @word_start = @text.size - word.size
 }
 
-fn Page.write(edit self, meaning: Meaning, respells: Bool = true) {
+pub fn Page.write(edit self, meaning: Meaning, respells: Bool = true) {
   match meaning {
     :deny | :plat | :cafe | :long => @add_word(meaning.notation)
     :past => {
       if respells and not @is_capital { @text = before_ed(@text, @word_start) }
       @add("ed", true)
     }
+    :owns => @add("'s", true)
     :prefix => {
       @add_word("re")
       @is_joined = true
@@ -111,7 +115,7 @@ fn before_ed(text: Str, word_start: Size) -> Text {
 }
 
 fn doubles(text: Str) -> Bool {
-  word = text.split_in(ascii_set(" .:-9")).last() else never
+  word = text.split_in(ascii_set(" .:-9'")).last() else never
   vowels =
     word.lower_ascii().char_list().count(letter => letter is 'a' | 'e' | 'i' | 'o' | 'y' | 'é')
   vowels == 1 and (word.lower_ascii().ends_with("ed") or word.ends_with("at"))
@@ -131,7 +135,7 @@ fn plain_translation(entries: [Entry], chords: [Chord]) -> Text {
       for meaning in longest.meanings { page.write(meaning) }
       rest = rest[longest.outline.size..]
     } else {
-      page.add_raw(rest[0])
+      page.add_raw(rest[0].raw)
       rest = rest[1..]
     }
   }
@@ -210,7 +214,7 @@ test "final text never changes, and only it stands in the way of an undo" (
 data Reading { chords: List<Chord>, meanings: Meanings?, respells: List<Bool> = [] }
 
 // Every choice of which spelling changes to make. Making one comes before leaving it out.
-fn spelling_choices(count: Size) -> List<List<Bool>> {
+pub fn spelling_choices(count: Size) -> List<List<Bool>> {
   var choices: List<List<Bool>> = [[]]
   for _ in 0..count {
     choices = choices.flat_map(made => [made + [true], made + [false]])
@@ -225,7 +229,7 @@ fn text_of(readings: [Reading]) -> Text {
     if reading.meanings is some(meanings) {
       for at, meaning in meanings { page.write(meaning, reading.respells[at]) }
     } else {
-      page.add_raw(reading.chords[0])
+      page.add_raw(reading.chords[0].raw)
     }
   }
 
