@@ -240,14 +240,14 @@ export fn Translator.push(edit self, dictionary: Dictionary, keys: u32) -> Edit 
 }
 
 fn Translator.translate(edit self, pressed: Stroke, dictionary: Dictionary) -> Edit {
-  (next, ending, rewind) = @window.after(pressed, dictionary, @transcript)
+  spec earlier = @window
+  (ending, rewind) = @window.advance(pressed, dictionary, @transcript)
   @history.push_back(Checkpoint {
     way_back: @transcript.way_back_from(ending),
     rewind,
-    window: proof_only(@window),
+    window: proof_only(earlier),
   })
 
-  @window = next
   if @history.size > @undo_depth { @history.pop_front() }
   @transcript.revise(ending)
 }

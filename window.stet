@@ -178,53 +178,54 @@ pub spec fn Window.remembers(self, earlier: Window, text: [u8]) -> Bool {
 
 pub fn Window.new() -> Window { Window {} }
 
-// Returns the window after one more stroke, how the transcript should then end, and the way back.
-pub fn Window.after(
-  self,
+// Takes one more stroke, and returns how the transcript should then end, and the way back.
+pub fn Window.advance(
+  edit self,
   stroke: Stroke,
   dictionary: Dictionary,
   transcript: Transcript,
-) -> (Window, Ending, Rewind) {
+) -> (Ending, Rewind) {
   proved require @belongs_to(transcript.text), @shields_raw_strokes(transcript.text)
-  claim transcript.text.is_boundary(result.1.at) and transcript.allows(result.1)
-  claim result.0.belongs_to(result.1.applied_to(transcript.text))
-  claim result.0.shields_raw_strokes(result.1.applied_to(transcript.text))
-  claim result.2.turns(result.0, self)
-  claim result.0.remembers(self, transcript.text)
+  spec earlier = old self
+  claim transcript.text.is_boundary(result.0.at) and transcript.allows(result.0)
+  claim @belongs_to(result.0.applied_to(transcript.text))
+  claim @shields_raw_strokes(result.0.applied_to(transcript.text))
+  claim result.1.turns(self, earlier)
+  claim @remembers(earlier, transcript.text)
 
   // The window keeps the latest strokes, and enough of them for the longest entry.
-  claim result.0.strokes == (@strokes + [stroke]).last_items(max(dictionary.longest - 1, 0))
+  claim @strokes == (earlier.strokes + [stroke]).last_items(max(dictionary.longest - 1, 0))
 
   // The longest entry that the stroke completes is written, or else its best fold or raw form.
-  claim every back in 0..=@reach() {
-    if @completed(back, stroke, dictionary, transcript) is some(pen)
-        and @completes_none_beyond(back, stroke, dictionary, transcript) {
-      result.1.applied_to(transcript.text)
-          == pen.ending.applied_to(@text_before(back, transcript.text))
-        and result.0.follows(self, back, pen)
+  claim every back in 0..=earlier.reach() {
+    if earlier.completed(back, stroke, dictionary, transcript) is some(pen)
+        and earlier.completes_none_beyond(back, stroke, dictionary, transcript) {
+      result.0.applied_to(transcript.text)
+          == pen.ending.applied_to(earlier.text_before(back, transcript.text))
+        and @follows(earlier, back, pen)
     }
   }
 
-  claim every back in 0..=@reach() {
+  claim every back in 0..=earlier.reach() {
     every fold: Fold {
-      if @completes_none_beyond(-1, stroke, dictionary, transcript)
-          and @folded(back, fold, stroke, dictionary, transcript) is some(pen)
-          and @folds_none_better(back, fold, stroke, dictionary, transcript) {
-        result.1.applied_to(transcript.text)
-            == pen.ending.applied_to(@text_before(back, transcript.text))
-          and result.0.follows(self, 0, pen)
+      if earlier.completes_none_beyond(-1, stroke, dictionary, transcript)
+          and earlier.folded(back, fold, stroke, dictionary, transcript) is some(pen)
+          and earlier.folds_none_better(back, fold, stroke, dictionary, transcript) {
+        result.0.applied_to(transcript.text)
+            == pen.ending.applied_to(earlier.text_before(back, transcript.text))
+          and @follows(earlier, 0, pen)
       }
     }
   }
 
-  claim if @completes_none_beyond(-1, stroke, dictionary, transcript)
-      and @folds_none_better(-1, :z, stroke, dictionary, transcript) {
-    pen = @pen.after_raw(raw_form(stroke))
-    result.1 == pen.ending and result.0.follows(self, 0, pen)
+  claim if earlier.completes_none_beyond(-1, stroke, dictionary, transcript)
+      and earlier.folds_none_better(-1, :z, stroke, dictionary, transcript) {
+    pen = earlier.pen.after_raw(raw_form(stroke))
+    result.0 == pen.ending and @follows(earlier, 0, pen)
   }
 
   claim if dictionary.translation([stroke]) is not none {
-    not @completes_none_beyond(-1, stroke, dictionary, transcript)
+    not earlier.completes_none_beyond(-1, stroke, dictionary, transcript)
   }
 
   strokes = @strokes + [stroke]
@@ -233,23 +234,11 @@ pub fn Window.after(
   // Only an entry stops later ones from beginning at the strokes that it takes in.
   last_start = entry?.first else @strokes.size
   found = entry else @best_fold(strokes, dictionary, transcript) else @raw(stroke)
-  Match { first, pen, ending } = take found
-  spec start = @start(first) else @pen
-  proof still_shields_all(start, pen, @version(first, transcript.text))
+  spec start = @start(found.first) else @pen
+  proof still_shields_all(start, found.pen, @version(found.first, transcript.text))
 
   // The next stroke is the last of any entry that it completes, so it needs one fewer than that.
   dropped = (strokes.size + 1 - dictionary.longest).clamp(0, strokes.size)
-  window = Window {
-    strokes: strokes[dropped..],
-    starts: List.filled_by(strokes.size - dropped, i => {
-      if dropped + i <= last_start { @pen_at(dropped + i) } else { none }
-    }),
-    ways_back: List.filled_by(strokes.size - dropped, i => {
-      @ways_back.get(dropped + i) else transcript.way_back_from(ending)
-    }),
-    pen: pen.trimmed(),
-  }
-
   gone = min(dropped, @strokes.size)
   rewind = Rewind {
     strokes: @strokes[..gone],
@@ -259,7 +248,13 @@ pub fn Window.after(
     pen: @pen,
   }
 
-  (window, ending, rewind)
+  @strokes = strokes[dropped..]
+  @starts.push(replace(edit @pen, found.pen.trimmed()))
+  for index in last_start + 1..@starts.size { @starts[index] = none }
+  @starts.remove_range(0, dropped)
+  @ways_back.push(transcript.way_back_from(found.ending))
+  @ways_back.remove_range(0, dropped)
+  (found.ending, rewind)
 }
 
 // Makes the window as it was before its last stroke.
