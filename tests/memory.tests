@@ -29,3 +29,14 @@ test "a stroke costs little, however long the outlines are and whether or not th
   dictionary.add(outline("HROT", each(1, 2, 12, 30, 60)), "lots")
   expect hear(dictionary, each("HROT", "SOEPB", "KAT")) succeeds
 }
+
+test "a fold costs little too, even one that takes in many strokes or gives way to another" {
+  // Each stroke folds by itself, or takes in the strokes before it from where the last fold gave
+  // way.
+  var dictionary = Dictionary.new()
+  dictionary.add("-S", `{^s}`)
+  dictionary.add("HROT", "lot")
+  size = each(1, 2, 12, 60)
+  dictionary.add("HROTS/".repeat(size - 1) + "HROT", "lots ".repeat(size - 1) + "lot")
+  expect hear(dictionary, "HROTS") succeeds
+}

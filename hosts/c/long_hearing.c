@@ -1,5 +1,6 @@
 // Runs the library at full size: a dictionary as large as a career reporter's, and a million
-// strokes, which is about two weeks of hearings. Then it undoes every one of them.
+// strokes, which is about two weeks of hearings. Then it undoes every one of them. It does all that
+// again with -S folded into the last stroke of many entries.
 #include <stdio.h>
 #include <stdlib.h>
 #include <string.h>
@@ -69,7 +70,7 @@ static void push(steno_Translator *translator, const steno_Dictionary *dictionar
   steno_drop_Edit(&pushed.ok);
 }
 
-static void run(const steno_Dictionary *dictionary, uint32_t undo_depth) {
+static void run(const steno_Dictionary *dictionary, uint32_t undo_depth, uint32_t folded_key) {
   steno_Translator translator;
   steno_Translator_new(undo_depth, &translator);
   display_size = 0;
@@ -81,10 +82,12 @@ static void run(const steno_Dictionary *dictionary, uint32_t undo_depth) {
     uint32_t entry = mix(count) % ENTRIES;
     for (uint32_t at = 0; at < stroke_count(entry) && count < STROKES; at++) {
       sizes[count++] = display_size;
-      push(&translator, dictionary, stroke_of(entry, at));
+      bool is_folded = entry % 2 == 0 && at + 1 == stroke_count(entry);
+      push(&translator, dictionary, stroke_of(entry, at) | (is_folded ? folded_key : 0));
     }
   }
-  printf("With %u undos, a stroke took %.1f us\n", undo_depth, (seconds() - start) * 1e6 / STROKES);
+  printf("With %u undos%s, a stroke took %.1f us\n", undo_depth, folded_key ? " and folds" : "",
+         (seconds() - start) * 1e6 / STROKES);
 
   steno_Str text = steno_Translator_text(&translator);
   expect(text.size == display_size && memcmp(text.data, display, text.size) == 0, "the display shows the transcript");
@@ -101,7 +104,11 @@ int main(void) {
   steno_Dictionary dictionary;
   steno_Dictionary_new(&dictionary);
   load(&dictionary);
-  run(&dictionary, 100);
-  run(&dictionary, STROKES);
+  run(&dictionary, 100, 0);
+  run(&dictionary, STROKES, 0);
+
+  steno_Bytes key = {(const uint8_t *)"-S", 2}, suffix = {(const uint8_t *)"{^s}", 4};
+  expect(steno_Dictionary_add(&dictionary, key, suffix).kind == steno_NothingOrBadEntry_ok, "-S is added");
+  run(&dictionary, STROKES, steno_Key_bit(steno_Key_right_s));
   steno_drop_Dictionary(&dictionary);
 }
