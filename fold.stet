@@ -27,6 +27,8 @@ pub spec fn makes_nothing(stroke: Stroke, dictionary: Dictionary) -> Bool {
 
 // Returns what to write for the outline, if the key is folded into its last stroke.
 pub fn Fold.translation(self, outline: [Stroke], dictionary: Dictionary) -> List<Piece>? {
+  claim if outline.last() is some(last) and makes_nothing(last, dictionary) { result is none }
+
   rest = try @left_out_of(try outline.last())
   suffix = try dictionary.get([@alone])
   if not is_one_suffix(suffix) { return none }

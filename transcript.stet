@@ -33,7 +33,19 @@ pub spec fn Ending.applied_to(self, text: [u8]) -> [u8] {
 pub data WayBack { ending: Ending, whole_text: ProofOnly<Text> }
 
 pub spec fn WayBack.leads_from(self, later: [u8]) -> Bool {
-  later.is_boundary(@ending.at) and @ending.applied_to(later) == @whole_text.bytes
+  later.is_boundary(@ending.at)
+    and @ending.applied_to(later) == @whole_text.bytes
+    and @whole_text.size <= 1 << 48  // No real text is longer.
+}
+
+// Given an ending for the earlier version, returns one that makes the same of the later version.
+pub fn WayBack.then(self, take next: Ending, later: ProofOnly<List<u8>>) -> Ending {
+  proved require @leads_from(later), @whole_text.is_boundary(next.at)
+  claim later.is_boundary(result.at)
+    and result.applied_to(later) == (old next).applied_to(@whole_text)
+
+  if next.at <= @ending.at { return next }
+  Ending { at: @ending.at, text: @ending.text[..next.at - @ending.at] + next.text }
 }
 
 pub type BadPosition = outside_text | inside_character
@@ -49,7 +61,7 @@ pub fn Transcript.way_back_from(self, ending: Ending) -> WayBack {
   require @text.is_boundary(ending.at)
   claim result.whole_text == @text and result.leads_from(ending.applied_to(@text))
 
-  at = ending.at + @text[ending.at..].common_prefix(ending.text).size
+  at = ending.at + ending.text.common_prefix(@text[ending.at..]).size
   WayBack { ending: Ending { at, text: @text[at..] }, whole_text: proof_only(@text) }
 }
 

@@ -5,7 +5,7 @@
 // entry at each place. A fold is only a guess, so it leaves those places as a raw stroke would.
 
 import ./dictionary { Dictionary }
-import ./fold { Fold }
+import ./fold { Fold, makes_nothing }
 import ./notation { Piece }
 import ./pen { Pen, still_shields_all }
 import ./stroke { Stroke, raw_form }
@@ -88,6 +88,31 @@ spec fn Window.written(self, first: Int, translation: [Piece], transcript: Trans
   if transcript.keeps_final_text(attached.ending.applied_to(earlier)) { attached } else { none }
 }
 
+// The same for the entry of the strokes from `first` on, which are the window's and a new one.
+spec fn Window.entry_at(
+  self,
+  first: Int,
+  strokes: [Stroke],
+  dictionary: Dictionary,
+  transcript: Transcript,
+) -> Pen? {
+  if not 0 <= first < strokes.size { return none }
+  @written(first, try dictionary.translation(strokes[first..]), transcript)
+}
+
+// The same for one of their folds.
+spec fn Window.fold_at(
+  self,
+  first: Int,
+  fold: Fold,
+  strokes: [Stroke],
+  dictionary: Dictionary,
+  transcript: Transcript,
+) -> Pen? {
+  if not 0 <= first < strokes.size { return none }
+  @written(first, try fold.translation(strokes[first..], dictionary), transcript)
+}
+
 // How many of the latest strokes an entry can still take in.
 pub spec fn Window.reach(self) -> Int { @strokes.size }
 
@@ -109,9 +134,7 @@ pub spec fn Window.completed(
   dictionary: Dictionary,
   transcript: Transcript,
 ) -> Pen? {
-  if not 0 <= back <= @reach() { return none }
-  first = @reach() - back
-  @written(first, try dictionary.translation(@strokes[first..] + [stroke]), transcript)
+  @entry_at(@reach() - back, @strokes + [stroke], dictionary, transcript)
 }
 
 // Says that the stroke completes no entry that takes in more than `back` earlier strokes.
@@ -136,9 +159,7 @@ pub spec fn Window.folded(
   dictionary: Dictionary,
   transcript: Transcript,
 ) -> Pen? {
-  if not 0 <= back <= @reach() { return none }
-  first = @reach() - back
-  @written(first, try fold.translation(@strokes[first..] + [stroke], dictionary), transcript)
+  @fold_at(@reach() - back, fold, @strokes + [stroke], dictionary, transcript)
 }
 
 // Says that the stroke makes no fold that takes in more than `back` earlier strokes, and none that
@@ -228,17 +249,53 @@ pub fn Window.advance(
     not earlier.completes_none_beyond(-1, stroke, dictionary, transcript)
   }
 
+  claim if makes_nothing(stroke, dictionary) {
+    earlier.completes_none_beyond(-1, stroke, dictionary, transcript)
+      and earlier.folds_none_better(-1, :z, stroke, dictionary, transcript)
+  }
+
   strokes = @strokes + [stroke]
+  prove every back in 0..=@reach() {
+    @completed(back, stroke, dictionary, transcript)
+      == @entry_at(@reach() - back, strokes, dictionary, transcript)
+  }
+
+  prove every back in 0..=@reach() {
+    every fold: Fold {
+      @folded(back, fold, stroke, dictionary, transcript)
+        == @fold_at(@reach() - back, fold, strokes, dictionary, transcript)
+    }
+  }
+
   entry = @longest_entry(strokes, dictionary, transcript)
 
   // Only an entry stops later ones from beginning at the strokes that it takes in.
   last_start = entry?.first else @strokes.size
-  found = entry else @best_fold(strokes, dictionary, transcript) else @raw(stroke)
-  spec start = @start(found.first) else @pen
-  proof still_shields_all(start, found.pen, @version(found.first, transcript.text))
+  found = entry else @best_fold(strokes, dictionary, transcript) else @raw(stroke, transcript)
+  rewind = @record(stroke, found, last_start, dictionary.longest, transcript)
+  (found.ending, rewind)
+}
+
+// Adds the stroke, with what was written for it. No translation can then begin after `last_start`,
+// until the next stroke.
+fn Window.record(
+  edit self,
+  stroke: Stroke,
+  found: Match,
+  last_start: Size,
+  longest: Size,
+  transcript: Transcript,
+) -> Rewind {
+  proved require @belongs_to(transcript.text), @shields_raw_strokes(transcript.text)
+  proved require found.fits(self, transcript), last_start <= @reach()
+  claim @belongs_to(found.ending.applied_to(transcript.text))
+  claim @shields_raw_strokes(found.ending.applied_to(transcript.text))
+  claim result.turns(self, old self) and @remembers(old self, transcript.text)
+  claim @strokes == (old @strokes + [stroke]).last_items(max(longest - 1, 0))
+  claim @follows(old self, old @reach() - last_start, found.pen)
 
   // The next stroke is the last of any entry that it completes, so it needs one fewer than that.
-  dropped = (strokes.size + 1 - dictionary.longest).clamp(0, strokes.size)
+  dropped = (@strokes.size + 2 - longest).clamp(0, @strokes.size + 1)
   gone = min(dropped, @strokes.size)
   rewind = Rewind {
     strokes: @strokes[..gone],
@@ -248,13 +305,35 @@ pub fn Window.advance(
     pen: @pen,
   }
 
-  @strokes = strokes[dropped..]
-  @starts.push(replace(edit @pen, found.pen.trimmed()))
-  for index in last_start + 1..@starts.size { @starts[index] = none }
-  @starts.remove_range(0, dropped)
+  spec text = found.ending.applied_to(transcript.text)
+  spec whole = @version(found.first, transcript.text)
+  prove whole.size <= 1 << 48
+  prove is_at_end(found.pen, text)
+  prove found.pen.ending.applied_to(text) == text
+  prove found.pen.ending.applied_to(whole) == text
+  prove found.pen.shields_all(text)
+  pen = found.pen.trimmed()
+  prove is_at_end(pen, text)
+  prove pen.ending.applied_to(text) == text
+  prove pen.shields_all(text)
+
+  @strokes.push(stroke)
+  @starts.push(replace(edit @pen, pen))
   @ways_back.push(transcript.way_back_from(found.ending))
+  @starts[last_start + 1..].fill(none)
+  @strokes.remove_range(0, dropped)
+  @starts.remove_range(0, dropped)
   @ways_back.remove_range(0, dropped)
-  (found.ending, rewind)
+  prove every i in 0..@reach() {
+    @starts[i] == if dropped + i <= last_start { (old self).start(dropped + i) } else { none }
+  }
+
+  prove every i in 0..=@reach() {
+    @version(i, text)
+      == if i < @reach() { (old self).version(dropped + i, transcript.text) } else { text }
+  }
+
+  rewind
 }
 
 // Makes the window as it was before its last stroke.
@@ -275,12 +354,34 @@ pub fn Window.go_back(edit self, rewind: Rewind, earlier: ProofOnly<Window>) {
 // before them, and `ending` makes the same of the text as it is now.
 data Match { first: Size, pen: Pen, ending: Ending }
 
+// Says that the match's two endings give the same text, and that the transcript can take it.
+spec fn Match.fits(self, window: Window, transcript: Transcript) -> Bool {
+  earlier = window.version(@first, transcript.text)
+  @is_in_place(window, transcript.text)
+    and transcript.keeps_final_text(@ending.applied_to(transcript.text))
+    and earlier.is_boundary(@pen.ending.at)
+    and (@pen.ending.at == 0 or not @pen.ending.text.is_empty())
+    and @pen.shields_all(earlier)
+}
+
+spec fn Match.is_in_place(self, window: Window, text: [u8]) -> Bool {
+  @first <= window.reach()
+    and text.is_boundary(@ending.at)
+    and @ending.applied_to(text) == @pen.ending.applied_to(window.version(@first, text))
+}
+
 fn Window.pen_at(self, index: Size) -> read Pen? {
   if index < @starts.size { @starts[index] } else { @pen }
 }
 
-fn Window.raw(self, stroke: Stroke) -> Match {
+fn Window.raw(self, stroke: Stroke, transcript: Transcript) -> Match {
+  proved require @belongs_to(transcript.text), @shields_raw_strokes(transcript.text)
+  claim result.fits(self, transcript) and result.first == @reach()
+  claim result.pen == @pen.after_raw(raw_form(stroke)) and result.ending == result.pen.ending
+
   pen = @pen.after_raw(raw_form(stroke))
+  prove pen.ending.at == 0 or not pen.ending.text.is_empty()
+  proof still_shields_all(@pen, pen, transcript.text)
   Match { first: @strokes.size, pen, ending: pen.ending }
 }
 
@@ -292,7 +393,26 @@ fn Window.longest_entry(
   dictionary: Dictionary,
   transcript: Transcript,
 ) -> Match? {
+  proved require strokes.size == @reach() + 1
+  proved require @belongs_to(transcript.text), @shields_raw_strokes(transcript.text)
+  claim if result is some(found) {
+    found.fits(self, transcript)
+      and @entry_at(found.first, strokes, dictionary, transcript) == found.pen
+  }
+
+  claim every longer in 0..(result?.first else strokes.size) {
+    @entry_at(longer, strokes, dictionary, transcript) is none
+  }
+
+  claim if dictionary.translation(strokes[@reach()..]) is not none { result is not none }
+
   for first in 0..strokes.size {
+    invariant every longer in 0..first {
+      @entry_at(longer, strokes, dictionary, transcript) is none
+    }
+
+    invariant first <= @reach() or dictionary.translation(strokes[@reach()..]) is none
+
     if @pen_at(first) is none { continue }
     translation = dictionary.translation(strokes[first..]) else continue
     return @write(first, translation, transcript) else continue
@@ -308,11 +428,45 @@ fn Window.best_fold(
   dictionary: Dictionary,
   transcript: Transcript,
 ) -> Match? {
+  proved require strokes.size == @reach() + 1
+  proved require @belongs_to(transcript.text), @shields_raw_strokes(transcript.text)
+  claim if result is some(found) {
+    found.fits(self, transcript) and any fold: Fold {
+      @fold_at(found.first, fold, strokes, dictionary, transcript) == found.pen
+        and every other: Fold {
+          if Int(other) < Int(fold) {
+            @fold_at(found.first, other, strokes, dictionary, transcript) is none
+          }
+        }
+    }
+  }
+
+  claim every longer in 0..(result?.first else strokes.size) {
+    every fold: Fold {
+      @fold_at(longer, fold, strokes, dictionary, transcript) is none
+    }
+  }
+
   for first in 0..strokes.size {
+    invariant every longer in 0..first {
+      every fold: Fold {
+        @fold_at(longer, fold, strokes, dictionary, transcript) is none
+      }
+    }
+
     if @pen_at(first) is none { continue }
-    for fold in Fold.all {
+    for rank, fold in Fold.all {
+      invariant every other: Fold {
+        if Int(other) < rank {
+          @fold_at(first, other, strokes, dictionary, transcript) is none
+        }
+      }
+
+      prove Int(fold) == rank
       translation = fold.translation(strokes[first..], dictionary) else continue
-      return @write(first, translation, transcript) else continue
+      found = @write(first, translation, transcript) else continue
+      prove @fold_at(first, fold, strokes, dictionary, transcript) == found.pen
+      return found
     }
   }
 
@@ -321,26 +475,56 @@ fn Window.best_fold(
 
 // Writes the translation in place of the strokes from `first` on, if it can.
 fn Window.write(self, first: Size, translation: [Piece], transcript: Transcript) -> Match? {
+  proved require first <= @reach()
+  proved require @belongs_to(transcript.text), @shields_raw_strokes(transcript.text)
+  claim result?.pen == @written(first, translation, transcript)
+  claim if result is some(found) { found.first == first and found.fits(self, transcript) }
+
+  // Final text can't rule out a translation that begins at the end of the text.
+  claim if first == @reach() { result is not none }
+
   pen = try @pen_at(first)
+  spec earlier = @version(first, transcript.text)
+  prove is_at_end(pen, earlier) and pen.shields_all(earlier)
 
   // The usual spelling may repeat a change that the final text already has.
-  respelled = @in_place_of(first, pen.after(translation))
+  respelled = @in_place_of(first, pen.after(translation), proof_only(transcript.text))
+  proof still_shields_all(pen, respelled.pen, earlier)
   if transcript.allows(respelled.ending) { return respelled }
 
   // A misspelled suffix is better than none.
-  plain = @in_place_of(first, pen.after(translation, transcript.final_from(pen.ending.at)))
+  plain = @in_place_of(
+    first,
+    pen.after(translation, transcript.final_from(pen.ending.at)),
+    proof_only(transcript.text),
+  )
+  proof still_shields_all(pen, plain.pen, earlier)
+  prove if first == @reach() {
+    transcript.keeps_final_text(plain.pen.ending.applied_to(transcript.text))
+  } by {
+    spec last = transcript.final_size - pen.ending.at - 1
+    prove if last >= 0 { plain.pen.ending.text.get(last) == pen.ending.text[last] }
+  }
+
   if transcript.allows(plain.ending) { plain } else { none }
 }
 
 // A pen keeps only the end of its text. If the strokes from `first` on changed any before that, the
 // match's ending puts it back.
-fn Window.in_place_of(self, first: Size, take pen: Pen) -> Match {
+fn Window.in_place_of(self, first: Size, take pen: Pen, text: ProofOnly<Text>) -> Match {
+  proved require first <= @reach(),
+    @belongs_to(text),
+    @version(first, text).is_boundary(pen.ending.at)
+  claim result.first == first and result.pen == pen and result.is_in_place(self, text)
+
   var ending = pen.ending
   for index in first..@ways_back.size {
-    earlier = @ways_back[index].ending
-    if earlier.at < ending.at {
-      ending = Ending { at: earlier.at, text: earlier.text[..ending.at - earlier.at] + ending.text }
-    }
+    invariant @version(index, text).is_boundary(ending.at)
+    invariant ending.applied_to(@version(index, text))
+      == pen.ending.applied_to(@version(first, text))
+
+    prove @ways_back[index].leads_from(@version(index + 1, text))
+    ending = @ways_back[index].then(ending, proof_only(@version(index + 1, text)))
   }
 
   Match { first, pen, ending }
