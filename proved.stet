@@ -1,5 +1,5 @@
-// A claim about a run of strokes. It doesn't mention the translator's own record of where entries
-// may begin, so it holds the claims on `push` to what a reporter expects.
+// Claims about a run of strokes. They hardly mention the translator's own record of where entries
+// may begin, so they hold the claims on `push` to what a reporter expects.
 
 import ./pen { Pen }
 import ./steno { Dictionary, Refusal, Translator }
@@ -49,6 +49,83 @@ pub fn transcript_of(outline: [Stroke], dictionary: Dictionary, undo_depth: u32)
   }
 
   translator.text()
+}
+
+// Folds never cost an entry. Whatever came before it, and whatever its own strokes fold into along
+// the way, an entry follows the text from just before them, unless an earlier entry takes them in.
+pub fn text_after(take translator: Translator, outline: [Stroke], dictionary: Dictionary) -> Text
+    fails Refusal {
+  require not outline.is_empty(), not outline.has(stroke.undo), dictionary.get(outline) is not none
+  require translator.final_size() == 0
+  proved require none_runs_into(translator.window_before(0), outline, dictionary)
+  spec first = (old translator).window_before(0)
+  spec text = (old translator).text().bytes
+  claim succeeds
+  claim if succeeds
+      and dictionary.get(outline) is some(translation)
+      and first.pen.after(translation) returns written {
+    result.bytes == written.ending.applied_to(text)
+  }
+
+  for done, keys in outline {
+    invariant translator.final_size() == 0
+    invariant if done < outline.size {
+      is_partway(translator.window_before(0), first, outline[..done])
+        and translator.window_before(0).text_before(done, translator.text()) == text
+    }
+
+    invariant if done == outline.size
+        and dictionary.get(outline) is some(translation)
+        and first.pen.after(translation) returns written {
+      translator.text().bytes == written.ending.applied_to(text)
+    }
+
+    spec window = translator.window_before(0)
+    spec transcript = translator.whole_transcript()
+    spec back = furthest_back(window, done, keys, dictionary, transcript)
+    prove every further in done + 1..=window.reach() {
+      window.completed(further, keys, dictionary, transcript) is none
+    } by {
+      prove (window.strokes + [keys])[window.reach() - further..]
+        == first.strokes[first.reach() - (further - done)..] + outline[..done + 1]
+    }
+
+    prove if done + 1 == outline.size
+        and dictionary.get(outline) is some(translation)
+        and first.pen.after(translation) returns written {
+      window.completed(done, keys, dictionary, transcript) == written
+    } by {
+      prove (window.strokes + [keys])[window.reach() - done..] == outline
+    }
+
+    _ = translator.push(dictionary, keys)
+    spec next = translator.window_before(0)
+    prove outline.size <= dictionary.longest
+    prove next.keeps_starts(window, max(back, 0)) by { cases back >= 0 }
+    prove if done + 1 < outline.size { is_partway(next, first, outline[..done + 1]) }
+  }
+
+  translator.text()
+}
+
+// Says that no entry can begin among the window's strokes and end among the outline's.
+pub spec fn none_runs_into(window: Window, outline: [Stroke], dictionary: Dictionary) -> Bool {
+  window.reach() + outline.size < Size.max_items() and every back in 1..=window.reach() {
+    every count in 1..=outline.size {
+      window.pen_before(back) is none
+        or dictionary.get(window.strokes[window.reach() - back..] + outline[..count]) is none
+    }
+  }
+}
+
+// Says that this is the first window after these strokes, with all of them in reach, and that a
+// translation can begin before them just where it could then.
+spec fn is_partway(window: Window, first: Window, pressed: [Stroke]) -> Bool {
+  pressed.size <= window.reach() <= first.reach() + pressed.size
+    and window.strokes == (first.strokes + pressed).last_items(window.reach())
+    and every back in pressed.size..=window.reach() {
+      window.pen_before(back) == first.pen_before(back - pressed.size)
+    }
 }
 
 // How many earlier strokes, up to `limit`, are in the longest entry that the keys complete. It's -1

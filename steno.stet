@@ -186,7 +186,14 @@ export fn Translator.push(edit self, dictionary: Dictionary, keys: u32) -> Edit 
       and @window.pen.raw_ends == old @window.pen.raw_ends + [@text().size]
   }
 
-  // Neither happens to a stroke that has an entry of its own or is a number, whatever text is
+  // Only an entry ever stops a later translation from beginning somewhere.
+  claim if Stroke.of(keys) is some(pressed)
+      and keys != stroke.undo
+      and (old @window).completes_none_beyond(-1, pressed, dictionary, old @transcript) {
+    @window.keeps_starts(old @window, 0)
+  }
+
+  // A stroke that has an entry of its own or is a number is never folded or raw, whatever text is
   // final.
   claim if Stroke.of(keys) is some(pressed)
       and keys != stroke.undo

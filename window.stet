@@ -184,7 +184,11 @@ pub spec fn Window.folds_none_better(
 // Says that this is the earlier window, once `pen` has written the last `back` of its strokes and a
 // new one as a single translation. All of the translations before that one begin where they did.
 pub spec fn Window.follows(self, earlier: Window, back: Int, pen: Pen) -> Bool {
-  @pen.carries_on(pen) and every count in 1..=@reach() {
+  @pen.carries_on(pen) and @keeps_starts(earlier, back)
+}
+
+pub spec fn Window.keeps_starts(self, earlier: Window, back: Int) -> Bool {
+  every count in 1..=@reach() {
     @pen_before(count) == if count <= back { none } else { earlier.pen_before(count - 1) }
   }
 }
@@ -243,6 +247,10 @@ pub fn Window.advance(
       and earlier.folds_none_better(-1, :z, stroke, dictionary, transcript) {
     pen = earlier.pen.after_raw(raw_form(stroke))
     result.0 == pen.ending and @follows(earlier, 0, pen)
+  }
+
+  claim if earlier.completes_none_beyond(-1, stroke, dictionary, transcript) {
+    @keeps_starts(earlier, 0)
   }
 
   claim if dictionary.translation([stroke]) is not none {
