@@ -48,7 +48,7 @@ spec fn Window.version(self, index: Int, now: [u8]) -> [u8] {
   if 0 <= index < @ways_back.size { @ways_back[index].whole_text.bytes } else { now }
 }
 
-// The same for the pen, if a translation began there.
+// The same for the pen, if a translation can begin there.
 spec fn Window.start(self, index: Int) -> Pen? {
   if 0 <= index < @starts.size { @starts[index] } else { @pen }
 }
@@ -77,7 +77,7 @@ pub spec fn Window.shields_raw_strokes(self, text: [u8]) -> Bool {
 }
 
 // The pen once it has written the translation in place of the strokes from `first` on. It's none if
-// no translation began there, or if that would change final text.
+// no translation can begin there, or if that would change final text.
 spec fn Window.written(self, first: Int, translation: [Piece], transcript: Transcript) -> Pen? {
   pen = try @start(first)
   earlier = @version(first, transcript.text)
@@ -116,7 +116,7 @@ spec fn Window.fold_at(
 // How many of the latest strokes an entry can still take in.
 pub spec fn Window.reach(self) -> Int { @strokes.size }
 
-// The pen as it was before the last `back` strokes, if a translation began there.
+// The pen as it was before the last `back` strokes, if a translation can begin there.
 pub spec fn Window.pen_before(self, back: Int) -> Pen? {
   if back == 0 { @pen } else if 0 < back <= @reach() { @starts[@reach() - back] } else { none }
 }
@@ -314,15 +314,8 @@ fn Window.record(
   }
 
   spec text = found.ending.applied_to(transcript.text)
-  spec whole = @version(found.first, transcript.text)
-  prove whole.size <= 1 << 48
-  prove is_at_end(found.pen, text)
-  prove found.pen.ending.applied_to(text) == text
-  prove found.pen.ending.applied_to(whole) == text
-  prove found.pen.shields_all(text)
   pen = found.pen.trimmed()
   prove is_at_end(pen, text)
-  prove pen.ending.applied_to(text) == text
   prove pen.shields_all(text)
 
   @strokes.push(stroke)
@@ -388,7 +381,6 @@ fn Window.raw(self, stroke: Stroke, transcript: Transcript) -> Match {
   claim result.pen == @pen.after_raw(raw_form(stroke)) and result.ending == result.pen.ending
 
   pen = @pen.after_raw(raw_form(stroke))
-  prove pen.ending.at == 0 or not pen.ending.text.is_empty()
   proof still_shields_all(@pen, pen, transcript.text)
   Match { first: @strokes.size, pen, ending: pen.ending }
 }
@@ -473,7 +465,6 @@ fn Window.best_fold(
       prove Int(fold) == rank
       translation = fold.translation(strokes[first..], dictionary) else continue
       found = @write(first, translation, transcript) else continue
-      prove @fold_at(first, fold, strokes, dictionary, transcript) == found.pen
       return found
     }
   }
@@ -497,7 +488,7 @@ fn Window.write(self, first: Size, translation: [Piece], transcript: Transcript)
 
   // The usual spelling may repeat a change that the final text already has.
   respelled = @in_place_of(first, pen.after(translation), proof_only(transcript.text))
-  proof still_shields_all(pen, respelled.pen, earlier)
+  proof still_shields_all(pen, respelled.pen, earlier)  // No key follows a raw stroke in it.
   if transcript.allows(respelled.ending) { return respelled }
 
   // A misspelled suffix is better than none.
@@ -527,11 +518,10 @@ fn Window.in_place_of(self, first: Size, take pen: Pen, text: ProofOnly<Text>) -
 
   var ending = pen.ending
   for index in first..@ways_back.size {
-    invariant @version(index, text).is_boundary(ending.at)
+    // The ending is for a later version each time, and always makes the same text of it.
     invariant ending.applied_to(@version(index, text))
       == pen.ending.applied_to(@version(first, text))
 
-    prove @ways_back[index].leads_from(@version(index + 1, text))
     ending = @ways_back[index].then(ending, proof_only(@version(index + 1, text)))
   }
 
