@@ -4,7 +4,7 @@ A live stenotype translator, as a library for a transcript program in C. The pro
 keyboard and the display. It pushes each stroke, and gets back a small edit: erase so many bytes
 from the end, and then insert this text. The library finds the longest entries in the reporter's
 dictionary, revises the last few words when a later stroke completes a longer one, and handles
-suffixes, capitals and speaker labels. The star by itself undoes the previous stroke.
+suffixes, numbers, capitals and speaker labels. The star by itself undoes the previous stroke.
 
 ## Try it
 
@@ -65,10 +65,11 @@ dist/c/steno.h describes every function, and hosts/c/transcribe.c is a fuller ca
 - An entry that's added partway through its own strokes may miss that once, if it's longer than all
   the others.
 - A stroke takes about 2 µs with 300,000 entries of up to 12 strokes, which load in under half a
-  second. That grows with the longest outline, to about 0.1 ms if one has 1,000 strokes.
+  second. That grows with the longest outline. If one has 1,000 strokes, a stroke takes under
+  0.1 ms, and up to 0.2 ms more for each key that's tried as a fold.
 - A translator keeps its text, and under 1 KB for each stroke in the undo history. A stroke that
-  completes a long entry also keeps the text that it replaced, and about 100 bytes for each stroke
-  that it took in.
+  completes a long entry or fold also keeps the text that it replaced, and for an entry, about 100
+  bytes for each stroke that it took in.
 
 ## The dictionary
 
@@ -91,12 +92,47 @@ those that it refuses and returns them, which suits a file that has commands for
 
 Any other command in braces, or a macro such as `=undo`, is refused.
 
-A stroke with no entry appears in raw form. A capital from A to Z, a digit, # or * never follows it
-directly, or with only hyphens between, since that could read as other keys. One space goes just
-before such a character, as it's written after any capital that was due. So with no entry for KAT,
-TK or 1, KAT `{^}` `{&S}` gives "KAT S", TK `{^-S}` gives "TK- S" and 1 `{^0}` gives "1 0". Other
-text joins as usual, as in "KATs" and "TK-lot". An entry's text is never a raw stroke, whatever it
-looks like.
+A stroke that makes no entry, number or fold appears in raw form. A capital from A to Z, a digit, #
+or * never follows it directly, or with only hyphens between, since that could read as other keys.
+One space goes just before such a character, as it's written after any capital that was due. So with
+no entry for KAT, TK or K5, KAT `{^}` `{&S}` gives "KAT S", TK `{^-S}` gives "TK- S" and K5 `{^0}`
+gives "K5 0". Other text joins as usual, as in "KATs" and "TK-lot". An entry's text is never a raw
+stroke, whatever it looks like.
+
+## Numbers
+
+A stroke of the number bar and one or more digit keys, with no other key, acts as if it had an entry
+of just its digits, in steno order. So 1-9 is 19, and it sticks to other digits and spelled letters:
+HROT 12 50 PW*P gives "Lot 1250B". A real entry for the stroke wins, and so does a longer one. 12K
+and # aren't numbers.
+
+## Folds
+
+A suffix's key can be folded into the last stroke of a word or a number, so HROTS gives "lots" and
+1-9 50S gives "1950s". **A slip that happens to fold is written as a word,** and not in raw form. If
+a finger catches -D in HROT, the transcript says "lotted", and nothing marks it as a guess.
+
+- A stroke is tried as a fold only if it would otherwise be raw, so any entry beats any fold.
+- The keys that fold are -Z, -D, -S and -G, and just one in a stroke. A key folds only if its own
+  one-stroke entry is a single suffix, such as `{^ing}`.
+- With the key left out, the stroke has to be a number, or complete an entry of any length, whose
+  earlier strokes are just as they were pressed.
+- That entry has to end in a word, a suffix or a spelled letter, whose last character is a letter or
+  a digit. There's no fold after anything else, such as punctuation, a prefix or a speaker label.
+- The fold that takes in the most strokes wins. A tie goes to -Z, then -D, then -S, then -G.
+- A fold writes the entry and then the suffix, with their usual spelling and capitals. But if the
+  outline and then the key's own stroke has an entry, that's written in place of both. So with
+  PAEU/-D as `paid`, PAEUD gives "paid".
+- Final text limits a fold as it does an entry, and the next fold is then tried. With none left, the
+  stroke is raw.
+- A fold is one stroke, with one edit, and one undo takes all of it back.
+
+A fold is only a guess, so it gives way. A later entry or fold can begin wherever it could have if
+the folded stroke had stayed raw, even at a stroke that the fold took in. The text goes back to what
+it was just before that stroke, and the new translation follows, unless that would change final
+text. So SPERB AOUS PERPLTS gives "Special Use Permits", but with an entry for PERPLTS/OFS, OFS then
+makes that "Special use Permits Office". In an unbroken run of folds that each give way to the next,
+an edit can reach back to the first of them, and costs time and undo memory to match.
 
 ## Spelling
 
@@ -147,12 +183,18 @@ These are proved for every run of strokes and every dictionary, even one that ch
   smallest that would do.
 - Keys that aren't a stroke are refused. A refused stroke or position changes nothing, and gives the
   true reason.
-- A stroke writes the longest entry that it completes, of those that begin where a translation
-  began, are in reach and leave final text alone. The record of those places is kept exactly, and
-  no stroke goes out of reach while the dictionary's longest entry could still need it.
-- In a new transcript, the strokes of an entry of any length give just that entry's text.
-- A stroke that completes no such entry is added in raw form, apart from the word before it, and
-  erases nothing. That never happens to a stroke that has an entry of its own.
+- A stroke writes the longest entry that it completes, of those that begin where a translation can,
+  are in reach and leave final text alone. It follows the text exactly as that was just before the
+  entry's first stroke. The record of those places is kept exactly, and no stroke goes out of reach
+  while the dictionary's longest entry could still need it. A number counts as an entry.
+- A stroke that completes no such entry writes its best fold in the same way, which is the longest,
+  and then the one whose key comes first. Later translations can begin just where they could have
+  if it had stayed raw.
+- In a new transcript, the strokes of an entry of any length give just that entry's text. After any
+  other strokes, with no text final, they give the earlier text and then that entry, whatever they
+  folded into on the way, unless an entry that began earlier takes any of them in.
+- A stroke that makes no such entry or fold is added in raw form, apart from the word before it, and
+  erases nothing. A stroke that has an entry of its own, or is a number, is never folded or raw.
 - No capital from A to Z, digit, # or * ever follows a raw stroke, directly or with only hyphens
   between, whatever is written, revised, undone or declared final after it.
 - An entry's spelling changes erase only lowercase letters from the text before it, and a raw form
@@ -166,14 +208,19 @@ These are proved for every run of strokes and every dictionary, even one that ch
   memory runs out, or if C breaks the header's rules, as by passing a key's number that isn't one to
   `steno_Key_bit`.
 
-The proofs say which entry is written, and where. They take its text from the code that writes it,
-and a file's entries from the code that reads them. So these are only tested:
+The proofs say which entry or fold is written, and where. They take its text from the code that
+writes it, what counts as a number or a fold from the code that decides that, and a file's entries
+from the code that reads them. So these are only tested:
 
 - The whole text, with its spaces and capitals, on generated dictionaries and hearings, against two
   plain translators (tests/model.tests). One reads all of the strokes afresh from the left. The
   other also follows final text, and a dictionary that changes or is swapped between strokes.
-- How an entry's suffixes are spelled to fit final text. The proofs count an entry as leaving final
-  text alone only if the code finds such a spelling.
+- Which strokes are numbers, and their digits, for every set of digit keys.
+- Which keys fold, in what order and after which entries, and what a fold writes, by examples and
+  against a third plain translator (tests/folds.tests), with undos, final text and new entries.
+- That a whole run of strokes which needs no raw stroke, number or fold gives just its entries.
+- How an entry's suffixes are spelled to fit final text. The proofs count an entry or a fold as
+  leaving final text alone only if the code finds such a spelling.
 - That a raw form reads back as the same keys, for all 8,388,607 strokes, and in generated
   hearings whatever is written after it (tests/raw.tests).
 - That a space is what keeps a key's character off a raw stroke, and that other text still joins.
@@ -182,7 +229,8 @@ and a file's entries from the code that reads them. So these are only tested:
 - The rest of the notation, and reading dictionaries, by examples.
 - Which reason a refused entry or file gives.
 - The memory that the undo history takes (tests/memory.tests).
-- The C callers, by test/hosts.sh, which also runs a million strokes and undoes them all.
+- The C callers, by test/hosts.sh, which also runs a million strokes and undoes them all, with
+  folds and without.
 
 test/header.sh checks that the released header lists no claim as unproved, and that each function
 that can change a translator has the claim about final text.
