@@ -2,8 +2,8 @@
 
 ## Open questions
 - If final text rules out a fold's irregular form, such as "paid", should the regular one be tried?
-  For now it isn't, since the dictionary says that "payed" is wrong. The next fold is tried, and with
-  none left the stroke is raw. Only a fold that takes in earlier strokes can meet this.
+  For now it isn't, since the dictionary says that "payed" is wrong. The next fold is tried, and
+  with none left the stroke is raw. Only a fold that takes in earlier strokes can meet this.
 
 ## Rules that must always hold
 1. The longest matching entry wins.
