@@ -1,9 +1,9 @@
 # Notes
 
 ## Open questions
-- If final text rules out a fold's irregular form, such as "paid", should the regular one be tried?
-  For now it isn't, since the dictionary says that "payed" is wrong. The next fold is tried, and
-  with none left the stroke is raw. Only a fold that takes in earlier strokes can meet this.
+- Should `{*!}` ever close up a space beside a raw stroke? Its ticket doesn't mention them. For now
+  it does, as in "theKAT" and "KATwalk", except where that would break rule 2. So the space stays in
+  "KAT S" and "HUD KAT", which would read as other keys.
 
 ## Rules that must always hold
 1. The longest matching entry wins.
@@ -17,6 +17,7 @@
 6. No stroke and no dictionary file can crash the transcript program during a hearing.
 7. Folds never cost an entry. With no text declared final, a run of strokes that would leave no raw
    stroke without folds and numbers gives exactly the same text with them.
+8. Each `{*!}` takes out at most one space, and changes no other character.
 
 ## Other rules
 - Entries are read from the left, and the longest wins at each place, so a later entry replaces whole
@@ -38,8 +39,8 @@
   such as ½. A suffix such as `{^'s}` uses it up and stays as it is, as in "Dr.'s lot".
 - A speaker label is printed exactly as the dictionary has it, and adds no period to the line before.
   Text that attaches follows its colon with no space, as in "Q:--No".
-- A raw stroke is never joined to the word before it, and keeps its capitals. A suffix attaches to
-  it as it stands.
+- Only `{*!}` joins a raw stroke to the word before it. A raw stroke keeps its capitals, and a suffix
+  attaches to it as it stands.
 - Text that a space keeps off a raw stroke is then spelled like any word after a space, so KAT `{^}`
   `Plat` `{^ed}` gives "KAT Platted".
 - A number acts as an entry in every way, so it uses up a capital that's due, and 50/-S can be the
@@ -47,11 +48,18 @@
 - A folding key's entry may be any text in a suffix's form, listed or not, such as `{^'s}`. It can't
   be empty, or have anything beside it, as `{^ate}{^ed}` and `{^s}{-|}` do.
 - A fold can follow a letter or a digit of any script, as in "cafés", but not a sign such as ½. An
-  entry that ends in a command, as `lot{-|}` and `lot{}` do, takes no fold.
+  entry that ends in a command, as `lot{-|}`, `lot{}` and `way{*!}` do, takes no fold.
 - If the longest entry can't take a fold, a shorter one still can. An irregular form is used only
   where the regular fold could be made, and may itself end in anything.
+- If final text rules out a fold's irregular form, such as "paid", the regular one isn't tried. The
+  next fold is, and with none left the stroke is raw.
 - A fold that gives way to a later fold comes back if that one gives way in turn, since the text
   goes back to what it was just before the stroke.
+- Final text beats `{*!}` as it does a spelling change. A final space stays, and the rest of the
+  entry is still written. That's settled for each `{*!}` in an entry by itself.
+- For `{*!}`, white space is a space, a tab, a line feed, a carriage return or a form feed, so a
+  no-break space is part of a word. Only a plain space is taken out, and of several in a row, the
+  last. A word after a space that begins a line doesn't itself begin the line.
 - Spelling changes are American and go by rule, with no word list. They apply to the common suffixes
   in README.md, and only to a word that ends in a lowercase letter. An irregular form such as
   "paid" or "Kellys" needs an entry of its own.
