@@ -1,7 +1,8 @@
 // Remembers where, near the end of the text, a word began after a prefix, an infix or a bare join.
 
-// Bit n is set if such a word began n bytes before the end. The undo history has a copy for each
-// recent stroke, so this is much smaller and quicker than a list.
+// Bit n is set if such a word began n bytes before the end. Spaces aren't counted, since they may
+// yet be closed up. The undo history has a copy for each recent stroke, so this is much smaller and
+// quicker than a list.
 pub type Joins { bits: u32 = 0 }
 
 // A join is forgotten once it's this many bytes back, which is more than any real word that
@@ -10,8 +11,10 @@ const reach = 32
 
 pub fn Joins.new() -> Joins { Joins {} }
 
-// Notes that a word begins at the end of the text.
-pub fn Joins.mark(edit self) { @bits |= 1 }
+// Notes that a word begins this many bytes before the end of the text.
+pub fn Joins.mark(edit self, back: Size = 0) {
+  if back < reach { @bits |= u32(1) << back }
+}
 
 // Follows the text as it gains this many bytes.
 pub fn Joins.grow(edit self, size: Size) {

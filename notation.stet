@@ -24,7 +24,7 @@ pub type Case = as_written | capital | lower
 pub data Words { text: Text, before: Joint = :space, after: Joint = :space }
 
 // A translation is a list of these.
-pub type Piece = words(Words) | next_case(Case) | speaker(Text)
+pub type Piece = words(Words) | next_case(Case) | speaker(Text) | close_up
 
 pub fn parse_outline(outline: [u8]) -> List<Stroke> fails BadEntry {
   var strokes = List<Stroke>()
@@ -87,6 +87,7 @@ fn command(text: Str) -> List<Piece> fails BadEntry {
     "," | ":" | ";" | "" => [:words(Words { text, before: :attach }), :next_case(:as_written)]
     "-|" => [:next_case(:capital)]
     ">" => [:next_case(:lower)]
+    "*!" => [:close_up]
     "^" => [:words(Words { text: "", before: :attach, after: :attach })]
     _ if is_named_command(text) => fail :unknown_command
     else => [:words(joined_words(text) else fail :unknown_command)]

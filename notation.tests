@@ -29,6 +29,12 @@ test "commands that aren't supported are refused" {
   expect parse_translation(translation) fails :unknown_command
 }
 
+test "of the commands that look back, only the one that closes up is supported" {
+  expect parse_translation(`way{*!}`) == [:words(Words { text: "way" }), :close_up]
+  other = each(`{*?}`, `{*}`, `{*+}`, `{*>}`, `{*<}`, `{*!!}`, `{*! }`, `{:retro_delete_space}`)
+  expect parse_translation(other) fails :unknown_command
+}
+
 test "a command whose argument ends in a caret isn't taken for a prefix" {
   expect parse_translation(each(`{:attach:re^}`, `{:carry_capitalize:"^}`)) fails :unknown_command
 }

@@ -12,6 +12,8 @@ import ./transcript { Ending }
 // can write something else in place of whatever followed it.
 pub type Pen {
   pub readonly ending: Ending = Ending {},
+  // No space before this place in the whole text can be closed up.
+  closable_from: Int = 0,
   // What the last words asked for on their right.
   joint: Joint = :space,
   next_case: Case = :capital,
@@ -26,10 +28,14 @@ pub type Pen {
 // How much of the text a pen keeps, which is room for the last word.
 const kept_bytes = 32
 
+// A last word with more bytes than this isn't closed up.
+const longest_closed_word = 30
+
 pub fn Pen.new() -> Pen { Pen {} }
 
 // Returns the pen as it is after writing a translation. `final` is the final text, from where the
-// pen's begins. A suffix makes its spelling change unless it fits that text better as it stands.
+// pen's begins. A suffix makes its spelling change unless it fits that text better as it stands,
+// and a space is closed up unless that text has it.
 pub fn Pen.after(self, translation: [Piece], final: [u8] = []) -> Pen {
   claim result.ending.at == @ending.at
   claim if result.ending.text.is_empty() { @ending.text.is_empty() }
@@ -46,6 +52,7 @@ pub fn Pen.after(self, translation: [Piece], final: [u8] = []) -> Pen {
       :words(words) => pen.write_words(words, final)
       :next_case(case) => pen.next_case = case
       :speaker(name) => pen.write_label(name)
+      :close_up => pen.close_up(final)
     }
   }
 
@@ -76,12 +83,16 @@ pub fn Pen.after_raw(self, raw: Str) -> Pen {
   var ending = @ending
   add_space(edit ending.text)
   ending.text.add(raw)
+  var joins = @joins
+  joins.grow(raw.size)
   Pen {
     ending,
+    closable_from: @closable_from,
     joint: :space,
     next_case: :as_written,
     is_after_raw: true,
     raw_ends: proof_only(@raw_ends + [ending.at + ending.text.size]),
+    joins,
   }
 }
 
@@ -129,7 +140,6 @@ fn Pen.write_words(edit self, words: Words, final: [u8]) {
 
   if needs_space(@joint, words) {
     add_space(edit @ending.text)
-    @joins = Joins.new()
     @is_after_raw = false
   }
 
@@ -156,7 +166,7 @@ fn Pen.add(edit self, text: Str) {
     @joins = Joins.new()
   } else {
     @ending.text.add(text)
-    @joins.grow(text.size)
+    @joins.grow(text.size - text.bytes.count(byte => byte == ' '))
   }
 
   if not rest.is_empty() { @is_after_raw = false }
@@ -168,11 +178,27 @@ fn Pen.write_label(edit self, name: Str) {
 
   if @ending.text.bytes.last() is some(last) and last != '\n' { @ending.text.push('\n') }
   @ending.text.add("{name}:")
+  @closable_from = @end() + 1
   @joins = Joins.new()
   @is_after_raw = false
   @joint = :space
   @next_case = :capital
 }
+
+// Takes out the space just before the last word, unless it has to stay.
+fn Pen.close_up(edit self, final: [u8]) {
+  space = @ending.text.bytes.find_last_where(byte => byte.is_space()) else return
+  word = @ending.text[space + 1..]
+  if @ending.text[space] != ' ' or not 1 <= word.size <= longest_closed_word { return }
+  if @ending.at + space < @closable_from { return }
+  if final.starts_with(@ending.text.bytes[..space + 1]) { return }
+
+  @joins.mark(word.size)
+  @ending.text = @ending.text[..space] + word
+}
+
+// The size of the whole text.
+fn Pen.end(self) -> Int { @ending.at + @ending.text.size }
 
 fn needs_space(previous: Joint, words: Words) -> Bool {
   is_joined =

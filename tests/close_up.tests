@@ -1,0 +1,143 @@
+// Closing up the last two words, as a reporter meets it.
+
+import steno { Dictionary, Edit, Translator }
+import ./model { keys }
+
+const usual_entries = `
+  "TK-FPS": "{*!}", "-T": "the", "SAOEUD": "side", "TPHOPB": "non", "WAUBG": "walk",
+  "PHRAT": "plat", "-D": "{^ed}", "TP-PL": "{.}", "-S": "{^s}", "STPHAO": "{:speaker:THE CHAIR}"
+  `
+
+type Hearing { dictionary: Dictionary, translator: Translator }
+
+// Begins with the usual entries and then these, which are the members of a JSON object.
+fn Hearing.new(entries: Str = "") -> Hearing {
+  var dictionary = Dictionary.new()
+  dictionary.load("\{{usual_entries}\}")
+  dictionary.load("\{{entries}\}")
+  Hearing { dictionary, translator: Translator.new(100) }
+}
+
+fn Hearing.press(edit self, raw: Str) -> Edit { @translator.push(@dictionary, keys(raw)) }
+
+// Presses the strokes, and returns the transcript. The word "final" declares all of it final. Any
+// other word that isn't a stroke is a translation, with _ for a space, and gets a stroke of its
+// own.
+fn Hearing.write(edit self, steps: Str) -> Text {
+  for step in steps.words() {
+    if step == "final" {
+      @translator.declare_final(@translator.text().size)
+    } else if steno.parse_stroke(step) is not none {
+      _ = @press(step)
+    } else {
+      @dictionary.add("WORD", step.replace("_", " "))
+      _ = @press("WORD")
+    }
+  }
+
+  @translator.text()
+}
+
+fn heard(steps: Str, entries: Str = "") -> Text {
+  var hearing = Hearing.new(entries)
+  hearing.write(steps)
+}
+
+test "the space before the last word goes by a small edit, and an undo puts it back" {
+  var hearing = Hearing.new()
+  expect hearing.write("-T SAOEUD WAUBG") == "The side walk"
+  expect hearing.press("TK-FPS") == Edit { erase: 5, insert: "walk" }
+  expect hearing.translator.text() == "The sidewalk"
+  expect hearing.write("*") == "The side walk"
+  expect heard("-T SAOEUD WAUBG TK-FPS TK-FPS") == "Thesidewalk"
+}
+
+test "the last word has its punctuation, and may be part of a longer entry" {
+  expect heard("-T SAOEUD WAUBGS TP-PL TK-FPS -T") == "The sidewalks. The"
+  expect heard("-T 12 KW-BG 50 TK-FPS", `"KW-BG": "{,}"`) == "The 12,50"
+  expect heard("-T PHAEUPB TK-FPS", `"PHAEUPB": "Main Street"`) == "The MainStreet"
+}
+
+test "no spelling or capital changes, and what's due is still due" {
+  expect heard(`zone ing TK-FPS`) == "Zoneing"
+  expect heard(`-T {re^} TK-FPS zone`) == "Therezone"
+  expect heard(`SAOEUD WAUBG {-|} TK-FPS -T`) == "Sidewalk The"
+  expect heard(`-T 12 TK-FPS 50`) == "The1250"
+}
+
+test "a later suffix is spelled as it would be after a bare join" {
+  expect heard("TPHOPB PHRAT TK-FPS -D") == "Nonplatted"
+  expect heard(`non_plat{*!}{^ed}`) == "Nonplatted"
+  expect heard(`{un^} pla t TK-FPS -D`) == "Unplatted"
+  expect heard(`non pla t TK-FPS TK-FPS -D`) == "Nonplatted"
+  expect heard(`the {un^} plat TK-FPS -D`) == "Theunplatted"
+  expect heard(`lo t TK-FPS * -D`) == "Lo ted"
+  expect heard(`part y TK-FPS -S`) == "Parties"
+}
+
+test "a stroke that does nothing is taken, and counts as one for undo" {
+  var hearing = Hearing.new()
+  expect hearing.press("TK-FPS") == Edit { erase: 0, insert: "" }
+  expect hearing.write("*") == ""
+  expect hearing.press("*") fails :nothing_to_undo
+}
+
+test "nothing is closed up at the start of the transcript or a line, or after white space" {
+  expect heard("SAOEUD TK-FPS WAUBG") == "Side walk"
+  expect heard("SAOEUD R-R WAUBG TK-FPS", `"R-R": "{^\n^}"`) == "Side\nwalk"
+  expect heard("-T SAOEUD R-R TK-FPS", `"R-R": "{^\n^}"`) == "The side\n"
+  expect heard(`-T SAOEUD {^_^} TK-FPS`) == "The side "
+}
+
+test "only a plain space is taken out, and just one" {
+  expect heard("-T SAOEUD R-R WAUBG TK-FPS", `"R-R": "{^\t^}"`) == "The side\twalk"
+  expect heard("-T side\u{a0}walk TK-FPS") == "Theside\u{a0}walk"
+  expect heard("side__walk TK-FPS") == "Side walk"
+  expect heard("SAOEUD R-R WAUBG TK-FPS", `"R-R": "{^\n ^}"`) == "Side\nwalk"
+}
+
+test "a space inside a speaker label stays, and so does one just after it" {
+  expect heard("STPHAO TK-FPS") == "THE CHAIR:"
+  expect heard("STPHAO SAOEUD WAUBG TK-FPS TK-FPS") == "THE CHAIR: Sidewalk"
+  expect heard(`-T STPHAO {^--} SAOEUD TK-FPS TK-FPS`) == "The\nTHE CHAIR:--Side"
+  expect heard("STPHAO KAT TK-FPS") == "THE CHAIR: KAT"
+  expect heard("THE_CHAIR: SAOEUD TK-FPS TK-FPS") == "THECHAIR:side"
+}
+
+test "it may stand anywhere in a translation, and a longer entry can take in its stroke" {
+  expect heard("-T WAUBG WAEU", `"WAEU": "way{*!}"`) == "The walkway"
+  expect heard(`SAOEUD WAUBG {*!}café`) == "Sidewalk café"
+
+  var hearing = Hearing.new(`"TK-FPS/-T": "of the"`)
+  expect hearing.write("SAOEUD WAUBG TK-FPS -T") == "Side walk of the"
+  expect hearing.write("*") == "Sidewalk"
+}
+
+test "an entry that ends in it takes no fold" {
+  expect heard("WAUBG WAEUS", `"WAEU": "way{*!}"`) == "Walk WAEUS"
+  expect heard("SAOEUD WAUBG WAEUS", `"WAEU": "{*!}way"`) == "Sidewalk ways"
+}
+
+test "a word of 30 bytes is closed up, and a longer one isn't" {
+  word = each("abcdefghijklmnopqrstuvwxyzabcd", "é".repeat(15))
+  expect heard("-T HROPBG TK-FPS", "\"HROPBG\": \"{word}\"") == "The{word}"
+  expect heard("-T HROPBG TK-FPS", "\"HROPBG\": \"{word}e\"") == "The {word}e"
+  expect heard("café {word} TK-FPS") == "Café{word}"
+}
+
+test "a final space stays, and the rest of the entry is still written" {
+  expect heard("SAOEUD WAUBG final TK-FPS") == "Side walk"
+  expect heard("SAOEUD final WAUBG TK-FPS") == "Sidewalk"
+  expect heard(`SAOEUD WAUBG final way{*!}{*!}`) == "Side walkway"
+  expect heard(`TPHOPB PHRAT final {*!}{^ed}`) == "Non platted"
+
+  var hearing = Hearing.new()
+  expect hearing.write("SAOEUD WAUBG TK-FPS final") == "Sidewalk"
+  expect hearing.press("*") fails :text_is_final
+}
+
+test "a longer entry wins after final text only if it closes up what that has" {
+  expect heard("SAOEUD WAUBG TK-FPS final -T", `"TK-FPS/-T": "of the"`) == "Sidewalk the"
+  again = `"TK-FPS/-T": "{*!}{*!}of the"`
+  expect heard("-T SAOEUD WAUBG TK-FPS final -T", again) == "The sidewalk of the"
+}
