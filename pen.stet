@@ -14,11 +14,12 @@ pub type Pen {
   pub readonly ending: Ending = Ending {},
   // No space before this place in the whole text can be closed up.
   closable_from: Int = 0,
+  // Where the last raw stroke and the hyphens that touch it end, in the whole text. It's none once
+  // anything but hyphens and spaces follows.
+  open_raw_end: Int? = none,
   // What the last words asked for on their right.
   joint: Joint = :space,
   next_case: Case = :capital,
-  // Whether the text ends in a raw stroke, or in one and then only hyphens.
-  is_after_raw: Bool = false,
   // Where each raw stroke ends in the whole text.
   pub readonly raw_ends: ProofOnly<List<Int>> = proof_only([]),
   // This comes after the one-byte fields, so that they pack. Each stroke copies many pens.
@@ -69,8 +70,8 @@ pub spec fn Pen.spares(self, earlier: Pen, final: [u8]) -> Bool {
   }
 }
 
-// Returns the pen as it is after writing an unknown stroke. That's never joined to the word before,
-// and keeps its capitals, so that it can be read back.
+// Returns the pen as it is after writing an unknown stroke. That's apart from the word before, and
+// keeps its capitals, so that it can be read back.
 pub fn Pen.after_raw(self, raw: Str) -> Pen {
   claim result.ending.at == @ending.at
   claim result.ending.text.bytes == with_word(@ending.text, raw)
@@ -80,20 +81,27 @@ pub fn Pen.after_raw(self, raw: Str) -> Pen {
     result.shields(result.ending.text, result.ending.text.size)
   }
 
-  var ending = @ending
-  add_space(edit ending.text)
-  ending.text.add(raw)
-  var joins = @joins
-  joins.grow(raw.size)
-  Pen {
-    ending,
-    closable_from: @closable_from,
-    joint: :space,
-    next_case: :as_written,
-    is_after_raw: true,
-    raw_ends: proof_only(@raw_ends + [ending.at + ending.text.size]),
-    joins,
+  var pen = copy self
+  pen.keep_space_after_raw()
+
+  // A key or a hyphen would run into the stroke. So might whatever is behind a pen full of spaces.
+  before = @ending.text.trim_end_chars(" ")
+  could_run_in = if before.bytes.last() is some(last) {
+    is_key(last) or last == '-'
+  } else {
+    @ending.at > 0
   }
+
+  if could_run_in { pen.keep_space_at(@ending.at + before.size) }
+
+  add_space(edit pen.ending.text)
+  pen.ending.text.add(raw)
+  pen.joins.grow(raw.size)
+  pen.joint = :space
+  pen.next_case = :as_written
+  pen.open_raw_end = pen.end()
+  pen.raw_ends = proof_only(@raw_ends + [pen.end()])
+  pen
 }
 
 // The text and then the word, with a space between unless the text is empty or ends in white space.
@@ -138,10 +146,7 @@ proof fn boundary_is_near(text: [u8], at: Int) {
 fn Pen.write_words(edit self, words: Words, final: [u8]) {
   claim @still_shields(old self)
 
-  if needs_space(@joint, words) {
-    add_space(edit @ending.text)
-    @is_after_raw = false
-  }
+  if needs_space(@joint, words) { add_space(edit @ending.text) }
 
   // A capital waits for a letter or a number, so it passes over quotation marks and brackets. But
   // an ending such as "'s" is part of the word before, and takes none.
@@ -160,17 +165,32 @@ fn Pen.add(edit self, text: Str) {
   claim @still_shields(old self)
 
   rest = text.trim_start_chars("-")
-  is_key = @is_after_raw and rest.get(0) is some('A'..='Z' | '0'..='9' | '#' | '*')
-  if is_key {
-    @ending.text.add("{text[..text.size - rest.size]} {rest}")
-    @joins = Joins.new()
+  hyphens = text[..text.size - rest.size]
+  touches_raw = @open_raw_end == @end()
+  if touches_raw { @open_raw_end = @end() + hyphens.size }
+  if touches_raw and rest.get(0) is some(first) and is_key(first) {
+    @ending.text.add("{hyphens} {rest}")
   } else {
     @ending.text.add(text)
-    @joins.grow(text.size - text.bytes.count(byte => byte == ' '))
   }
 
-  if not rest.is_empty() { @is_after_raw = false }
+  @joins.grow(text.size - text.bytes.count(byte => byte == ' '))
+  if text.bytes.first_where(byte => byte is not '-' | ' ') is some(first) {
+    if is_key(first) { @keep_space_after_raw() }
+    @open_raw_end = none
+  }
 }
+
+// A key is about to be next after a raw stroke, but for hyphens and spaces. So one space has to
+// stay.
+fn Pen.keep_space_after_raw(edit self) {
+  if @open_raw_end is some(end) { @keep_space_at(end) }
+}
+
+// Once a space stays, no earlier one can ever be just before the last word.
+fn Pen.keep_space_at(edit self, at: Int) { @closable_from = max(@closable_from, at + 1) }
+
+fn is_key(byte: u8) -> Bool { byte is 'A'..='Z' | '0'..='9' | '#' | '*' }
 
 // Begins a line with the speaker's name, exactly as the dictionary has it.
 fn Pen.write_label(edit self, name: Str) {
@@ -178,9 +198,9 @@ fn Pen.write_label(edit self, name: Str) {
 
   if @ending.text.bytes.last() is some(last) and last != '\n' { @ending.text.push('\n') }
   @ending.text.add("{name}:")
-  @closable_from = @end() + 1
+  @keep_space_at(@end())
+  @open_raw_end = none
   @joins = Joins.new()
-  @is_after_raw = false
   @joint = :space
   @next_case = :capital
 }
@@ -195,6 +215,9 @@ fn Pen.close_up(edit self, final: [u8]) {
 
   @joins.mark(word.size)
   @ending.text = @ending.text[..space] + word
+
+  // The word has the raw stroke in it, or else is hyphens that now touch it.
+  if @open_raw_end is some(end) and end >= @ending.at + space { @open_raw_end = @end() }
 }
 
 // The size of the whole text.

@@ -14,7 +14,7 @@ pub spec fn Pen.shields(self, text: [u8], end: Int) -> Bool {
   not text.is_empty()
     and no_key_follows(text, end)
     and (end == 0 or text[end - 1] is 'A'..='Z' | '0'..='9' | '#' | '*' | '-')
-    and (@is_after_raw or text.skip(end, "-") < text.size)
+    and (@open_raw_end == @end() or text.skip(end, "-") < text.size)
 }
 
 // Says that the pen shields each place that the earlier one did, in the text that they keep.

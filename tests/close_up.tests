@@ -141,3 +141,32 @@ test "a longer entry wins after final text only if it closes up what that has" {
   again = `"TK-FPS/-T": "{*!}{*!}of the"`
   expect heard("-T SAOEUD WAUBG TK-FPS final -T", again) == "The sidewalk of the"
 }
+
+test "a raw stroke is closed up like any word, if its keys can still be read" {
+  expect heard("-T KAT TK-FPS") == "TheKAT"
+  expect heard("-T KAT WAUBG TK-FPS TK-FPS") == "TheKATwalk"
+  expect heard("KAT -T TK TK-FPS TK-FPS") == "KATtheTK"
+  expect heard("KAT -lot TK-FPS") == "KAT-lot"
+  expect heard("KAT Elm Street TK-FPS") == "KAT ElmStreet"
+  expect heard("HUD_B TK-FPS") == "HUDB"
+}
+
+test "a space stays if it keeps a key's character off either end of a raw stroke" {
+  expect heard(`KAT {&S} TK-FPS`) == "KAT S"
+  expect heard(`KAT {^S} TK-FPS`) == "KAT S"
+  expect heard("K5 50 TK-FPS") == "K5 50"
+  expect heard("TK -G TK-FPS") == "TK -G"
+  expect heard(`TK {&-S} TK-FPS`) == "TK -S"
+  expect heard(`{&S} KAT TK-FPS`) == "S KAT"
+  expect heard("12 K5 TK-FPS") == "12 K5"
+  expect heard("re- S TK-FPS") == "Re- S"
+  expect heard("KAT Elm TK TK-FPS TK-FPS") == "KAT ElmTK"
+}
+
+test "a raw stroke is still kept apart once hyphens or other spaces have been closed up" {
+  expect heard(`TK - TK-FPS {^S}`) == "TK- S"
+  expect heard(`TK - {&S} TK-FPS TK-FPS`) == "TK -S"
+  expect heard(`-T TK TK-FPS {^S}`) == "TheTK S"
+  expect heard(`KAT {^___S} TK-FPS TK-FPS TK-FPS`) == "KAT S"
+  expect heard(`{&S} {^___} KAT TK-FPS TK-FPS TK-FPS`) == "S KAT"
+}

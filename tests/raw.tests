@@ -19,11 +19,16 @@ fn raw_form(stroke: u32) -> Text {
 // bar.
 const symbols = steno.Key.all.map(key => raw_form(key.bit()) + raw_form(key.bit() | 1)).join("")
 
-// Reads on from `at` for as long as the text could still be a raw form.
+// Reads both ways from `at` for as long as the text could still be a raw form.
 fn read_back(text: Str, at: Size) -> u32? {
-  rest = text[at..]
+  rest = text[(text.bytes[..at].find_last_where(byte => not symbols.has(byte)) else -1) + 1..]
   run = rest[..rest.bytes.find_where(byte => not symbols.has(byte)) else rest.size]
   steno.parse_stroke(run.trim_end_chars("-"))
+}
+
+// Closing up moves a raw stroke, so its place is counted in bytes that aren't spaces.
+fn places(text: Str) -> List<Int> {
+  List.filled_by(text.size, at => at).filter(at => text[at] != ' ')
 }
 
 // Each kind of join, text that could pass for keys, and letters that a later suffix erases.
@@ -49,6 +54,9 @@ table Part   | notation: Str {
   ly         | `{^ly}`
   period     | `{.}`
   speaker    | `{:speaker:S}`
+  space      | `{^ ^}`
+  dash       | " - "
+  close_up   | `{*!}`
 }
 
 type Back = Int where 0 <= it <= 3
@@ -60,6 +68,7 @@ type Step =
   // A stroke that's an entry by itself, and a longer one with the entry's stroke before it.
   | longer_entry(Parts)
   | number
+  | close_up
   | undo
   | declare_final(Back)
 
@@ -74,7 +83,7 @@ test "the keys of every raw stroke can be read back, whatever is written after i
     match step {
       :unknown(stroke) => {
         _ = translator.push(dictionary, stroke)
-        strokes.push((translator.text().size - raw_form(stroke).size, stroke))
+        strokes.push((places(translator.text()).size - raw_form(stroke).size, stroke))
       }
       :entry(parts) | :longer_entry(parts) => {
         raw = if step is :entry(_) { "A" } else { "O" }
@@ -88,6 +97,11 @@ test "the keys of every raw stroke can be read back, whatever is written after i
         _ = translator.push(dictionary, keys("1-9"))
         strokes.push(none)
       }
+      :close_up => {
+        dictionary.add("A", `{*!}`)
+        _ = translator.push(dictionary, keys("A"))
+        strokes.push(none)
+      }
       :undo => {
         _ = translator.push(dictionary, keys("*")) catch _ { continue }
         _ = strokes.pop()
@@ -98,8 +112,9 @@ test "the keys of every raw stroke can be read back, whatever is written after i
       }
     }
 
+    now = places(translator.text())
     for written in strokes {
-      if written is some((at, stroke)) { expect read_back(translator.text(), at) == stroke }
+      if written is some((at, stroke)) { expect read_back(translator.text(), now[at]) == stroke }
     }
   }
 }
