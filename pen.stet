@@ -126,6 +126,18 @@ pub fn Pen.trimmed(self) -> Pen {
   Pen { ..self, ending: Ending { at: @ending.at + @ending.text.size - text.size, text } }
 }
 
+// Returns the same pen with enough text for the translation, since each space that it closes up
+// uses a byte. The whole text is `start` and then `rest`.
+pub fn Pen.widened(self, translation: [Piece], start: Str, rest: Str = "") -> Pen {
+  size = kept_bytes + translation.count(piece => piece is :close_up)
+  near = start.last_bytes(size) + rest
+  text = near.last_bytes(size)
+  Pen { ..self, ending: Ending { at: start.size + rest.size - text.size, text } }
+}
+
+// Says that the translation closes up, and so may need more of the text than a pen keeps.
+pub fn closes_up(translation: [Piece]) -> Bool { translation.any(piece => piece is :close_up) }
+
 // No character has more than four bytes, so one begins or the text ends soon after any place.
 proof fn boundary_is_near(text: [u8], at: Int) {
   require is_utf8(text)

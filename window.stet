@@ -7,7 +7,7 @@
 import ./dictionary { Dictionary }
 import ./fold { Fold, makes_nothing }
 import ./notation { Piece }
-import ./pen { Pen, still_shields_all }
+import ./pen { Pen, closes_up, still_shields_all }
 import ./stroke { Stroke, raw_form }
 import ./transcript { Ending, Transcript, WayBack }
 
@@ -482,7 +482,22 @@ fn Window.write(self, first: Size, translation: [Piece], transcript: Transcript)
   // Final text can't rule out a translation that begins at the end of the text.
   claim if first == @reach() { result is not none }
 
-  pen = try @pen_at(first)
+  start = try @pen_at(first)
+  if not closes_up(translation) { return @write_with(start, first, translation, transcript) }
+
+  // The text from just before those strokes is the transcript, with this ending.
+  ending = @in_place_of(first, start, proof_only(transcript.text)).ending
+  pen = start.widened(translation, transcript.text[..ending.at], ending.text)
+  @write_with(pen, first, translation, transcript)
+}
+
+fn Window.write_with(
+  self,
+  pen: Pen,
+  first: Size,
+  translation: [Piece],
+  transcript: Transcript,
+) -> Match? {
   spec earlier = @version(first, transcript.text)
   prove is_at_end(pen, earlier) and pen.shields_all(earlier)
 

@@ -170,3 +170,26 @@ test "a raw stroke is still kept apart once hyphens or other spaces have been cl
   expect heard(`KAT {^___S} TK-FPS TK-FPS TK-FPS`) == "KAT S"
   expect heard(`{&S} {^___} KAT TK-FPS TK-FPS TK-FPS`) == "S KAT"
 }
+
+test "used again and again, it goes on until the word has more than 30 bytes" {
+  letter = each("x", "é", "中", "𐐨")
+  closed = 30 / letter.size + 1
+  wanted = "Side" + " {letter}".repeat(40 - closed) + " " + letter.repeat(closed)
+  presses = each("TK-FPS ".repeat(40), `{*!}`.repeat(40), `{*!}{*!}{*!} `.repeat(14))
+  expect heard("SAOEUD " + "{letter} ".repeat(40) + presses) == wanted
+}
+
+test "any number of spaces can be closed up, one at a time" {
+  count = each(1, 31, 32, 33, 99)
+  words = "TPHOPB" + ` {^_^}`.repeat(count) + " PHRAT "
+  expect heard(words + "TK-FPS ".repeat(count - 1)) == "Non plat"
+  expect heard(words + each("TK-FPS ", `{*!}`).repeat(count) + " -D") == "Nonplatted"
+}
+
+test "a longer entry closes up the text from before its first stroke, however that has changed" {
+  many = `{*!}`.repeat(25)
+  var hearing = Hearing.new("\"A\": \"{many}\", \"A/O\": \"{many}\{*!\}lot\", \"A/E\": \"lot\"")
+  _ = hearing.write("x ".repeat(30) + "A")
+  expect hearing.write("O") == "X x x " + "x".repeat(27) + " lot"
+  expect hearing.write("* E") == "X " + "x ".repeat(29) + "lot"
+}
