@@ -246,9 +246,9 @@ fn Pen.add_suffix(edit self, suffix: Str, final: [u8]) {
 
   change = spelling.change_before(@ending.text, suffix, @joins)
   kept = @ending.text.size - change.erase
-  if kept < final.size {
+  wanted = final_after(@ending.text.bytes[..kept], final)
+  if not wanted.is_empty() {
     // Neither may fit in full, since the next suffix can still change this one's last letters.
-    wanted = final[kept..]
     plain_fit = wanted.common_prefix(@ending.text[kept..] + suffix).size
     if plain_fit > wanted.common_prefix(change.link + suffix).size { return @add(suffix) }
   }
@@ -256,6 +256,20 @@ fn Pen.add_suffix(edit self, suffix: Str, final: [u8]) {
   @ending.text.truncate(kept)
   @joins.shrink(change.erase)
   @add(change.link + suffix)
+}
+
+// Returns what's left of the final text after this text. A space that it lacks takes up none of it,
+// since the rest of the entry may close that up.
+fn final_after(text: [u8], final: [u8]) -> [u8] {
+  from final
+
+  var at = 0
+  for byte in text {
+    if at == final.size { break }
+    if byte != ' ' or final[at] == ' ' { at += 1 }
+  }
+
+  final[at..]
 }
 
 // Adds a space, unless the text is empty or already ends with one or a line break.

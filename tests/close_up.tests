@@ -193,3 +193,9 @@ test "a longer entry closes up the text from before its first stroke, however th
   expect hearing.write("O") == "X x x " + "x".repeat(27) + " lot"
   expect hearing.write("* E") == "X " + "x ".repeat(29) + "lot"
 }
+
+test "a longer entry keeps a final spelling in a word that it goes on to close up" {
+  entries = `"A": "deny{*!}", "A/-D": "deny{^ed}{*!} lot"`
+  expect heard("-T A final -D", entries) == "Thedenyed lot"
+  expect heard("-T A -D", entries) == "Thedenied lot"
+}

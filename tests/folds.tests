@@ -34,7 +34,7 @@ fn fold_for(outline: [u32], key: u32, entries: [Entry]) -> List<Meaning>? {
   suffix = try entry_for([key], entries)
   entry = try entry_for(stem, entries)
   if suffix is not [:past | :owns] { return none }
-  if entry is [] | [.., :prefix | :join | :period | :speaker | :capital] { return none }
+  if entry is [] | [.., :prefix | :join | :period | :speaker | :capital | :close_up] { return none }
   entry_for(stem + [key], entries) else entry + suffix
 }
 
@@ -48,7 +48,7 @@ data Progress { strokes: List<Pressed> = [], page: Page = Page.new(), reach: Siz
 fn written(page: Page, meanings: [Meaning], final: Str) -> Page? {
   for respells in spelling_choices(meanings.size) {
     var next = copy page
-    for at, meaning in meanings { next.write(meaning, respells[at]) }
+    for at, meaning in meanings { next.write(meaning, respells[at], final) }
     if next.text.starts_with(final) { return next }
   }
 

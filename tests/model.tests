@@ -24,6 +24,7 @@ pub table Meaning | notation: Str {
   speaker         | `{:speaker:Q}`
   capital         | `{-|}`
   nineteen        | `{&19}`
+  close_up        | `{*!}`
 }
 
 type Outline = List<Chord> where 1 <= it.size <= 8
@@ -55,13 +56,13 @@ pub type Page {
   is_after_digits: Bool = false,
   // Where the last word or prefix began.
   word_start: Size = 0,
-  // Where the last raw stroke ended.
-  raw_end: Size? = none,
+  // Where each raw stroke begins and ends.
+  raws: List<(Int, Int)> = [],
 }
 
 fn Page.add(edit self, words: Str, is_joined: Bool) {
   written = if @is_capital { words[..1].upper_ascii() + words[1..] } else { words }
-  reads_as_key = @raw_end == @text.size and written[0] is 'A'..='Z' | '0'..='9'
+  reads_as_key = @raws.last()?.1 == @text.size and written[0] is 'A'..='Z' | '0'..='9'
   if (reads_as_key or not is_joined) and not @text.is_empty() { @text.add(" ") }
   @text.add(written)
   (@is_joined, @is_capital, @is_after_digits) = (false, false, false)
@@ -71,7 +72,7 @@ pub fn Page.new() -> Page { Page {} }
 
 pub fn Page.add_raw(edit self, raw: Str) {
   @add(raw, false)
-  @raw_end = @text.size
+  @raws.push((@text.size - raw.size, @text.size))
 }
 
 fn Page.add_word(edit self, word: Str) {
@@ -79,7 +80,26 @@ fn Page.add_word(edit self, word: Str) {
   @word_start = @text.size - word.size
 }
 
-pub fn Page.write(edit self, meaning: Meaning, respells: Bool = true) {
+fn Page.close_up(edit self, final: Str) {
+  (before, after) = @text.cut_last(' ')
+  word = after else return
+  if word.contains("\n") or word.size > 30 or final.starts_with("{before} ") { return }
+
+  // No other meaning has a colon.
+  if before.ends_with("Q:") { return }
+
+  text = before + word
+  raws = @raws.map(((from, to)) => if from > before.size { (from - 1, to - 1) } else { (from, to) })
+  for (from, to) in raws {
+    if text[..from].bytes.last() is some('A'..='Z' | '0'..='9' | '-') { return }
+    if text[to..].trim_start_chars("-").get(0) is some('A'..='Z' | '0'..='9') { return }
+  }
+
+  if @word_start > before.size { @word_start -= 1 }
+  (@text, @raws) = (text, raws)
+}
+
+pub fn Page.write(edit self, meaning: Meaning, respells: Bool = true, final: Str = "") {
   match meaning {
     :deny | :plat | :cafe | :long => @add_word(meaning.notation)
     :past => {
@@ -101,6 +121,7 @@ pub fn Page.write(edit self, meaning: Meaning, respells: Bool = true) {
       (@is_joined, @is_capital, @is_after_digits) = (false, true, false)
     }
     :capital => @is_capital = true
+    :close_up => @close_up(final)
     :nineteen => {
       @add("19", @is_joined or @is_after_digits)
       @is_after_digits = true
@@ -210,8 +231,13 @@ test "final text never changes, and only it stands in the way of an undo" (
 }
 
 // Some strokes as the plain version has read them. A raw stroke's meanings are none. `respells`
-// says of each meaning whether it makes its spelling change.
-data Reading { chords: List<Chord>, meanings: Meanings?, respells: List<Bool> = [] }
+// says of each meaning whether it makes its spelling change, and `final` is what was final then.
+data Reading {
+  chords: List<Chord>,
+  meanings: Meanings?,
+  respells: List<Bool> = [],
+  final: Text = "",
+}
 
 // Every choice of which spelling changes to make. Making one comes before leaving it out.
 pub fn spelling_choices(count: Size) -> List<List<Bool>> {
@@ -227,7 +253,7 @@ fn text_of(readings: [Reading]) -> Text {
   var page = Page {}
   for reading in readings {
     if reading.meanings is some(meanings) {
-      for at, meaning in meanings { page.write(meaning, reading.respells[at]) }
+      for at, meaning in meanings { page.write(meaning, reading.respells[at], reading.final) }
     } else {
       page.add_raw(reading.chords[0].raw)
     }
@@ -256,7 +282,8 @@ fn PlainHearing.readings_after(self, chord: Chord) -> List<Reading> {
     if chords.size - 1 > @now.reach { continue }
     entry = with_number(@entries).last_where(entry => entry.outline == chords) else continue
     for respells in spelling_choices(entry.meanings.size) {
-      revised = readings[..kept] + [Reading { chords, meanings: entry.meanings, respells }]
+      reading = Reading { chords, meanings: entry.meanings, respells, final: @final }
+      revised = readings[..kept] + [reading]
       if text_of(revised).starts_with(@final) { return revised }
     }
   }
@@ -334,7 +361,7 @@ test "the text is the plain version's, as it becomes final and the dictionary ch
 }
 
 // Half of the entries continue an earlier one, so that long ones revise shorter ones.
-fn random_entry(edit rng: random.Rng, entries: [Entry]) -> Entry {
+fn random_entry(edit rng: random.Rng, entries: [Entry], closes_often: Bool) -> Entry {
   var outline = List<Chord>(), meanings = List<Meaning>()
   if rng.below(2) == 0 and rng.choice(entries) is some(earlier) {
     outline = earlier.outline
@@ -351,6 +378,7 @@ fn random_entry(edit rng: random.Rng, entries: [Entry]) -> Entry {
   }
 
   for _ in 0..rng.below(4) { meanings.push(rng.choice(choices) else never) }
+  if closes_often and rng.below(2) == 0 { meanings.insert(rng.below(meanings.size + 1), :close_up) }
 
   Entry { outline: outline.first_items(8), meanings: meanings.first_items(4) }
 }
@@ -361,8 +389,9 @@ test "the text is the plain version's, however a long entry is interrupted" (
   seed: u64,
   depth: Depth,
 ) {
+  closes_often = each(false, true)
   var rng = random.new(seed), entries = List<Entry>(), actions = List<Action>()
-  for _ in 0..=rng.below(10) { entries.push(random_entry(edit rng, entries)) }
+  for _ in 0..=rng.below(10) { entries.push(random_entry(edit rng, entries, closes_often)) }
   first_entries = copy entries
 
   for _ in 0..25 {
@@ -374,7 +403,7 @@ test "the text is the plain version's, however a long entry is interrupted" (
         8..=10 => actions.append([:press(rng.choice(Chord.all) else never), :undo])
         11..=12 => for _ in 0..=rng.below(7) { actions.push(:undo) }
         13..=17 => {
-          entry = random_entry(edit rng, entries)
+          entry = random_entry(edit rng, entries, closes_often)
           actions.push(if rng.below(2) == 0 { :add(entry) } else { :load(entry) })
           entries.push(entry)
         }
