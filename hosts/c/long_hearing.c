@@ -1,6 +1,6 @@
 // Runs the library at full size: a dictionary as large as a career reporter's, and a million
 // strokes, which is about two weeks of hearings. Then it undoes every one of them. It does all that
-// again with -S folded into the last stroke of many entries.
+// again with -S folded into the last stroke of many entries, and then with words closed up too.
 #include <stdio.h>
 #include <stdlib.h>
 #include <string.h>
@@ -70,7 +70,7 @@ static void push(steno_Translator *translator, const steno_Dictionary *dictionar
   steno_drop_Edit(&pushed.ok);
 }
 
-static void run(const steno_Dictionary *dictionary, uint32_t undo_depth, uint32_t folded_key) {
+static void run(const steno_Dictionary *dictionary, uint32_t undo_depth, uint32_t folded_key, uint32_t close_up) {
   steno_Translator translator;
   steno_Translator_new(undo_depth, &translator);
   display_size = 0;
@@ -85,9 +85,14 @@ static void run(const steno_Dictionary *dictionary, uint32_t undo_depth, uint32_
       bool is_folded = entry % 2 == 0 && at + 1 == stroke_count(entry);
       push(&translator, dictionary, stroke_of(entry, at) | (is_folded ? folded_key : 0));
     }
+    for (uint32_t left = close_up ? entry % 3 : 0; left > 0 && count < STROKES; left--) {
+      sizes[count++] = display_size;
+      push(&translator, dictionary, close_up);
+      expect(sizes[count - 1] - display_size <= 1, "closing up takes out at most one byte");
+    }
   }
-  printf("With %u undos%s, a stroke took %.1f us\n", undo_depth, folded_key ? " and folds" : "",
-         (seconds() - start) * 1e6 / STROKES);
+  printf("With %u undos%s%s, a stroke took %.1f us\n", undo_depth, folded_key ? " and folds" : "",
+         close_up ? " and closing up" : "", (seconds() - start) * 1e6 / STROKES);
 
   steno_Str text = steno_Translator_text(&translator);
   expect(text.size == display_size && memcmp(text.data, display, text.size) == 0, "the display shows the transcript");
@@ -104,11 +109,15 @@ int main(void) {
   steno_Dictionary dictionary;
   steno_Dictionary_new(&dictionary);
   load(&dictionary);
-  run(&dictionary, 100, 0);
-  run(&dictionary, STROKES, 0);
+  run(&dictionary, 100, 0, 0);
+  run(&dictionary, STROKES, 0, 0);
 
   steno_Bytes key = {(const uint8_t *)"-S", 2}, suffix = {(const uint8_t *)"{^s}", 4};
   expect(steno_Dictionary_add(&dictionary, key, suffix).kind == steno_NothingOrBadEntry_ok, "-S is added");
-  run(&dictionary, STROKES, steno_Key_bit(steno_Key_right_s));
+  run(&dictionary, STROKES, steno_Key_bit(steno_Key_right_s), 0);
+
+  steno_Bytes outline = {(const uint8_t *)"TK-FPS", 6}, command = {(const uint8_t *)"{*!}", 4};
+  expect(steno_Dictionary_add(&dictionary, outline, command).kind == steno_NothingOrBadEntry_ok, "{*!} is added");
+  run(&dictionary, STROKES, steno_Key_bit(steno_Key_right_s), steno_parse_stroke(outline).value);
   steno_drop_Dictionary(&dictionary);
 }
