@@ -219,14 +219,17 @@ fn Pen.write_label(edit self, name: Str) {
 
 // Takes out the space just before the last word, unless it has to stay.
 fn Pen.close_up(edit self, final: [u8]) {
-  space = @ending.text.bytes.find_last_where(byte => byte.is_space()) else return
-  word = @ending.text[space + 1..]
-  if @ending.text[space] != ' ' or not 1 <= word.size <= longest_closed_word { return }
+  near = @ending.text.bytes.last_items(longest_closed_word + 1)
+  found = near.find_last_where(byte => byte.is_space()) else return
+  space = @ending.text.size - near.size + found
+  if @ending.text[space] != ' ' or found == near.size - 1 { return }
   if @ending.at + space < @closable_from { return }
   if final.starts_with(@ending.text.bytes[..space + 1]) { return }
 
+  word = copy @ending.text[space + 1..]
+  @ending.text.truncate(space)
+  @ending.text.add(word)
   @joins.mark(word.size)
-  @ending.text = @ending.text[..space] + word
 
   // The word has the raw stroke in it, or else is hyphens that now touch it.
   if @open_raw_end is some(end) and end >= @ending.at + space { @open_raw_end = @end() }

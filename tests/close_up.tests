@@ -199,3 +199,29 @@ test "a longer entry keeps a final spelling in a word that it goes on to close u
   expect heard("-T A final -D", entries) == "Thedenyed lot"
   expect heard("-T A -D", entries) == "Thedenied lot"
 }
+
+// None of these is a listed suffix, and some make a word that doubles only when they're put
+// together.
+type Letters = un | pl | a | t | pat | rol | e | mbed | part | y | antidisestablishment
+type Meeting = space | bare_join | prefix
+
+test "words that are closed up take a suffix just as words with bare joins do" (
+  parts: List<(Letters, Meeting)>,
+  last: Letters,
+) {
+  suffix = each(`{^ed}`, `{^s}`)
+  var spaced = "", joined = "", size = last.name.size
+  for (part, meeting) in reverse parts {
+    if size > 30 { break }
+    size += part.name.size
+    joined = "{part.name} \{^\} {joined}"
+    spaced = match meeting {
+      :space => "{part.name} {spaced}"
+      :bare_join => "{part.name} \{^\} {spaced}"
+      :prefix => "\{{part.name}^\} {spaced}"
+    }
+  }
+
+  presses = "TK-FPS ".repeat(parts.size)
+  expect heard("{spaced} {last.name} {presses} {suffix}") == heard("{joined} {last.name} {suffix}")
+}
