@@ -16,7 +16,7 @@ pub type Pen {
   closable_from: Int = 0,
   // Where the last raw stroke and the hyphens that touch it end, in the whole text. It's none once
   // anything but hyphens and spaces follows.
-  open_raw_end: Int? = none,
+  open_raw_end: Place? = none,
   // What the last words asked for on their right.
   joint: Joint = :space,
   next_case: Case = :capital,
@@ -25,6 +25,12 @@ pub type Pen {
   // This comes after the one-byte fields, so that they pack. Each stroke copies many pens.
   joins: Joins = Joins.new(),
 }
+
+// A place in the whole text, which is a pen's own place and then some of its text.
+type Place = Int where 0 <= it <= 1 << 57
+
+// What may stand between a raw stroke and a key that's kept off it.
+const fillers = ascii_set("- ")
 
 // How much of the text a pen keeps, which is room for the last word.
 const kept_bytes = 32
@@ -40,14 +46,24 @@ pub fn Pen.new() -> Pen { Pen {} }
 pub fn Pen.after(self, translation: [Piece], final: [u8] = []) -> Pen {
   claim result.ending.at == @ending.at
   claim if result.ending.text.is_empty() { @ending.text.is_empty() }
-  claim result.spares(self, final)
-  claim result.still_shields(self) and result.raw_ends == @raw_ends
+  claim if final.is_prefix_of(@ending.text) { final.is_prefix_of(result.ending.text) }
+  claim result.still_shields(self) and result.raw_ends.size == @raw_ends.size
+
+  // Only closing up moves any of the earlier text.
+  claim closes_up(translation) or (result.spares(self) and result.raw_ends == @raw_ends)
+  claim if translation == [:close_up] { result.has_closed_up(self, final) }
 
   var pen = copy self
-  for piece in translation {
-    // Both promises hold after each piece, and not only at the end.
-    invariant pen.spares(self, final)
-    invariant pen.still_shields(self) and pen.raw_ends == @raw_ends
+  for done, piece in translation {
+    // The promises hold after each piece, and not only at the end.
+    invariant pen.ending.at == @ending.at
+    invariant if pen.ending.text.is_empty() { @ending.text.is_empty() }
+    invariant if final.is_prefix_of(@ending.text) { final.is_prefix_of(pen.ending.text) }
+    invariant pen.still_shields(self) and pen.raw_ends.size == @raw_ends.size
+    invariant closes_up(translation) or (pen.spares(self) and pen.raw_ends == @raw_ends)
+    invariant if translation == [:close_up] {
+      if done == 0 { pen == self } else { pen.has_closed_up(self, final) }
+    }
 
     match piece {
       :words(words) => pen.write_words(words, final)
@@ -60,14 +76,47 @@ pub fn Pen.after(self, translation: [Piece], final: [u8] = []) -> Pen {
   pen
 }
 
-// Says that the earlier pen's text is still there, apart from lowercase letters that aren't final.
-// A raw stroke has none of those, so it stays whole. Final text that goes on past the pen's, or
-// differs from it, may itself call for a change.
-pub spec fn Pen.spares(self, earlier: Pen, final: [u8]) -> Bool {
-  final_size = if final.is_prefix_of(earlier.ending.text) { final.size } else { 0 }
+// Says that the earlier pen's text is still there, apart from lowercase letters. A raw stroke has
+// none of those, so it stays whole.
+pub spec fn Pen.spares(self, earlier: Pen) -> Bool {
   every at, byte in earlier.ending.text.bytes {
-    if byte is not 'a'..='z' or at < final_size { @ending.text.get(at) == byte }
+    if byte is not 'a'..='z' { @ending.text.get(at) == byte }
   }
+}
+
+// Says that the pen is the earlier one, but for the space before the last word. That goes unless
+// it's final, or the pen was keeping it for a speaker label or a raw stroke.
+pub spec fn Pen.has_closed_up(self, earlier: Pen, final: [u8]) -> Bool {
+  text = earlier.ending.text.bytes
+  @joint == earlier.joint
+    and @next_case == earlier.next_case
+    and if space_before_last_word(text) is some(space)
+        and earlier.ending.at + space >= earlier.closable_from
+        and not text[..space + 1].is_prefix_of(final) {
+          @ending.text.bytes == without(text, space)
+        } else {
+          self == earlier
+        }
+}
+
+// Where the last white space is, if it's a space, and a word of up to 30 bytes follows it.
+pub spec fn space_before_last_word(text: [u8]) -> Int? {
+  space = try text.find_last_where(byte => byte.is_space())
+  if text[space] == ' ' and 1 <= text.size - space - 1 <= 30 { space } else { none }
+}
+
+pub spec fn without(text: [u8], at: Int) -> [u8] {
+  if 0 <= at < text.size { text[..at] + text[at + 1..] } else { text }
+}
+
+// Says that the pen has written words or a label, and erased only lowercase letters that aren't
+// final. Final text that goes on past the pen's, or differs from it, may itself call for a change.
+spec fn Pen.goes_on_from(self, earlier: Pen, final: [u8]) -> Bool {
+  @ending.at == earlier.ending.at
+    and @spares(earlier)
+    and (if @ending.text.is_empty() { earlier.ending.text.is_empty() })
+    and (if final.is_prefix_of(earlier.ending.text) { final.is_prefix_of(@ending.text) })
+    and @raw_ends == earlier.raw_ends
 }
 
 // Returns the pen as it is after writing an unknown stroke. That's apart from the word before, and
@@ -75,11 +124,8 @@ pub spec fn Pen.spares(self, earlier: Pen, final: [u8]) -> Bool {
 pub fn Pen.after_raw(self, raw: Str) -> Pen {
   claim result.ending.at == @ending.at
   claim result.ending.text.bytes == with_word(@ending.text, raw)
-  claim result.still_shields(self)
   claim result.raw_ends == @raw_ends + [@ending.at + result.ending.text.size]
-  claim if raw.bytes.last() is some('A'..='Z' | '0'..='9' | '#' | '*' | '-') {
-    result.shields(result.ending.text, result.ending.text.size)
-  }
+  claim if is_raw_form(raw) { result.still_shields(self) }
 
   var pen = copy self
   pen.keep_space_after_raw()
@@ -101,6 +147,7 @@ pub fn Pen.after_raw(self, raw: Str) -> Pen {
   pen.next_case = :as_written
   pen.open_raw_end = pen.end()
   pen.raw_ends = proof_only(@raw_ends + [pen.end()])
+  prove if is_raw_form(raw) { pen.still_shields(self) } by { adding_shields(self, pen) }
   pen
 }
 
@@ -126,17 +173,74 @@ pub fn Pen.trimmed(self) -> Pen {
   Pen { ..self, ending: Ending { at: @ending.at + @ending.text.size - text.size, text } }
 }
 
-// Returns the same pen with enough text for the translation, since each space that it closes up
-// uses a byte. The whole text is `start` and then `rest`.
-pub fn Pen.widened(self, translation: [Piece], start: Str, rest: Str = "") -> Pen {
-  size = kept_bytes + translation.count(piece => piece is :close_up)
-  near = start.last_bytes(size) + rest
-  text = near.last_bytes(size)
+// Returns true if the translation closes up, and so may need more of the text than a pen keeps.
+pub fn closes_up(translation: [Piece]) -> Bool { translation.any(piece => piece is :close_up) }
+
+// Each space that's closed up uses a byte of the pen's text.
+fn bytes_needed(translation: [Piece]) -> Int {
+  kept_bytes + translation.count(piece => piece is :close_up)
+}
+
+// The pen that writes the translation, given the whole text that this one is at the end of.
+pub spec fn Pen.ready_for(self, translation: [Piece], whole: Str) -> Pen {
+  if not closes_up(translation) or whole.size > 1 << 48 { return self }  // No text is longer.
+  text = tail(whole, bytes_needed(translation))
+  Pen { ..self, ending: Ending { at: whole.size - text.size, text } }
+}
+
+// Returns the same pen with enough text for a translation that closes up. The whole text is `start`
+// and then `rest`.
+pub fn Pen.widened(
+  self,
+  translation: [Piece],
+  start: Str,
+  rest: Str,
+  whole: ProofOnly<Text>,
+) -> Pen {
+  proved require closes_up(translation),
+    whole.bytes == start.bytes + rest.bytes,
+    whole.size <= 1 << 48
+  claim result == @ready_for(translation, whole) and result.raw_ends == @raw_ends
+  claim whole.is_boundary(result.ending.at)
+    and whole.bytes[result.ending.at..] == result.ending.text.bytes
+  claim result.ending.at == 0 or not result.ending.text.is_empty()
+  claim if @shields_all(whole) and @ending.applied_to(whole) == whole.bytes {
+    result.shields_all(whole)
+  }
+
+  size = bytes_needed(translation)
+  near = tail(start, size) + rest
+  text = tail(near, size)
+  prove near.bytes == whole.bytes[whole.size - near.size..]
+  prove whole.is_boundary(whole.size - text.size)
+  prove tail(whole, size).size <= text.size
+  prove near.is_boundary(near.size - tail(whole, size).size)
+  prove text == tail(whole, size)
   Pen { ..self, ending: Ending { at: start.size + rest.size - text.size, text } }
 }
 
-// Says that the translation closes up, and so may need more of the text than a pen keeps.
-pub fn closes_up(translation: [Piece]) -> Bool { translation.any(piece => piece is :close_up) }
+// Returns the last `size` bytes of the text, with the rest of any character that they split.
+fn tail(text: Str, size: Int) -> Str {
+  proved require size >= 0
+  claim terminates
+  claim never panics
+  spec start = text.size - result.size
+  claim 0 <= start <= max(text.size - size, 0)
+    and text.is_boundary(start)
+    and result == text[start..]
+  claim every at in start + 1..=text.size - size { not text.is_boundary(at) }
+
+  var first = max(text.size - size, 0)
+  while not text.is_boundary(first) {
+    invariant 0 <= first <= max(text.size - size, 0)
+    invariant every at in first + 1..=text.size - size { not text.is_boundary(at) }
+    decreases first
+
+    first -= 1
+  }
+
+  text[first..]
+}
 
 // No character has more than four bytes, so one begins or the text ends soon after any place.
 proof fn boundary_is_near(text: [u8], at: Int) {
@@ -156,9 +260,10 @@ proof fn boundary_is_near(text: [u8], at: Int) {
 }
 
 fn Pen.write_words(edit self, words: Words, final: [u8]) {
-  claim @still_shields(old self)
+  claim @goes_on_from(old self, final) and @still_shields(old self)
 
   if needs_space(@joint, words) { add_space(edit @ending.text) }
+  proof adding_shields(old self, self)
 
   // A capital waits for a letter or a number, so it passes over quotation marks and brackets. But
   // an ending such as "'s" is part of the word before, and takes none.
@@ -174,7 +279,7 @@ fn Pen.write_words(edit self, words: Words, final: [u8]) {
 
 // Adds text as it stands, but for a space before what would read as another key of a raw stroke.
 fn Pen.add(edit self, text: Str) {
-  claim @still_shields(old self)
+  claim @adds_to(old self) and @raw_ends == old @raw_ends and @still_shields(old self)
 
   rest = text.trim_start_chars("-")
   hyphens = text[..text.size - rest.size]
@@ -187,10 +292,12 @@ fn Pen.add(edit self, text: Str) {
   }
 
   @joins.grow(text.size - text.bytes.count(byte => byte == ' '))
-  if text.bytes.first_where(byte => byte is not '-' | ' ') is some(first) {
+  if text.get(text.bytes.skip(0, fillers)) is some(first) {
     if is_key(first) { @keep_space_after_raw() }
     @open_raw_end = none
   }
+
+  proof adding_shields(old self, self)
 }
 
 // A key is about to be next after a raw stroke, but for hyphens and spaces. So one space has to
@@ -200,13 +307,16 @@ fn Pen.keep_space_after_raw(edit self) {
 }
 
 // Once a space stays, no earlier one can ever be just before the last word.
-fn Pen.keep_space_at(edit self, at: Int) { @closable_from = max(@closable_from, at + 1) }
+fn Pen.keep_space_at(edit self, at: Place) { @closable_from = max(@closable_from, at + 1) }
 
 fn is_key(byte: u8) -> Bool { byte is 'A'..='Z' | '0'..='9' | '#' | '*' }
 
 // Begins a line with the speaker's name, exactly as the dictionary has it.
 fn Pen.write_label(edit self, name: Str) {
   claim @still_shields(old self)
+
+  // No space in the label, or just after it, can be closed up.
+  claim @closable_from > @end()
 
   if @ending.text.bytes.last() is some(last) and last != '\n' { @ending.text.push('\n') }
   @ending.text.add("{name}:")
@@ -215,10 +325,14 @@ fn Pen.write_label(edit self, name: Str) {
   @joins = Joins.new()
   @joint = :space
   @next_case = :capital
+  proof labeling_shields(old self, self)
 }
 
 // Takes out the space just before the last word, unless it has to stay.
 fn Pen.close_up(edit self, final: [u8]) {
+  claim @has_closed_up(old self, final) and @ending.at == old @ending.at
+  claim @still_shields(old self) and @raw_ends.size == old @raw_ends.size
+
   near = @ending.text.bytes.last_items(longest_closed_word + 1)
   found = near.find_last_where(byte => byte.is_space()) else return
   space = @ending.text.size - near.size + found
@@ -233,10 +347,12 @@ fn Pen.close_up(edit self, final: [u8]) {
 
   // The word has the raw stroke in it, or else is hyphens that now touch it.
   if @open_raw_end is some(end) and end >= @ending.at + space { @open_raw_end = @end() }
+  @raw_ends = proof_only(@raw_ends.map(end => moved(end, @ending.at + space)))
+  proof closing_shields(old self, self, space)
 }
 
 // The size of the whole text.
-fn Pen.end(self) -> Int { @ending.at + @ending.text.size }
+fn Pen.end(self) -> Place { @ending.at + @ending.text.size }
 
 fn needs_space(previous: Joint, words: Words) -> Bool {
   is_joined =
@@ -245,7 +361,7 @@ fn needs_space(previous: Joint, words: Words) -> Bool {
 }
 
 fn Pen.add_suffix(edit self, suffix: Str, final: [u8]) {
-  claim @still_shields(old self)
+  claim @goes_on_from(old self, final) and @still_shields(old self)
 
   change = spelling.change_before(@ending.text, suffix, @joins)
   kept = @ending.text.size - change.erase
@@ -258,16 +374,29 @@ fn Pen.add_suffix(edit self, suffix: Str, final: [u8]) {
 
   @ending.text.truncate(kept)
   @joins.shrink(change.erase)
+  spec erased = self
   @add(change.link + suffix)
+  prove @still_shields(old self) by {
+    if change.erase > 0 {
+      respelling_shields(old self, self, kept)
+    } else {
+      adding_shields(old self, erased)
+    }
+  }
 }
 
 // Returns what's left of the final text after this text. A space that it lacks takes up none of it,
 // since the rest of the entry may close that up.
 fn final_after(text: [u8], final: [u8]) -> [u8] {
   from final
+  claim if final.is_prefix_of(text) { result.is_empty() }
+  claim if text.is_prefix_of(final) { result == final[text.size..] }
 
   var at = 0
-  for byte in text {
+  for done, byte in text {
+    invariant 0 <= at <= final.size
+      and if text.is_prefix_of(final) or final.is_prefix_of(text) { at == done }
+
     if at == final.size { break }
     if byte != ' ' or final[at] == ' ' { at += 1 }
   }

@@ -59,11 +59,12 @@ pub fn text_after(take translator: Translator, outline: [Stroke], dictionary: Di
   require translator.final_size() == 0
   proved require none_runs_into(translator.window_before(0), outline, dictionary)
   spec first = (old translator).window_before(0)
-  spec text = (old translator).text().bytes
+  spec start = (old translator).text()
+  spec text = start.bytes
   claim succeeds
   claim if succeeds
       and dictionary.get(outline) is some(translation)
-      and first.pen.after(translation) returns written {
+      and first.pen.ready_for(translation, start).after(translation) returns written {
     result.bytes == written.ending.applied_to(text)
   }
 
@@ -76,7 +77,7 @@ pub fn text_after(take translator: Translator, outline: [Stroke], dictionary: Di
 
     invariant if done == outline.size
         and dictionary.get(outline) is some(translation)
-        and first.pen.after(translation) returns written {
+        and first.pen.ready_for(translation, start).after(translation) returns written {
       translator.text().bytes == written.ending.applied_to(text)
     }
 
@@ -92,7 +93,7 @@ pub fn text_after(take translator: Translator, outline: [Stroke], dictionary: Di
 
     prove if done + 1 == outline.size
         and dictionary.get(outline) is some(translation)
-        and first.pen.after(translation) returns written {
+        and first.pen.ready_for(translation, start).after(translation) returns written {
       window.completed(done, keys, dictionary, transcript) == written
     } by {
       prove (window.strokes + [keys])[window.reach() - done..] == outline

@@ -4,59 +4,241 @@ part of pen
 
 // Says that no key can be read from `end` on, either at once or after hyphens.
 pub spec fn no_key_follows(text: [u8], end: Int) -> Bool {
-  0 <= end <= text.size
-    and text.get(text.skip(end, "-")) is not some('A'..='Z' | '0'..='9' | '#' | '*')
+  0 <= end <= text.size and not has_key_at(text, text.skip(end, "-"))
 }
 
-// Says that a raw stroke could end at this place, that no key follows it, and that the pen knows if
-// one still could. The place is 0 if the text begins among the stroke's hyphens.
+spec fn has_key_at(text: [u8], at: Int) -> Bool {
+  text.get(at) is some('A'..='Z' | '0'..='9' | '#' | '*')
+}
+
+// Says that this is all keys and hyphens, and ends in a key.
+pub spec fn is_raw_form(raw: [u8]) -> Bool {
+  has_key_at(raw, raw.size - 1) and every at, byte in raw { byte == '-' or has_key_at(raw, at) }
+}
+
+// Says that a raw stroke could end at this place, and that no key follows it. If just hyphens and
+// spaces follow, the pen knows it. If a key comes after those, the first space has to stay.
 pub spec fn Pen.shields(self, text: [u8], end: Int) -> Bool {
-  not text.is_empty()
-    and no_key_follows(text, end)
-    and (end == 0 or text[end - 1] is 'A'..='Z' | '0'..='9' | '#' | '*' | '-')
-    and (@open_raw_end == @end() or text.skip(end, "-") < text.size)
-}
+  if not 0 < end <= text.size { return false }
 
-// Says that the pen shields each place that the earlier one did, in the text that they keep.
-pub spec fn Pen.still_shields(self, earlier: Pen) -> Bool {
-  opaque
-  every end in 0..=earlier.ending.text.size {
-    if earlier.shields(earlier.ending.text, end) { @shields(@ending.text, end) }
-  }
+  (gap, next) = (text.skip(end, "-"), text.skip(end, fillers))
+  (has_key_at(text, end - 1) or text[end - 1] == '-')
+    and (next < text.size or @open_raw_end == gap)
+    and if has_key_at(text, next) { gap < next and gap < @closable_from }
 }
 
 // Says that the pen shields every raw stroke in its version of the whole transcript.
 pub spec fn Pen.shields_all(self, transcript: [u8]) -> Bool {
   opaque
-  every end in @raw_ends { @shields(@ending.applied_to(transcript), end) }
+  @ending.at <= transcript.size
+    and (@ending.at == 0 or not @ending.text.is_empty())
+    and every end in @raw_ends { @shields(@ending.applied_to(transcript), end) }
 }
 
-// A pen that shields every raw stroke still does, once it has written an entry or one more of them.
-pub proof fn still_shields_all(earlier: Pen, later: Pen, transcript: [u8]) {
-  require earlier.ending.at == later.ending.at <= transcript.size
-  require earlier.ending.at == 0 or not earlier.ending.text.is_empty()
-  require earlier.shields_all(transcript), later.still_shields(earlier)
+// Says that the pen shields its raw strokes in any transcript where the earlier one did.
+pub spec fn Pen.still_shields(self, earlier: Pen) -> Bool {
+  every transcript: [u8] {
+    if earlier.shields_all(transcript) { @shields_all(transcript) }
+  }
+}
+
+// Says that the pen took due note when this was added to the earlier one's text.
+spec fn Pen.has_noted(self, earlier: Pen, added: [u8]) -> Bool {
+  if @closable_from < earlier.closable_from { return false }
+  end = earlier.open_raw_end else return true
+  touches = end == earlier.ending.at + earlier.ending.text.size
+
+  // No raw stroke ends an empty text, or in white space.
+  if touches and earlier.ending.text.bytes.last()?.is_space() != false { return true }
+
+  (hyphens, next) = (added.skip(0, "-"), added.skip(0, fillers))
+  gap = if touches { end + hyphens } else { end }
+  if next == added.size { return @open_raw_end == gap }
+  if has_key_at(added, next) { gap < @closable_from and (not touches or hyphens < next) }
+}
+
+// Says that the pen is the earlier one with more text, of which it took due note.
+spec fn Pen.adds_to(self, earlier: Pen) -> Bool {
+  @ending.at == earlier.ending.at
+    and earlier.ending.text.bytes.is_prefix_of(@ending.text)
+    and @has_noted(earlier, @ending.text.bytes[earlier.ending.text.size..])
+}
+
+// A raw stroke that's added is shielded too.
+proof fn adding_shields(earlier: Pen, later: Pen) {
+  require later.adds_to(earlier)
+
+  spec size = later.ending.text.size
+
   require later.raw_ends == earlier.raw_ends
-    or (later.raw_ends == earlier.raw_ends + [later.ending.at + later.ending.text.size]
-      and later.shields(later.ending.text, later.ending.text.size))
-  claim later.shields_all(transcript)
+    or (later.raw_ends == earlier.raw_ends + [later.ending.at + size]
+      and later.open_raw_end == later.ending.at + size
+      and (has_key_at(later.ending.text, size - 1) or later.ending.text.bytes.last() == '-'))
 
-  prove every end in earlier.raw_ends {
-    later.shields(later.ending.applied_to(transcript), end)
+  claim later.still_shields(earlier)
+
+  prove every transcript: [u8] {
+    if earlier.shields_all(transcript) { later.shields_all(transcript) }
   } by {
-    still_shields_one(earlier, later, transcript, end)
+    spec text = earlier.ending.applied_to(transcript)
+    spec added = later.ending.text.bytes[earlier.ending.text.size..]
+    prove later.ending.applied_to(transcript) == text + added
+    prove every end in earlier.raw_ends { later.shields(text + added, end) } by {
+      adding_shields_one(earlier, later, text, added, end)
+    }
   }
 }
 
-proof fn still_shields_one(earlier: Pen, later: Pen, transcript: [u8], end: Int) {
-  require earlier.ending.at == later.ending.at <= transcript.size
-  require earlier.ending.at == 0 or not earlier.ending.text.is_empty()
-  require later.still_shields(earlier), earlier.shields(earlier.ending.applied_to(transcript), end)
-  claim later.shields(later.ending.applied_to(transcript), end)
+proof fn adding_shields_one(earlier: Pen, later: Pen, text: [u8], added: [u8], end: Int) {
+  require earlier.shields(text, end), later.has_noted(earlier, added)
+  require text.size == earlier.ending.at + earlier.ending.text.size
+  require text.last() == earlier.ending.text.bytes.last()
+  claim later.shields(text + added, end)
 
-  // Only a stroke whose hyphens reach the text that the pens keep can be affected.
-  at = earlier.ending.at
-  if earlier.ending.applied_to(transcript).skip(end, "-") >= at {
-    prove earlier.shields(earlier.ending.text, max(end - at, 0))
+  skip_over_both(text, added, end, "-")
+  skip_over_both(text, added, end, fillers)
+}
+
+// A label follows a line break, which ends any run of hyphens and spaces.
+proof fn labeling_shields(earlier: Pen, later: Pen) {
+  spec text = earlier.ending.text.bytes
+
+  require later.ending.at == earlier.ending.at, text.is_prefix_of(later.ending.text)
+  require later.closable_from >= earlier.closable_from, later.raw_ends == earlier.raw_ends
+  require text.is_empty() or text.last() == '\n' or later.ending.text.get(text.size) == '\n'
+
+  claim later.still_shields(earlier)
+
+  prove every transcript: [u8] {
+    if earlier.shields_all(transcript) { later.shields_all(transcript) }
+  } by {
+    spec whole = earlier.ending.applied_to(transcript)
+    spec added = later.ending.text.bytes[text.size..]
+    prove later.ending.applied_to(transcript) == whole + added
+    prove every end in earlier.raw_ends { later.shields(whole + added, end) } by {
+      skip_over_both(whole, added, end, "-")
+      skip_over_both(whole, added, end, fillers)
+    }
   }
+}
+
+proof fn skip_over_both(text: [u8], added: [u8], from: Int, set: AsciiSet) {
+  require 0 <= from <= text.size
+  claim (text + added).skip(from, set)
+    == if text.skip(from, set) < text.size {
+      text.skip(from, set)
+    } else {
+      text.size + added.skip(0, set)
+    }
+}
+
+// Says that the pen is the earlier one with lowercase letters erased from `kept` on, and that what
+// takes their place begins with another.
+spec fn Pen.respells(self, earlier: Pen, kept: Int) -> Bool {
+  text = earlier.ending.text.bytes
+  0 <= kept < text.size
+    and (every at in kept..text.size { text[at] is 'a'..='z' })
+    and text[..kept].is_prefix_of(@ending.text)
+    and @ending.text.get(kept) is some('a'..='z')
+    and @ending.at == earlier.ending.at
+    and @closable_from >= earlier.closable_from
+    and @raw_ends == earlier.raw_ends
+}
+
+proof fn respelling_shields(earlier: Pen, later: Pen, kept: Int) {
+  require later.respells(earlier, kept)
+  claim later.still_shields(earlier)
+
+  prove every transcript: [u8] {
+    if earlier.shields_all(transcript) { later.shields_all(transcript) }
+  } by {
+    spec text = earlier.ending.applied_to(transcript)
+    spec next = later.ending.applied_to(transcript)
+    prove every end in earlier.raw_ends { later.shields(next, end) } by {
+      respelling_shields_one(earlier, later, text, next, earlier.ending.at + kept, end)
+    }
+  }
+}
+
+proof fn respelling_shields_one(
+  earlier: Pen,
+  later: Pen,
+  text: [u8],
+  next: [u8],
+  kept: Int,
+  end: Int,
+) {
+  require earlier.shields(text, end), later.closable_from >= earlier.closable_from
+  require 0 <= kept < min(text.size, next.size), text[..kept] == next[..kept]
+  require next[kept] is 'a'..='z', every at in kept..text.size { text[at] is 'a'..='z' }
+  claim later.shields(next, end)
+
+  prove end <= kept
+  prove next.skip(end, "-") == text.skip(end, "-")
+  prove next.skip(end, fillers) == text.skip(end, fillers)
+}
+
+// Says that the pen is the earlier one without the last space of its text, and has followed that.
+spec fn Pen.has_closed(self, earlier: Pen, space: Int) -> Bool {
+  text = earlier.ending.text.bytes
+  place = earlier.ending.at + space
+  is_last_space(text, space)
+    and @ending.at == earlier.ending.at
+    and @ending.text.bytes == without(text, space)
+    and @has_followed(earlier, place, earlier.ending.at + text.size)
+    and @raw_ends == earlier.raw_ends.map(end => moved(end, place))
+}
+
+spec fn is_last_space(text: [u8], space: Int) -> Bool {
+  0 <= space < text.size - 1
+    and text[space] == ' '
+    and every at in space + 1..text.size { text[at] != ' ' }
+}
+
+spec fn Pen.has_followed(self, earlier: Pen, space: Int, size: Int) -> Bool {
+  @closable_from == earlier.closable_from <= space
+    and if earlier.open_raw_end is some(end) {
+      @open_raw_end == if end >= space { size - 1 } else { end }
+    }
+}
+
+// Where a place in the text is, once the space has gone.
+spec fn moved(place: Int, space: Int) -> Int {
+  if place > space { place - 1 } else { place }
+}
+
+proof fn closing_shields(earlier: Pen, later: Pen, space: Int) {
+  require later.has_closed(earlier, space)
+  claim later.still_shields(earlier)
+
+  prove every transcript: [u8] {
+    if earlier.shields_all(transcript) { later.shields_all(transcript) }
+  } by {
+    spec text = earlier.ending.applied_to(transcript)
+    spec place = earlier.ending.at + space
+    prove is_last_space(text, place)
+    prove later.ending.applied_to(transcript) == without(text, place)
+    prove every end in earlier.raw_ends {
+      later.shields(without(text, place), moved(end, place))
+    } by {
+      closing_shields_one(earlier, later, text, place, end)
+    }
+  }
+}
+
+proof fn closing_shields_one(earlier: Pen, later: Pen, text: [u8], space: Int, end: Int) {
+  require earlier.shields(text, end), is_last_space(text, space)
+  require later.has_followed(earlier, space, text.size)
+  claim later.shields(without(text, space), moved(end, space))
+
+  spec closed = without(text, space)
+  spec gap = text.skip(end, "-")
+  spec next = text.skip(end, fillers)
+  prove every at in 0..closed.size {
+    closed[at] == text[if at < space { at } else { at + 1 }]
+  }
+
+  prove every at in 0..text.size { at == space or text[at] == closed[moved(at, space)] }
+  prove closed.skip(moved(end, space), fillers) == moved(next, space)
+  prove closed.skip(moved(end, space), "-") == moved(if gap == space { next } else { gap }, space)
 }

@@ -82,7 +82,7 @@ pub fn parse(raw: [u8]) -> Stroke? {
 
 // Returns the stroke's raw form, which `parse` reads back.
 pub fn raw_form(stroke: Stroke) -> Text {
-  claim not result.is_empty()
+  claim result.bytes.last() is some(last) and last != '-'
   claim every byte in result.bytes { byte is 'A'..='Z' | '0'..='9' | '#' | '*' | '-' }
 
   has_digits =

@@ -7,7 +7,7 @@
 import ./dictionary { Dictionary }
 import ./fold { Fold, makes_nothing }
 import ./notation { Piece }
-import ./pen { Pen, closes_up, still_shields_all }
+import ./pen { Pen, closes_up }
 import ./stroke { Stroke, raw_form }
 import ./transcript { Ending, Transcript, WayBack }
 
@@ -48,6 +48,11 @@ spec fn Window.version(self, index: Int, now: [u8]) -> [u8] {
   if 0 <= index < @ways_back.size { @ways_back[index].whole_text.bytes } else { now }
 }
 
+// The same, as text and not as bytes.
+spec fn Window.text_version(self, index: Int, now: Str) -> Str {
+  if 0 <= index < @ways_back.size { @ways_back[index].whole_text } else { now }
+}
+
 // The same for the pen, if a translation can begin there.
 spec fn Window.start(self, index: Int) -> Pen? {
   if 0 <= index < @starts.size { @starts[index] } else { @pen }
@@ -79,7 +84,7 @@ pub spec fn Window.shields_raw_strokes(self, text: [u8]) -> Bool {
 // The pen once it has written the translation in place of the strokes from `first` on. It's none if
 // no translation can begin there, or if that would change final text.
 spec fn Window.written(self, first: Int, translation: [Piece], transcript: Transcript) -> Pen? {
-  pen = try @start(first)
+  pen = (try @start(first)).ready_for(translation, @text_version(first, transcript.text))
   earlier = @version(first, transcript.text)
   usual = pen.after(translation)
   if transcript.keeps_final_text(usual.ending.applied_to(earlier)) { return usual }
@@ -381,7 +386,6 @@ fn Window.raw(self, stroke: Stroke, transcript: Transcript) -> Match {
   claim result.pen == @pen.after_raw(raw_form(stroke)) and result.ending == result.pen.ending
 
   pen = @pen.after_raw(raw_form(stroke))
-  proof still_shields_all(@pen, pen, transcript.text)
   Match { first: @strokes.size, pen, ending: pen.ending }
 }
 
@@ -482,28 +486,11 @@ fn Window.write(self, first: Size, translation: [Piece], transcript: Transcript)
   // Final text can't rule out a translation that begins at the end of the text.
   claim if first == @reach() { result is not none }
 
-  start = try @pen_at(first)
-  if not closes_up(translation) { return @write_with(start, first, translation, transcript) }
-
-  // The text from just before those strokes is the transcript, with this ending.
-  ending = @in_place_of(first, start, proof_only(transcript.text)).ending
-  pen = start.widened(translation, transcript.text[..ending.at], ending.text)
-  @write_with(pen, first, translation, transcript)
-}
-
-fn Window.write_with(
-  self,
-  pen: Pen,
-  first: Size,
-  translation: [Piece],
-  transcript: Transcript,
-) -> Match? {
+  pen = try @pen_for(first, translation, transcript)
   spec earlier = @version(first, transcript.text)
-  prove is_at_end(pen, earlier) and pen.shields_all(earlier)
 
   // The usual spelling may repeat a change that the final text already has.
   respelled = @in_place_of(first, pen.after(translation), proof_only(transcript.text))
-  proof still_shields_all(pen, respelled.pen, earlier)  // No key follows a raw stroke in it.
   if transcript.allows(respelled.ending) { return respelled }
 
   // A misspelled suffix is better than none.
@@ -512,7 +499,6 @@ fn Window.write_with(
     pen.after(translation, transcript.final_from(pen.ending.at)),
     proof_only(transcript.text),
   )
-  proof still_shields_all(pen, plain.pen, earlier)
   prove if first == @reach() {
     transcript.keeps_final_text(plain.pen.ending.applied_to(transcript.text))
   } by {
@@ -521,6 +507,27 @@ fn Window.write_with(
   }
 
   if transcript.allows(plain.ending) { plain } else { none }
+}
+
+// Returns the pen from just before the strokes from `first` on, with enough text for the
+// translation.
+fn Window.pen_for(self, first: Size, translation: [Piece], transcript: Transcript) -> Pen? {
+  proved require first <= @reach()
+  proved require @belongs_to(transcript.text), @shields_raw_strokes(transcript.text)
+  spec earlier = @text_version(first, transcript.text)
+  claim (result is none) == (@start(first) is none)
+  claim if @start(first) is some(pen) { result == pen.ready_for(translation, earlier) }
+  claim if result is some(pen) {
+    is_at_end(pen, @version(first, transcript.text))
+      and pen.shields_all(@version(first, transcript.text))
+  }
+
+  pen = try @pen_at(first)
+  if not closes_up(translation) { return pen }
+
+  // The text from then is the transcript, with this ending.
+  ending = @in_place_of(first, pen, proof_only(transcript.text)).ending
+  pen.widened(translation, transcript.text[..ending.at], ending.text, proof_only(earlier))
 }
 
 // A pen keeps only the end of its text. If the strokes from `first` on changed any before that, the
