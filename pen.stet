@@ -13,7 +13,7 @@ import ./transcript { Ending }
 pub type Pen {
   pub readonly ending: Ending = Ending {},
   // No space before this place in the whole text can be closed up.
-  closable_from: Int = 0,
+  pub readonly closable_from: Int = 0,
   // Where the last raw stroke and the hyphens that touch it end, in the whole text. It's none once
   // anything but hyphens and spaces follows.
   open_raw_end: Place? = none,

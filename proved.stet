@@ -1,7 +1,7 @@
 // Claims about a run of strokes. They hardly mention the translator's own record of where entries
 // may begin, so they hold the claims on `push` to what a reporter expects.
 
-import ./pen { Pen }
+import ./pen { Pen, space_before_last_word, without }
 import ./steno { Dictionary, Refusal, Translator }
 import ./stroke { Stroke }
 import ./transcript { Transcript }
@@ -104,6 +104,64 @@ pub fn text_after(take translator: Translator, outline: [Stroke], dictionary: Di
     prove outline.size <= dictionary.longest
     prove next.keeps_starts(window, max(back, 0)) by { cases back >= 0 }
     prove if done + 1 < outline.size { is_partway(next, first, outline[..done + 1]) }
+  }
+
+  translator.text()
+}
+
+// A stroke for {*!} takes out the space before the last word of the whole transcript, and changes
+// nothing else. The space stays just if it's final, or is kept for a speaker label or a raw stroke.
+pub fn closed_up(take translator: Translator, keys: Stroke, dictionary: Dictionary) -> Text
+    fails Refusal {
+  require keys != stroke.undo, dictionary.get([keys]) == [:close_up]
+  spec window = (old translator).window_before(0)
+  spec transcript = (old translator).whole_transcript()
+  spec text = transcript.text.bytes
+  spec pen = window.pen.ready_for([:close_up], transcript.text)
+  spec final = transcript.final_from(pen.ending.at)
+  proved require translator.window_before(0).reach() < Size.max_items()
+  proved require translator.window_before(0)
+    .completes_none_beyond(0, keys, dictionary, translator.whole_transcript())
+  claim succeeds
+  claim if succeeds
+      and pen.after([:close_up]) returns _
+      and pen.after([:close_up], final) returns _ {
+    if space_before_last_word(text) is some(space)
+        and space >= max(transcript.final_size, window.pen.closable_from) {
+      result.bytes == without(text, space)
+    } else {
+      result.bytes == text
+    }
+  }
+
+  spec at = pen.ending.at
+  prove text[at..] == pen.ending.text.bytes and (at == 0 or pen.ending.text.size > 30)
+  prove space_before_last_word(text)
+    == space_before_last_word(pen.ending.text).map(space => at + space)
+  prove (window.strokes + [keys])[window.reach()..] == [keys]
+  spec written = window.completed(0, keys, dictionary, transcript)
+  _ = translator.push(dictionary, keys)
+  prove written is not none
+  prove written is some(next) and translator.text().bytes == next.ending.applied_to(text)
+  prove if pen.after([:close_up]) returns usual and pen.after([:close_up], final) returns plain {
+    written
+      == if transcript.keeps_final_text(usual.ending.applied_to(text)) { usual } else { plain }
+  }
+
+  prove if space_before_last_word(pen.ending.text) is some(space) {
+    without(text, at + space) == text[..at] + without(pen.ending.text, space)
+      and pen.ending.text.bytes[..space + 1].is_prefix_of(final)
+        == (at + space < transcript.final_size)
+      and if at + space >= transcript.final_size {
+        transcript.keeps_final_text(without(text, at + space))
+      }
+  }
+
+  prove if space_before_last_word(text) is some(space) and space < transcript.final_size {
+    not transcript.keeps_final_text(without(text, space))
+  } by {
+    spec space = space_before_last_word(text) else 0
+    prove without(text, space)[space] != text[space]
   }
 
   translator.text()
