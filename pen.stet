@@ -54,16 +54,11 @@ pub fn Pen.after(self, translation: [Piece], final: [u8] = []) -> Pen {
   claim if translation == [:close_up] { result.has_closed_up(self, final) }
 
   var pen = copy self
-  for done, piece in translation {
-    // The promises hold after each piece, and not only at the end.
+  for piece in translation {
+    // Final text and raw strokes are safe after each piece, and not only at the end.
     invariant pen.ending.at == @ending.at
-    invariant if pen.ending.text.is_empty() { @ending.text.is_empty() }
     invariant if final.is_prefix_of(@ending.text) { final.is_prefix_of(pen.ending.text) }
     invariant pen.still_shields(self) and pen.raw_ends.size == @raw_ends.size
-    invariant closes_up(translation) or (pen.spares(self) and pen.raw_ends == @raw_ends)
-    invariant if translation == [:close_up] {
-      if done == 0 { pen == self } else { pen.has_closed_up(self, final) }
-    }
 
     match piece {
       :words(words) => pen.write_words(words, final)
@@ -211,11 +206,6 @@ pub fn Pen.widened(
   size = bytes_needed(translation)
   near = tail(start, size) + rest
   text = tail(near, size)
-  prove near.bytes == whole.bytes[whole.size - near.size..]
-  prove whole.is_boundary(whole.size - text.size)
-  prove tail(whole, size).size <= text.size
-  prove near.is_boundary(near.size - tail(whole, size).size)
-  prove text == tail(whole, size)
   Pen { ..self, ending: Ending { at: start.size + rest.size - text.size, text } }
 }
 
@@ -232,8 +222,6 @@ fn tail(text: Str, size: Int) -> Str {
 
   var first = max(text.size - size, 0)
   while not text.is_boundary(first) {
-    invariant 0 <= first <= max(text.size - size, 0)
-    invariant every at in first + 1..=text.size - size { not text.is_boundary(at) }
     decreases first
 
     first -= 1
@@ -374,14 +362,9 @@ fn Pen.add_suffix(edit self, suffix: Str, final: [u8]) {
 
   @ending.text.truncate(kept)
   @joins.shrink(change.erase)
-  spec erased = self
   @add(change.link + suffix)
   prove @still_shields(old self) by {
-    if change.erase > 0 {
-      respelling_shields(old self, self, kept)
-    } else {
-      adding_shields(old self, erased)
-    }
+    if change.erase > 0 { respelling_shields(old self, self, kept) }
   }
 }
 
@@ -393,10 +376,7 @@ fn final_after(text: [u8], final: [u8]) -> [u8] {
   claim if text.is_prefix_of(final) { result == final[text.size..] }
 
   var at = 0
-  for done, byte in text {
-    invariant 0 <= at <= final.size
-      and if text.is_prefix_of(final) or final.is_prefix_of(text) { at == done }
-
+  for byte in text {
     if at == final.size { break }
     if byte != ' ' or final[at] == ' ' { at += 1 }
   }

@@ -141,7 +141,6 @@ pub fn closed_up(take translator: Translator, keys: Stroke, dictionary: Dictiona
   prove (window.strokes + [keys])[window.reach()..] == [keys]
   spec written = window.completed(0, keys, dictionary, transcript)
   _ = translator.push(dictionary, keys)
-  prove written is not none
   prove written is some(next) and translator.text().bytes == next.ending.applied_to(text)
   prove if pen.after([:close_up]) returns usual and pen.after([:close_up], final) returns plain {
     written

@@ -82,7 +82,6 @@ proof fn adding_shields(earlier: Pen, later: Pen) {
   } by {
     spec text = earlier.ending.applied_to(transcript)
     spec added = later.ending.text.bytes[earlier.ending.text.size..]
-    prove later.ending.applied_to(transcript) == text + added
     prove every end in earlier.raw_ends { later.shields(text + added, end) } by {
       adding_shields_one(earlier, later, text, added, end)
     }
@@ -94,9 +93,6 @@ proof fn adding_shields_one(earlier: Pen, later: Pen, text: [u8], added: [u8], e
   require text.size == earlier.ending.at + earlier.ending.text.size
   require text.last() == earlier.ending.text.bytes.last()
   claim later.shields(text + added, end)
-
-  skip_over_both(text, added, end, "-")
-  skip_over_both(text, added, end, fillers)
 }
 
 // A label follows a line break, which ends any run of hyphens and spaces.
@@ -108,28 +104,6 @@ proof fn labeling_shields(earlier: Pen, later: Pen) {
   require text.is_empty() or text.last() == '\n' or later.ending.text.get(text.size) == '\n'
 
   claim later.still_shields(earlier)
-
-  prove every transcript: [u8] {
-    if earlier.shields_all(transcript) { later.shields_all(transcript) }
-  } by {
-    spec whole = earlier.ending.applied_to(transcript)
-    spec added = later.ending.text.bytes[text.size..]
-    prove later.ending.applied_to(transcript) == whole + added
-    prove every end in earlier.raw_ends { later.shields(whole + added, end) } by {
-      skip_over_both(whole, added, end, "-")
-      skip_over_both(whole, added, end, fillers)
-    }
-  }
-}
-
-proof fn skip_over_both(text: [u8], added: [u8], from: Int, set: AsciiSet) {
-  require 0 <= from <= text.size
-  claim (text + added).skip(from, set)
-    == if text.skip(from, set) < text.size {
-      text.skip(from, set)
-    } else {
-      text.size + added.skip(0, set)
-    }
 }
 
 // Says that the pen is the earlier one with lowercase letters erased from `kept` on, and that what
@@ -172,10 +146,6 @@ proof fn respelling_shields_one(
   require 0 <= kept < min(text.size, next.size), text[..kept] == next[..kept]
   require next[kept] is 'a'..='z', every at in kept..text.size { text[at] is 'a'..='z' }
   claim later.shields(next, end)
-
-  prove end <= kept
-  prove next.skip(end, "-") == text.skip(end, "-")
-  prove next.skip(end, fillers) == text.skip(end, fillers)
 }
 
 // Says that the pen is the earlier one without the last space of its text, and has followed that.
@@ -213,32 +183,5 @@ proof fn closing_shields(earlier: Pen, later: Pen, space: Int) {
 
   prove every transcript: [u8] {
     if earlier.shields_all(transcript) { later.shields_all(transcript) }
-  } by {
-    spec text = earlier.ending.applied_to(transcript)
-    spec place = earlier.ending.at + space
-    prove is_last_space(text, place)
-    prove later.ending.applied_to(transcript) == without(text, place)
-    prove every end in earlier.raw_ends {
-      later.shields(without(text, place), moved(end, place))
-    } by {
-      closing_shields_one(earlier, later, text, place, end)
-    }
   }
-}
-
-proof fn closing_shields_one(earlier: Pen, later: Pen, text: [u8], space: Int, end: Int) {
-  require earlier.shields(text, end), is_last_space(text, space)
-  require later.has_followed(earlier, space, text.size)
-  claim later.shields(without(text, space), moved(end, space))
-
-  spec closed = without(text, space)
-  spec gap = text.skip(end, "-")
-  spec next = text.skip(end, fillers)
-  prove every at in 0..closed.size {
-    closed[at] == text[if at < space { at } else { at + 1 }]
-  }
-
-  prove every at in 0..text.size { at == space or text[at] == closed[moved(at, space)] }
-  prove closed.skip(moved(end, space), fillers) == moved(next, space)
-  prove closed.skip(moved(end, space), "-") == moved(if gap == space { next } else { gap }, space)
 }

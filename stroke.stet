@@ -82,7 +82,8 @@ pub fn parse(raw: [u8]) -> Stroke? {
 
 // Returns the stroke's raw form, which `parse` reads back.
 pub fn raw_form(stroke: Stroke) -> Text {
-  claim result.bytes.last() is some(last) and last != '-'
+  claim not result.is_empty()
+  claim result.bytes.last() != '-'
   claim every byte in result.bytes { byte is 'A'..='Z' | '0'..='9' | '#' | '*' | '-' }
 
   has_digits =
@@ -91,6 +92,8 @@ pub fn raw_form(stroke: Stroke) -> Text {
   // Four letters are on both sides, so a vowel, the star or a hyphen has to mark the middle.
   var raw = "", is_past_middle = false
   for key in Key.all {
+    invariant raw.bytes.last() != '-'  // A hyphen is only written just before a key.
+
     if not key.is_in(stroke) or (key == :number_bar and has_digits) { continue }
     if Int(key) >= Int(Key.right_f) and not is_past_middle { raw.push('-') }
     is_past_middle = Int(key) >= Int(Key.a)

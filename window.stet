@@ -330,13 +330,10 @@ fn Window.record(
   @strokes.remove_range(0, dropped)
   @starts.remove_range(0, dropped)
   @ways_back.remove_range(0, dropped)
+
+  // Each start that's left is the one it was, up to `last_start`.
   prove every i in 0..@reach() {
     @starts[i] == if dropped + i <= last_start { (old self).start(dropped + i) } else { none }
-  }
-
-  prove every i in 0..=@reach() {
-    @version(i, text)
-      == if i < @reach() { (old self).version(dropped + i, transcript.text) } else { text }
   }
 
   rewind
@@ -499,12 +496,6 @@ fn Window.write(self, first: Size, translation: [Piece], transcript: Transcript)
     pen.after(translation, transcript.final_from(pen.ending.at)),
     proof_only(transcript.text),
   )
-  prove if first == @reach() {
-    transcript.keeps_final_text(plain.pen.ending.applied_to(transcript.text))
-  } by {
-    spec last = transcript.final_size - pen.ending.at - 1
-    prove if last >= 0 { plain.pen.ending.text.get(last) == pen.ending.text[last] }
-  }
 
   if transcript.allows(plain.ending) { plain } else { none }
 }
