@@ -39,8 +39,8 @@
   such as ½. A suffix such as `{^'s}` uses it up and stays as it is, as in "Dr.'s lot".
 - A speaker label is printed exactly as the dictionary has it, and adds no period to the line before.
   Text that attaches follows its colon with no space, as in "Q:--No".
-- Only `{*!}` joins a raw stroke to the word before it. A raw stroke keeps its capitals, and a suffix
-  attaches to it as it stands.
+- Only `{*!}` joins a raw stroke to the word before it. A raw stroke keeps its capitals, and a
+  suffix attaches to it as it stands.
 - Text that a space keeps off a raw stroke is then spelled like any word after a space, so KAT `{^}`
   `Plat` `{^ed}` gives "KAT Platted".
 - A number acts as an entry in every way, so it uses up a capital that's due, and 50/-S can be the
@@ -60,6 +60,8 @@
 - For `{*!}`, white space is a space, a tab, a line feed, a carriage return or a form feed, so a
   no-break space is part of a word. Only a plain space is taken out, and of several in a row, the
   last. A word after a space that begins a line doesn't itself begin the line.
+- Where several spaces keep a key off a raw stroke, `{*!}` takes out all but the first. Of a run of
+  32 or more just before a raw stroke, it may take out only the last 31, whatever precedes them.
 - Spelling changes are American and go by rule, with no word list. They apply to the common suffixes
   in README.md, and only to a word that ends in a lowercase letter. An irregular form such as
   "paid" or "Kellys" needs an entry of its own.

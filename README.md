@@ -87,10 +87,11 @@ those that it refuses and returns them, which suits a file that has commands for
 | `{,}` `{:}` `{;}` | Other punctuation |
 | `{-\|}` `{>}` | Begins the next word with a capital, or in lowercase |
 | `{}` | Calls off a join or a capital that's due |
+| `{*!}` | Takes out the space before the last word. See "Closing up", below |
 | `{:speaker:THE CHAIR}` | Begins a line with "THE CHAIR:", and a new sentence. Plover doesn't have this |
 | `\{` `\}` | Ordinary braces, whose backslash is doubled in JSON |
 
-Any other command in braces, or a macro such as `=undo`, is refused.
+Any other command in braces, such as `{*?}` or `{*-|}`, or a macro such as `=undo`, is refused.
 
 A stroke that makes no entry, number or fold appears in raw form. A capital from A to Z, a digit, #
 or * never follows it directly, or with only hyphens between, since that could read as other keys.
@@ -98,6 +99,29 @@ One space goes just before such a character, as it's written after any capital t
 no entry for KAT, TK or K5, KAT `{^}` `{&S}` gives "KAT S", TK `{^-S}` gives "TK- S" and K5 `{^0}`
 gives "K5 0". Other text joins as usual, as in "KATs" and "TK-lot". An entry's text is never a raw
 stroke, whatever it looks like.
+
+## Closing up
+
+`{*!}` takes out the space just before the last word, so "side walk" becomes "sidewalk". The last
+word is all that follows the last white space, with any punctuation, and may be part of a longer
+entry's text.
+
+- No spelling or capital changes, and a capital or a join that's due is still due.
+- A later suffix is spelled as if a bare join had been written between the two words, so `non`
+  `plat` `{*!}` `{^ed}` gives "nonplatted".
+- Used again, it takes out the space before the word that it just made.
+- It may stand anywhere in a translation, as in `way{*!}`, and acts on the text up to there.
+- A longer entry can take in its stroke, and one undo puts the space back.
+
+It does nothing in these cases. The stroke is still taken, and counts as one for undo.
+
+- The text is empty or ends in white space, or the last word begins the transcript or a line.
+- The last word has more than 30 bytes. A letter such as é has two.
+- The space is inside a speaker label, or just after one.
+- The space is final.
+- A raw stroke would no longer read as its own keys. A capital from A to Z, a digit, # or * never
+  comes to follow one, even after hyphens, and none of those or a hyphen comes just before one. So
+  with no entry for KAT, "KAT S" and "HUD KAT" stay, but "KAT walk" and "the KAT" close up.
 
 ## Numbers
 
@@ -196,9 +220,12 @@ These are proved for every run of strokes and every dictionary, even one that ch
 - A stroke that makes no such entry or fold is added in raw form, apart from the word before it, and
   erases nothing. A stroke that has an entry of its own, or is a number, is never folded or raw.
 - No capital from A to Z, digit, # or * ever follows a raw stroke, directly or with only hyphens
-  between, whatever is written, revised, undone or declared final after it.
+  between, whatever is written, closed up, revised, undone or declared final after it.
 - An entry's spelling changes erase only lowercase letters from the text before it, and a raw form
   has none.
+- Each `{*!}` takes out at most one space, the one before the last word, and changes no other
+  character, or any capital or join that's due. A stroke for just `{*!}` does take that space out if
+  the word has up to 30 bytes, unless the space is final or was marked to stay.
 - An undo restores exactly the text from before the stroke. The history holds as many strokes as
   were asked for, and an undo is refused only if it's empty or final text would change.
 - An undo also restores all that the translator remembered for matching and spelling later strokes.
@@ -224,13 +251,18 @@ from the code that reads them. So these are only tested:
 - That a raw form reads back as the same keys, for all 8,388,607 strokes, and in generated
   hearings whatever is written after it (tests/raw.tests).
 - That a space is what keeps a key's character off a raw stroke, and that other text still joins.
+- Which spaces are marked to stay, for speaker labels and raw strokes, and how an entry's `{*!}`s
+  fit final text, by examples and against the plain translators. That includes keeping keys off the
+  start of a raw stroke.
+- That words which were closed up take a suffix as they would after bare joins, on generated words
+  (tests/close_up.tests).
 - Spelling, by examples, by each listed suffix on each kind of word, and by generated words with
   prefixes, infixes and joins.
 - The rest of the notation, and reading dictionaries, by examples.
 - Which reason a refused entry or file gives.
 - The memory that the undo history takes (tests/memory.tests).
 - The C callers, by test/hosts.sh, which also runs a million strokes and undoes them all, with
-  folds and without.
+  folds and closing up, and without.
 
 test/header.sh checks that the released header lists no claim as unproved, and that each function
 that can change a translator has the claim about final text.
