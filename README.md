@@ -199,45 +199,62 @@ The changes go by rule, so a form that breaks the rules needs an entry of its ow
 
 ## What's proved, and what's tested
 
-These are proved for every run of strokes and every dictionary, even one that changes between them:
+These are proved for every run of strokes and every dictionary. The dictionary may change between
+strokes, except where a rule says otherwise.
 
-- Text that's declared final stays final and never changes, and no edit erases any of it. Only the
-  caller makes text final.
+Edits, final text and undo:
+
 - Each edit turns the previous transcript into the new one, erases only whole characters, and is the
   smallest that would do.
-- Keys that aren't a stroke are refused. A refused stroke or position changes nothing, and gives the
-  true reason.
-- A stroke writes the longest entry that it completes, of those that begin where a translation can,
-  are in reach and leave final text alone. It follows the text exactly as that was just before the
-  entry's first stroke. The record of those places is kept exactly, and no stroke goes out of reach
-  while the dictionary's longest entry could still need it. A number counts as an entry.
-- A stroke that completes no such entry writes its best fold in the same way, which is the longest,
-  and then the one whose key comes first. Later translations can begin just where they could have
-  if it had stayed raw.
-- In a new transcript, the strokes of an entry of any length give just that entry's text. After any
-  other strokes, with no text final, they give the earlier text and then that entry, whatever they
-  folded into on the way, unless an entry that began earlier takes any of them in.
+- Text that's declared final stays final and never changes, and no edit erases any of it. Only the
+  caller makes text final.
+- An undo restores exactly the text from before the stroke, and all that the translator remembered
+  for matching and spelling later strokes.
+- The history holds as many strokes as were asked for. An undo is refused only if the history is
+  empty or final text would change.
+
+What a stroke writes:
+
+- A stroke writes the longest entry that it completes and that leaves final text alone. A number
+  counts as an entry. An entry can take in whole earlier entries, but never splits one, and it's
+  written onto the text as that was just before its first stroke.
+- Only recent strokes can be taken in. After each stroke, the translator keeps enough of them for
+  the longest entry that the dictionary then has.
+- A stroke that completes no such entry writes its longest fold in the same way, and a tie goes by
+  the order of the keys. A fold never stops a later entry or fold from beginning at its strokes.
 - A stroke that makes no such entry or fold is added in raw form, apart from the word before it, and
   erases nothing. A stroke that has an entry of its own, or is a number, is never folded or raw.
+- Pressing all of an entry's strokes writes that entry, however long it is, and whatever they made
+  along the way. That's proved if no text is final, the dictionary doesn't change during those
+  strokes, and no entry that began earlier takes any of them in.
+
+What happens to earlier text:
+
 - No capital from A to Z, digit, # or * ever follows a raw stroke, directly or with only hyphens
   between, whatever is written, closed up, revised, undone or declared final after it.
-- An entry's spelling changes erase only lowercase letters from the text before it, and a raw form
-  has none.
-- Each `{*!}` takes out at most one space, the one before the last word, and changes no other
-  character, or any capital or join that's due. A stroke for just `{*!}` does take that space out if
-  the word has up to 30 bytes, unless the space is final or was marked to stay.
-- An undo restores exactly the text from before the stroke. The history holds as many strokes as
-  were asked for, and an undo is refused only if it's empty or final text would change.
-- An undo also restores all that the translator remembered for matching and spelling later strokes.
+- A spelling change erases only lowercase letters, and a raw stroke has none.
+- A `{*!}` takes out at most one space, the one before the last word. It changes no other character,
+  and no capital or join that's due.
+- A stroke whose whole entry is `{*!}` does take that space out, if the word has 1 to 30 bytes and
+  the stroke completes no longer entry. The space stays only if it's final, or is one that the
+  translator keeps. Which spaces it keeps, for speaker labels and raw strokes, is only tested.
+
+In an entry that has `{*!}` and more, such as `way{*!}`, the rules on spelling and on `{*!}` are
+proved for each part. That each part is written once, in order and with no other change, is only
+tested.
+
+Dictionaries and bad input:
+
 - A dictionary begins empty. Once an entry or a file has been read and accepted, its entries are all
-  added, the last for each outline wins, and no other changes. A refused one leaves it as it was.
+  added, the last for each outline wins, and no other changes. A refused one changes nothing.
+- Keys that aren't a stroke are refused. A refused stroke, or a refused size for final text, changes
+  nothing and gives the true reason.
 - The library never panics, and no stroke, entry or file makes it loop forever. It still aborts if
   memory runs out, or if C breaks the header's rules, as by passing a key's number that isn't one to
   `steno_Key_bit`.
 
-The proofs say which entry or fold is written, and where. They take its text from the code that
-writes it, what counts as a number or a fold from the code that decides that, and a file's entries
-from the code that reads them. So these are only tested:
+The proofs say which entry or fold is written, and where. They don't say that its text comes out
+right, which strokes are numbers or folds, or that a file is read correctly. These are only tested:
 
 - The whole text, with its spaces and capitals, on generated dictionaries and hearings, against two
   plain translators (tests/model.tests). One reads all of the strokes afresh from the left. The
@@ -251,8 +268,8 @@ from the code that reads them. So these are only tested:
 - That a raw form reads back as the same keys, for all 8,388,607 strokes, and in generated
   hearings whatever is written after it (tests/raw.tests).
 - That a space is what keeps a key's character off a raw stroke, and that other text still joins.
-- Which spaces are marked to stay, for speaker labels and raw strokes, and how an entry's `{*!}`s
-  fit final text, by examples and against the plain translators. That includes keeping keys off the
+- Which spaces `{*!}` leaves for speaker labels and raw strokes, and how an entry's `{*!}`s fit
+  final text, by examples and against the plain translators. That includes keeping keys off the
   start of a raw stroke.
 - That words which were closed up take a suffix as they would after bare joins, on generated words
   (tests/close_up.tests).
