@@ -43,3 +43,52 @@ edit doesn't tell the caller.
   refused, but `{=[bmp]/im^/in^}` `proper` gives "=[Bmp]/im^/inproper".
 - When `load_lossy` leaves out an entry, an earlier one for the same strokes is still used. The
   caller is told of the refusal at loading, but not of that.
+
+## 2027-01-07, a second look, at af205e0
+
+I found four small bugs. Only the first is likely at a hearing. I saw no crash, leak or change to
+final text. The code is as it was for the review above, so that one's findings are still open.
+
+### What I tried
+- About 600,000 longer entries that complete after final text, each against every choice of which
+  suffixes stand as they are and which `{*!}`s act. 26 missed a choice that fits, as in bug 3.
+- About 4,000 pairs of a real word and a suffix, against the forms that English prose has. The
+  misses there all follow README.md's rules, as "unwraped" and "dayly" do.
+- About 120 cases by hand, mostly a suffix after a prefix, a join or a capital that's due, and
+  notation that's close to a command.
+- From C++: null and out-of-range arguments, a translator that's moved or passed among 20,000
+  threads, a fork, and deeply nested files on a thread with a small stack.
+- Ten million strokes, with and without final text and an undo history, and dictionaries of 300,000
+  near-identical outlines, each loaded 16 times. Time and memory stayed in proportion.
+- The sample program, with two JSON objects in a file, values of the wrong type, one outline spelled
+  two ways, a link, a pipe, a folder, a full disk and its own output.
+
+### Bugs
+1. **A suffix after an abbreviation gets a capital.** With `{"TPHO": "No.{-|}", "-S": "{^s}"}`,
+   TPHO -S 12 should give "No.s 12". README.md gives the capital to the next word, and NOTES.md says
+   that a suffix continues the word before it, and that one such as `{^'s}` uses the capital up and
+   stays as it is. The program gave "No.S 12". Likewise `O.K{.}` `{^ed}` gave "O.K.Ed", and a
+   possessive in two strokes, `Dr.{-|}` `{^'}` `{^s}` `lot`, gave "Dr.'S lot" for "Dr.'s lot".
+2. **A word with an apostrophe wrongly doubles its consonant.** `ma'am` `{^ed}` should give
+   "Ma'amed", since README.md doubles only after a word's only vowel, and this word has two. The
+   program gave "Ma'ammed".
+3. **A longer entry loses, though it can leave final text alone.** With
+   `{"PHAPB": "man", "EUBG": "{^ic}", "EUBG/KA": "{^y}{^ic}"}`, press PHAPB EUBG, declare "Manic"
+   final, and press KA. That should give "Manic". By NOTES.md, -y is attached as it stands, since
+   its doubling would change final text, and -ic still makes its own change. The program gave
+   "Manic KA", with a raw stroke, though with `poet` for `man` it gives "Poetic". Every miss had
+   `{^y}` and then another suffix in one entry, so a reporter is very unlikely to meet this.
+4. **A word that begins with a ligature gets no capital.** With `{"TPAOEUL": "\ufb01le"}`, whose
+   "ﬁ" is one character, as when it's pasted from a PDF, TPAOEUL should give "File", since the
+   transcript begins with a capital. The program gave "ﬁle".
+
+### For the owner to decide
+- A suffix respells a prefix. `{un^}` `{^able}` gives "unnable", and `{dis^}` `{^able}` `{^ed}` gives
+  "dissabled", which a reporter could well meet. A bare join doesn't stop a change either, so `zone`
+  `{^}` `{^ing}` gives "zoning". README.md's table says that a prefix or a bare join comes "with no
+  spelling change", but NOTES.md has a suffix continue the word "even after a prefix".
+- An entry whose translation is empty is accepted, and its stroke leaves no trace in the record.
+- In the sample program, a star after a word that isn't a stroke undoes the good stroke before it.
+  SET HROT oops * gives "Set", and only "oops" is reported.
+- Plover's `~|` is accepted and then ignored, as in `{~|the}`, though README.md doesn't list it and
+  says that any other command is refused. `{~|the}` `lot` gives "The lot", with no capital carried on.
