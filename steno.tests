@@ -496,3 +496,21 @@ test heard {
   `KAT {^s} * {^S}`    => "KAT S"
   `KAT {^} Plat {^ed}` => "KAT Platted"
 }
+
+test "a sentence that ends in an abbreviation has one period" {
+  var desk = Desk.with_no_entries()
+  expect desk.hear("at 7 p.m.") == "At 7 p.m."
+  expect desk.press_for(`{.}`) == Edit { erase: 0, insert: "" }
+  expect desk.hear("the") == "At 7 p.m. The"
+  expect heard(`at 7 p.m. {.} * the`) == "At 7 p.m. the"
+  expect heard(each(`etc.{.} the`, `etc. final {.} the`)) == "Etc. The"
+  expect heard(`lot {^...} {.} the`) == "Lot... The"
+}
+
+test "a further period is written, and so is other punctuation" {
+  expect heard(`lot {.} {.} {.} the`) == "Lot... The"
+  expect heard(`etc. {.} {.} the`) == "Etc.. The"
+  expect heard(`lot {.}` + each(`{}`, `{^}`, `{-|}`, `{*!}`) + `{.}`) == "Lot.."
+  mark = each("?", "!", ",", ":", ";")
+  expect heard("etc. \{{mark}\}") == "Etc.{mark}"
+}
