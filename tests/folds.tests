@@ -33,8 +33,9 @@ fn fold_for(outline: [u32], key: u32, entries: [Entry]) -> List<Meaning>? {
 
   suffix = try entry_for([key], entries)
   entry = try entry_for(stem, entries)
-  if suffix is not [:past | :owns] { return none }
+  if suffix is not [:past | :owns | :dot] { return none }
   if entry is [] | [.., :prefix | :join | :period | :speaker | :capital | :close_up] { return none }
+  if entry is [.., :abbreviation | :dot] { return none }
   entry_for(stem + [key], entries) else entry + suffix
 }
 

@@ -16,6 +16,8 @@ pub table Meaning | notation: Str {
   plat            | "plat"
   cafe            | "café"
   long            | "notwithstanding the ordinance’s requirements"
+  abbreviation    | "p.m."
+  dot             | `{^.}`
   past            | `{^ed}`
   owns            | `{^'s}`
   prefix          | `{re^}`
@@ -56,6 +58,8 @@ pub type Page {
   is_after_digits: Bool = false,
   // Where the last word or prefix began.
   word_start: Size = 0,
+  // How many periods the text had when a sentence was last ended.
+  periods_at_stop: Size = 0,
   // Where each raw stroke begins and ends.
   raws: List<(Int, Int)> = [],
 }
@@ -101,7 +105,12 @@ fn Page.close_up(edit self, final: Str) {
 
 pub fn Page.write(edit self, meaning: Meaning, respells: Bool = true, final: Str = "") {
   match meaning {
-    :deny | :plat | :cafe | :long => @add_word(meaning.notation)
+    :deny | :plat | :cafe | :long | :abbreviation => @add_word(meaning.notation)
+    :dot => {
+      is_capital = @is_capital
+      @add(".", true)
+      @is_capital = is_capital
+    }
     :past => {
       if respells and not @is_capital { @text = before_ed(@text, @word_start) }
       @add("ed", true)
@@ -113,8 +122,10 @@ pub fn Page.write(edit self, meaning: Meaning, respells: Bool = true, final: Str
     }
     :join => @is_joined = true
     :period => {
-      @add(".", true)
-      @is_capital = true
+      has_spare = @text.ends_with(".") and @text.count(".") > @periods_at_stop
+      if not has_spare { @text.add(".") }
+      @periods_at_stop = @text.count(".")
+      (@is_joined, @is_capital, @is_after_digits) = (false, true, false)
     }
     :speaker => {
       @text.add(if @text.is_empty() { "Q:" } else { "\nQ:" })
