@@ -37,6 +37,8 @@
   written with the later word.
 - A capital that's due passes over punctuation and symbols, to the next letter or number, even one
   such as ½. A suffix such as `{^'s}` uses it up and stays as it is, as in "Dr.'s lot".
+- Only `{.}` shares a period. One in other text, as in `{^.}`, is always written, and a later `{.}`
+  can take it. A command that writes nothing, such as `{}`, doesn't let `{.}` take a period twice.
 - A speaker label is printed exactly as the dictionary has it, and adds no period to the line before.
   Text that attaches follows its colon with no space, as in "Q:--No".
 - Only `{*!}` joins a raw stroke to the word before it. A raw stroke keeps its capitals, and a

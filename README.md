@@ -83,7 +83,7 @@ those that it refuses and returns them, which suits a file that has commands for
 | `{^ing}` | A suffix, with the regular spelling changes, as in zoning, denied, platted and porches |
 | `{re^}` `{^-^}` `{^}` | A prefix, an infix and a bare join, with no spelling change |
 | `{&B}` `12` | A spelled letter, or a translation that's all digits. These stick to others like them |
-| `{.}` `{?}` `{!}` | Ends a sentence, so the next word gets a capital |
+| `{.}` `{?}` `{!}` | Ends a sentence, so the next word gets a capital. `{.}` can share a period, as below |
 | `{,}` `{:}` `{;}` | Other punctuation |
 | `{-\|}` `{>}` | Begins the next word with a capital, or in lowercase |
 | `{}` | Calls off a join or a capital that's due |
@@ -92,6 +92,11 @@ those that it refuses and returns them, which suits a file that has commands for
 | `\{` `\}` | Ordinary braces, whose backslash is doubled in JSON |
 
 Any other command in braces, such as `{*?}` or `{*-|}`, or a macro such as `=undo`, is refused.
+
+Where the text already ends in a period that `{.}` didn't write, `{.}` takes that period as its own
+and writes none, so `p.m.` `{.}` `the` gives "p.m. The". The stroke still counts as one for undo,
+and a further `{.}` writes a period. The rule goes by the last character alone, so it won't always
+be right. `{^...}` `{.}` gives three periods and not four, and `etc.` `{^"}` `{.}` still gives two.
 
 A stroke that makes no entry, number or fold appears in raw form. A capital from A to Z, a digit, #
 or * never follows it directly, or with only hyphens between, since that could read as other keys.

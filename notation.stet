@@ -23,8 +23,8 @@ pub type Case = as_written | capital | lower
 
 pub data Words { text: Text, before: Joint = :space, after: Joint = :space }
 
-// A translation is a list of these.
-pub type Piece = words(Words) | next_case(Case) | speaker(Text) | close_up
+// A translation is a list of these. `period` is the one that ends a sentence.
+pub type Piece = words(Words) | period | next_case(Case) | speaker(Text) | close_up
 
 pub fn parse_outline(outline: [u8]) -> List<Stroke> fails BadEntry {
   var strokes = List<Stroke>()
@@ -83,7 +83,8 @@ fn command(text: Str) -> List<Piece> fails BadEntry {
   }
 
   match text {
-    "." | "?" | "!" => [:words(Words { text, before: :attach }), :next_case(:capital)]
+    "." => [:period, :next_case(:capital)]
+    "?" | "!" => [:words(Words { text, before: :attach }), :next_case(:capital)]
     "," | ":" | ";" | "" => [:words(Words { text, before: :attach }), :next_case(:as_written)]
     "-|" => [:next_case(:capital)]
     ">" => [:next_case(:lower)]

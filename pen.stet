@@ -20,6 +20,8 @@ pub type Pen {
   // What the last words asked for on their right.
   joint: Joint = :space,
   next_case: Case = :capital,
+  // Whether `{.}` wrote or took the last period, with no words since.
+  is_period_used: Bool = false,
   // Where each raw stroke ends in the whole text.
   pub readonly raw_ends: ProofOnly<List<Int>> = proof_only([]),
   // This comes after the one-byte fields, so that they pack. Each stroke copies many pens.
@@ -62,6 +64,7 @@ pub fn Pen.after(self, translation: [Piece], final: [u8] = []) -> Pen {
 
     match piece {
       :words(words) => pen.write_words(words, final)
+      :period => pen.write_period()
       :next_case(case) => pen.next_case = case
       :speaker(name) => pen.write_label(name)
       :close_up => pen.close_up(final)
@@ -262,7 +265,15 @@ fn Pen.write_words(edit self, words: Words, final: [u8]) {
   if @joint == :attach and words.before != :attach { @joins.mark() }
   if is_suffix { @add_suffix(text, final) } else { @add(text) }
   if not rest.is_empty() { @next_case = :as_written }
+  if not text.is_empty() { @is_period_used = false }
   @joint = words.after
+}
+
+// Ends a sentence. An abbreviation's period serves for that, but only once.
+fn Pen.write_period(edit self) {
+  if @is_period_used or not @ending.text.ends_with(".") { @add(".") }
+  @is_period_used = true
+  @joint = :space
 }
 
 // Adds text as it stands, but for a space before what would read as another key of a raw stroke.
