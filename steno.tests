@@ -514,3 +514,18 @@ test "a further period is written, and so is other punctuation" {
   mark = each("?", "!", ",", ":", ";")
   expect heard("etc. \{{mark}\}") == "Etc.{mark}"
 }
+
+test "a suffix doesn't get the capital that was meant for a word" {
+  expect heard(`No.{-|} {^s} 12`) == "No.s 12"
+  expect heard(`O.K{.} {^ed} it`) == "O.K.ed it"
+  expect heard(`Dr.{-|} {^'} {^s} lot`) == "Dr.'s lot"
+  expect heard(`zone {-|} {^ing} board`) == "Zoning board"
+  expect heard(`KAT {-|} {^s}`) == "KATs"
+}
+
+test "a word still gets its capital, and so does a suffix that continues nothing" {
+  expect heard(`Dr.{-|} smith`) == "Dr. Smith"
+  expect heard(`Mc{^}{-|} donald`) == "McDonald"
+  expect heard(`{^ing}`) == "Ing"
+  expect heard(`lot {.} {"^} {^able}`) == `Lot. "Able`
+}
