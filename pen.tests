@@ -53,6 +53,40 @@ test "an apostrophe that goes on from the word before takes no capital, and one 
   expect written("{due} + \{^{mark}\} + lot") == "Inc.{mark} Lot"
 }
 
+// Letters and digits of several kinds, one with a combining accent, a period and the apostrophes.
+const word_ends: List<Text> = [
+  "zone",
+  "plat",
+  "HUD",
+  "café",
+  "cafe\u{301}",
+  "中",
+  "12",
+  "٣",
+  "No.",
+  "Dr.'",
+  "lots’",
+]
+
+test "a suffix that continues a word is written as if no case were due, and uses it up" {
+  (word, due) = (each(word_ends), each(`{-|}`, `{>}`))
+  suffix = each(`{^s}`, `{^ing}`, `{^Ed}`, `{^owner}`, `{^é}`, `{^É}`, `{^s of It}`)
+  (join, next) = (each("", `{^}`), each("lot", "Lot"))
+  expect written("{word}{join} + {due} + {suffix} + {next}")
+    == written("{word}{join} + {suffix} + {next}")
+}
+
+test "a suffix anywhere else takes the case that's due" {
+  before = each("", "a-", "a,", "a?", `a"`, "a‘", "a)", "½", `a{^ }`, "a\n", "❤\u{fe0f}")
+  expect written("{before} + " + `{-|} + {^ing}`).ends_with("Ing")
+  expect written("{before} + " + `{>} + {^Ing}`).ends_with("ing")
+}
+
+test "so does text that isn't a suffix, or doesn't begin with a letter" {
+  text = each("ing", `{^}ing`, `{^ing^}`, `{ing^}`, `{&ing}`, `{^-ing}`, `{^ ing}`, `{^"ing}`)
+  expect written("{each(word_ends)} + " + `{-|} + ` + text).ends_with("Ing")
+}
+
 test "prefixes and suffixes attach" {
   expect written(`{re^} + build + {^ing} + off + {^-^} + street`) == "Rebuilding off-street"
   expect written(`set + {^} + back + {re^} + {} + it`) == "Setback re it"
