@@ -37,6 +37,8 @@
   written with the later word.
 - A capital that's due passes over punctuation and symbols, to the next letter or number, even one
   such as ½. A suffix such as `{^'s}` uses it up and stays as it is, as in "Dr.'s lot".
+- A suffix keeps its case after a letter or a digit of any script, with or without a combining
+  accent on the letter, but not after a sign such as ½. An infix such as `{^o^}` isn't a suffix.
 - Only `{.}` shares a period. One in other text, as in `{^.}`, is always written, and a later `{.}`
   can take it. A command that writes nothing, such as `{}`, doesn't let `{.}` take a period twice.
 - A speaker label is printed exactly as the dictionary has it, and adds no period to the line before.

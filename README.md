@@ -98,6 +98,13 @@ and writes none, so `p.m.` `{.}` `the` gives "p.m. The". The stroke still counts
 and a further `{.}` writes a period. The rule goes by the last character alone, so it won't always
 be right. `{^...}` `{.}` gives three periods and not four, and `etc.` `{^"}` `{.}` still gives two.
 
+A suffix keeps the case that the dictionary gives it if it begins with a letter, and comes straight
+after a letter, a digit, a period or an apostrophe (' or ’). It uses up the capital or lowercase
+that's due, and makes its usual spelling change, so `O.K{.}` `{^ed}` `it` gives "O.K.ed it". This
+rule won't always be right either. It can't tell a period that really ends a sentence, so `lot` `{.}`
+`{^s}` `the` gives "lot.s the". And `Mc{^}{-|}` gives its capital to `donald`, but not to
+`{^donald}`.
+
 A stroke that makes no entry, number or fold appears in raw form. A capital from A to Z, a digit, #
 or * never follows it directly, or with only hyphens between, since that could read as other keys.
 One space goes just before such a character, as it's written after any capital that was due. So with

@@ -23,6 +23,8 @@ pub type Case = as_written | capital | lower
 
 pub data Words { text: Text, before: Joint = :space, after: Joint = :space }
 
+pub fn Words.is_suffix(self) -> Bool { @before == :attach and @after != :attach }
+
 // A translation is a list of these. `period` is the one that ends a sentence.
 pub type Piece = words(Words) | period | next_case(Case) | speaker(Text) | close_up
 

@@ -257,13 +257,14 @@ fn Pen.write_words(edit self, words: Words, final: [u8]) {
   proof adding_shields(old self, self)
 
   // A capital waits for a letter or a number, so it passes over quotation marks and brackets. But
-  // an ending such as "'s" is part of the word before, and takes none.
+  // an ending such as "'s" or "ing" is part of the word before, and takes none.
   (marks, rest) = unicode.split_prefix_where(words.text, char => not is_alphanumeric(char))
-  continues_word = words.before == :attach and marks is "'" | "’"
-  text = marks + in_case(rest, if continues_word { :as_written } else { @next_case })
-  is_suffix = words.before == :attach and words.after != :attach
+  keeps_case = @next_case == :as_written
+    or (words.before == :attach and marks is "'" | "’")
+    or (words.is_suffix() and continues_word(@ending.text, words.text))
+  text = marks + in_case(rest, if keeps_case { :as_written } else { @next_case })
   if @joint == :attach and words.before != :attach { @joins.mark() }
-  if is_suffix { @add_suffix(text, final) } else { @add(text) }
+  if words.is_suffix() { @add_suffix(text, final) } else { @add(text) }
   if not rest.is_empty() { @next_case = :as_written }
   if not text.is_empty() { @is_period_used = false }
   @joint = words.after
@@ -398,6 +399,15 @@ fn final_after(text: [u8], final: [u8]) -> [u8] {
 // Adds a space, unless the text is empty or already ends with one or a line break.
 fn add_space(edit text: Text) {
   if text.bytes.last() is some(last) and not last.is_space() { text.push(' ') }
+}
+
+// Returns true if the suffix begins with a letter, and the text ends as a word can.
+fn continues_word(text: Str, suffix: Str) -> Bool {
+  var before = text, after = suffix
+  last = before.next_back() else return false
+  first = after.next_char() else return false
+  unicode.is_letter(first)
+    and (last is '.' | '\'' | '’' or unicode.is_digit(last) or spelling.ends_in_letter(text))
 }
 
 fn is_alphanumeric(char: Char) -> Bool {

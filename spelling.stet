@@ -58,6 +58,16 @@ pub fn change_before(text: Str, suffix: Str, joins: Joins = Joins.new()) -> Chan
   if is_lowercase and change.erase <= written.size { change } else { no_change }
 }
 
+// Returns true if the text ends in a letter, with any combining accents that it has.
+pub fn ends_in_letter(text: Str) -> Bool {
+  var rest = unicode.split_suffix_where(text, is_accent).0
+  rest.next_back() is some(last) and unicode.is_letter(last)
+}
+
+fn is_accent(char: Char) -> Bool {
+  unicode.category(char) is :nonspacing_mark | :spacing_mark | :enclosing_mark
+}
+
 // Returns the suffix that the text begins with, so "ings" and "ingly" both act as "ing", and
 // "ities" as "ity".
 fn known_suffix(text: Str) -> Text? {
