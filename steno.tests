@@ -529,3 +529,18 @@ test "a word still gets its capital, and so does a suffix that continues nothing
   expect heard(`{^ing}`) == "Ing"
   expect heard(`lot {.} {"^} {^able}`) == `Lot. "Able`
 }
+
+test "a suffix doesn't respell a prefix, or any text that a join is due after" {
+  expect heard(`{un^} {^able}`) == "Unable"
+  expect heard(`{dis^} {^able} {^ed}`) == "Disabled"
+  expect heard(`{en^} {^able} {^ing}`) == "Enabling"
+  expect heard(`zone {^} {^ing}`) == "Zoneing"
+}
+
+test "a suffix still makes its change once the join has been made, or called off" {
+  expect heard(`{re^} zone {^ing}`) == "Rezoning"
+  expect heard(`{un^} plat {^ed}`) == "Unplatted"
+  expect heard(`{dark^} {^en} {^ed}`) == "Darkened"
+  expect heard(`non plat {*!} {^ed}`) == "Nonplatted"
+  expect heard(`zone {^} {} {^ing}`) == "Zoning"
+}
