@@ -252,6 +252,14 @@ proof fn boundary_is_near(text: [u8], at: Int) {
 
 fn Pen.write_words(edit self, words: Words, final: [u8]) {
   claim @goes_on_from(old self, final) and @still_shields(old self)
+  claim @joint == words.after
+
+  // After a prefix, an infix or a bare join, nothing is erased. Nor does anything come between,
+  // unless a change of case is due or a raw stroke has to be kept apart.
+  claim if old @joint == :attach { (old @ending.text).bytes.is_prefix_of(@ending.text) }
+  claim if old @joint == :attach and old @next_case == :as_written and old @open_raw_end is none {
+    @ending.text.bytes == (old @ending.text).bytes + words.text.bytes
+  }
 
   if needs_space(@joint, words) { add_space(edit @ending.text) }
   proof adding_shields(old self, self)

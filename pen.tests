@@ -135,6 +135,15 @@ test "a bare attach or an infix joins text as it stands" {
   expect written(`zone + {^}ing + plan + {^er^} + y`) == "Zoneing planery"
 }
 
+test "any suffix is attached as it stands while a join is due, whatever comes between" {
+  word = each("zone", "deny", "plat", "stable", "lie", "full", "basic", "porch")
+  joined = each("\{{word}^\}", "\{^{word}^\}", "{word} + \{^\}")
+  between = each("", `{-|}`, `{>}`, `{*!}`, `{^}`)
+  for suffix in ["s", "ed", "ing", "ly", "ity", "ic", "y"] {
+    expect written("a + {joined} + {between} + \{^{suffix}\}").ends_with(word + suffix)
+  }
+}
+
 test "a word after a join doubles as it would by itself, however it was put together" {
   expect written(`{un^} + {&p} + {&l} + {&a} + {&t} + {^ed}`) == "Unplatted"
   expect written(`{non^} + per + {^mit} + {^ed}`) == "Nonpermitted"

@@ -114,7 +114,7 @@ pub fn Page.write(edit self, meaning: Meaning, respells: Bool = true, final: Str
     :past => {
       // A space or a label's colon is all that a suffix can follow here, and not continue.
       if @text.bytes.last() is some(last) and last is not ' ' | ':' { @is_capital = false }
-      if respells and not @is_capital { @text = before_ed(@text, @word_start) }
+      if respells and not @is_joined { @text = before_ed(@text, @word_start) }
       @add("ed", true)
     }
     :owns => @add("'s", true)
