@@ -18,6 +18,7 @@
 7. Folds never cost an entry. With no text declared final, a run of strokes that would leave no raw
    stroke without folds and numbers gives exactly the same text with them.
 8. Each `{*!}` takes out at most one space, and changes no other character.
+9. A suffix never changes the letters of a prefix that it directly follows.
 
 ## Other rules
 - Entries are read from the left, and the longest wins at each place, so a later entry replaces whole
@@ -76,6 +77,8 @@
   another, as in "agreed" and "seeth".
 - Text in a suffix's form, such as `{^en}` or `{^owner}`, continues the word before it, even after a
   prefix. It never doubles as a word by itself would, so `{dark^}` `{^en}` `{^ed}` gives "darkened".
+- Once `{}` has called off a prefix's join, a suffix no longer directly follows it, and makes its
+  usual change. After `{-|}`, `{>}` or `{*!}`, the join is still due.
 - Final text may still be added to, so a final "cat" can become "catalog".
 - Control characters in a translation are written as they are. In a file, an escape for half of a
   surrogate pair is read as U+FFFD.

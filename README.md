@@ -194,6 +194,8 @@ The main changes are these:
   becomes i, as in denied and twentieth. A y after qu changes in the same way, as in colloquies.
 - A last consonant doubles after a word's only vowel, as in flattened, and in a short list of
   longer words that are stressed at the end, as in permitted.
+- A suffix that's written while a prefix, an infix or a bare join is due makes no change, as in
+  unable, and even in `zone` `{^}` `{^ing}`. Later suffixes make theirs, as in disabled.
 - A word that's written after a prefix, an infix or a bare join also doubles whenever it would by
   itself, as in unplatted and nonpermitted. Only doubling goes by the word itself. Every other
   change goes by the whole word, with its prefix.

@@ -272,7 +272,7 @@ fn Pen.write_words(edit self, words: Words, final: [u8]) {
     or (words.is_suffix() and continues_word(@ending.text, words.text))
   text = marks + in_case(rest, if keeps_case { :as_written } else { @next_case })
   if @joint == :attach and words.before != :attach { @joins.mark() }
-  if words.is_suffix() { @add_suffix(text, final) } else { @add(text) }
+  if words.is_suffix() and @joint != :attach { @add_suffix(text, final) } else { @add(text) }
   if not rest.is_empty() { @next_case = :as_written }
   if not text.is_empty() { @is_period_used = false }
   @joint = words.after
