@@ -544,3 +544,21 @@ test "a suffix still makes its change once the join has been made, or called off
   expect heard(`non plat {*!} {^ed}`) == "Nonplatted"
   expect heard(`zone {^} {} {^ing}`) == "Zoning"
 }
+
+test "a longer entry wins if a suffix fits final text only once the next one has changed it" {
+  var desk = Desk.with_no_entries()
+  desk.words.load(`{"PHAPB": "man", "EUBG": "{^ic}", "EUBG/KA": "{^y}{^ic}"}`)
+  expect desk.write("PHAPB EUBG") == "Manic"
+  desk.declare_all_final()
+  expect desk.write("KA") == "Manic"
+}
+
+test "that entry's other suffixes make their changes, and all of them do if nothing is final" {
+  (is_final, text) = each((true, "Pitifully"), (false, "Pittifully"))
+  var desk = Desk.with_no_entries()
+  desk.words.load(`{"PEUT": "pit", "TPUL": "{^iful}", "TPUL/HREU": "{^y}{^ful}{^ly}"}`)
+  expect desk.write("PEUT TPUL") == "Pitiful"
+  if is_final { desk.declare_all_final() }
+  expect desk.write("HREU") == text
+  expect desk.write("*") == "Pitiful"
+}
