@@ -6,7 +6,8 @@
   "KAT S" and "HUD KAT", which would read as other keys.
 
 ## Rules that must always hold
-1. The longest matching entry wins.
+1. The longest matching entry wins whenever it can be written without changing final text, within
+   the limit that README.md gives.
 2. Nothing said is lost: a stroke that makes no entry, number or fold appears in raw form, from
    which its keys can be read back, whatever is written after it.
 3. Within the undo history, undoing a stroke restores exactly the earlier text, and the strokes
@@ -27,8 +28,8 @@
 - The calling program declares text final, up to a position that it chooses. The library never does
   so by itself.
 - Final text beats a longer entry, and the next longest is used. It beats a spelling change too, and
-  the suffix is attached as it stands, so a final "carry" becomes "carryed". That's settled for each
-  of an entry's suffixes by itself, so the others still make their changes.
+  the suffix is attached as it stands, so a final "carry" becomes "carryed". An entry's other
+  suffixes still make their changes.
 - The dictionary is in Plover's JSON format, with the part of its notation that README.md gives, and
   one addition for speaker labels. A named command is refused even if it ends in a caret, as
   `{:attach:re^}` does. So is `{#lot^}`, which can be written `#lot{^}`.

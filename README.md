@@ -112,6 +112,17 @@ no entry for KAT, TK or K5, KAT `{^}` `{&S}` gives "KAT S", TK `{^-S}` gives "TK
 gives "K5 0". Other text joins as usual, as in "KATs" and "TK-lot". An entry's text is never a raw
 stroke, whatever it looks like.
 
+## Final text
+
+A longer entry wins whenever it fits final text with some of its suffixes attached as they stand.
+So after a final "Manic", an entry for `{^y}{^ic}` can still take the place of `{^ic}`. If several
+spellings fit, the earlier suffixes make their changes first.
+
+There's one limit, so that no entry stalls a stroke. An entry is read from the left, and at most 64
+of its spellings that could still fit are followed at once. That's always enough for six suffixes.
+Most spellings are ruled out within two letters, so it's enough for thousands too. The only entries
+known to lose by it have 64 or more of `{^ee}` in one run of e's.
+
 ## Closing up
 
 `{*!}` takes out the space just before the last word, so "side walk" becomes "sidewalk". The last

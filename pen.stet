@@ -1,6 +1,6 @@
 // Writes translations one after another, with their spaces, capitals, spelling and speaker labels.
 
-part shielding
+part fitting, shielding
 
 import unicode
 import ./joins { Joins }
@@ -43,8 +43,8 @@ const longest_closed_word = 30
 pub fn Pen.new() -> Pen { Pen {} }
 
 // Returns the pen as it is after writing a translation. `final` is the final text, from where the
-// pen's begins. A suffix makes its spelling change unless it fits that text better as it stands,
-// and a space is closed up unless that text has it.
+// pen's begins. A suffix makes its spelling change unless the translation would then not fit that
+// text, and a space is closed up unless that text has it.
 pub fn Pen.after(self, translation: [Piece], final: [u8] = []) -> Pen {
   claim result.ending.at == @ending.at
   claim if result.ending.text.is_empty() { @ending.text.is_empty() }
@@ -55,23 +55,28 @@ pub fn Pen.after(self, translation: [Piece], final: [u8] = []) -> Pen {
   claim closes_up(translation) or (result.spares(self) and result.raw_ends == @raw_ends)
   claim if translation == [:close_up] { result.has_closed_up(self, final) }
 
+  plain = @plain_suffixes(translation, final)
   var pen = copy self
-  for piece in translation {
+  for index, piece in translation {
     // Final text and raw strokes are safe after each piece, and not only at the end.
     invariant pen.ending.at == @ending.at
     invariant if final.is_prefix_of(@ending.text) { final.is_prefix_of(pen.ending.text) }
     invariant pen.still_shields(self) and pen.raw_ends.size == @raw_ends.size
 
-    match piece {
-      :words(words) => pen.write_words(words, final)
-      :period => pen.write_period()
-      :next_case(case) => pen.next_case = case
-      :speaker(name) => pen.write_label(name)
-      :close_up => pen.close_up(final)
-    }
+    pen.write(piece, final, respells: not plain.has(index))
   }
 
   pen
+}
+
+fn Pen.write(edit self, piece: Piece, final: [u8], respells: Bool) {
+  match piece {
+    :words(words) => @write_words(words, final, respells)
+    :period => @write_period()
+    :next_case(case) => @next_case = case
+    :speaker(name) => @write_label(name)
+    :close_up => @close_up(final)
+  }
 }
 
 // Says that the earlier pen's text is still there, apart from lowercase letters. A raw stroke has
@@ -250,7 +255,7 @@ proof fn boundary_is_near(text: [u8], at: Int) {
   }
 }
 
-fn Pen.write_words(edit self, words: Words, final: [u8]) {
+fn Pen.write_words(edit self, words: Words, final: [u8], respells: Bool) {
   claim @goes_on_from(old self, final) and @still_shields(old self)
   claim @joint == words.after
 
@@ -272,7 +277,12 @@ fn Pen.write_words(edit self, words: Words, final: [u8]) {
     or (words.is_suffix() and continues_word(@ending.text, words.text))
   text = marks + in_case(rest, if keeps_case { :as_written } else { @next_case })
   if @joint == :attach and words.before != :attach { @joins.mark() }
-  if words.is_suffix() and @joint != :attach { @add_suffix(text, final) } else { @add(text) }
+  if respells and words.is_suffix() and @joint != :attach {
+    @add_suffix(text, final)
+  } else {
+    @add(text)
+  }
+
   if not rest.is_empty() { @next_case = :as_written }
   if not text.is_empty() { @is_period_used = false }
   @joint = words.after
@@ -373,35 +383,16 @@ fn Pen.add_suffix(edit self, suffix: Str, final: [u8]) {
 
   change = spelling.change_before(@ending.text, suffix, @joins)
   kept = @ending.text.size - change.erase
-  wanted = final_after(@ending.text.bytes[..kept], final)
-  if not wanted.is_empty() {
-    // Neither may fit in full, since the next suffix can still change this one's last letters.
-    plain_fit = wanted.common_prefix(@ending.text[kept..] + suffix).size
-    if plain_fit > wanted.common_prefix(change.link + suffix).size { return @add(suffix) }
-  }
+  respelled = change.link + suffix
+  erases_final = kept < final.size and @ending.text.bytes.starts_with(final)
+  if erases_final and not respelled.bytes.starts_with(final[kept..]) { return @add(suffix) }
 
   @ending.text.truncate(kept)
   @joins.shrink(change.erase)
-  @add(change.link + suffix)
+  @add(respelled)
   prove @still_shields(old self) by {
     if change.erase > 0 { respelling_shields(old self, self, kept) }
   }
-}
-
-// Returns what's left of the final text after this text. A space that it lacks takes up none of it,
-// since the rest of the entry may close that up.
-fn final_after(text: [u8], final: [u8]) -> [u8] {
-  from final
-  claim if final.is_prefix_of(text) { result.is_empty() }
-  claim if text.is_prefix_of(final) { result == final[text.size..] }
-
-  var at = 0
-  for byte in text {
-    if at == final.size { break }
-    if byte != ' ' or final[at] == ' ' { at += 1 }
-  }
-
-  final[at..]
 }
 
 // Adds a space, unless the text is empty or already ends with one or a line break.

@@ -114,3 +114,22 @@ test "an entry wins just if some spelling of it fits, and its earlier changes co
     expect text == wanted
   }
 }
+
+test "any number of suffixes can be attached as they stand, in one word or in many" {
+  (shown, entry) = each(
+    (" manic", ` man{^y}{^ic}`),
+    (`{^manic}`, `{^ man}{^y}{^ic}{*!}`),
+    (`{^eing}`, `{^e}{^ing}`),
+  )
+
+  (final, text) = revised("lot", shown.repeat(300), 0, entry.repeat(300) + " line")
+  expect text == "{final} line"
+}
+
+// Each -ee adds one e or two, so all of the spellings can still fit until the entry ends.
+test "64 spellings are followed at once, and an entry that needs a later one loses" {
+  (count, plain, ending) = each((63, 63, "line"), (200, 63, "line"), (64, 64, "O"))
+  shown = "\{^" + "e".repeat(count + plain) + "\} lot"
+  (final, text) = revised("agree", shown, 0, `{^ee}`.repeat(count) + " lot line")
+  expect text == "{final} {ending}"
+}
