@@ -121,7 +121,8 @@ spellings fit, the earlier suffixes make their changes first.
 There's one limit, so that no entry stalls a stroke. An entry is read from the left, and at most 64
 of its spellings that could still fit are followed at once. That's always enough for six suffixes.
 Most spellings are ruled out within two letters, so it's enough for thousands too. The only entries
-known to lose by it have 64 or more of `{^ee}` in one run of e's.
+known to lose by it have 64 or more of `{^ee}` in one run of e's. A suffix takes a few µs to fit,
+and about 50 µs in such a run.
 
 ## Closing up
 
@@ -304,7 +305,7 @@ right, which strokes are numbers or folds, or that a file is read correctly. The
 - Which reason a refused entry or file gives.
 - The memory that the undo history takes (tests/memory.tests).
 - The C callers, by test/hosts.sh, which also runs a million strokes and undoes them all, with
-  folds and closing up, and without.
+  folds and closing up, and without, and times entries of up to 150,000 suffixes.
 
 test/header.sh checks that the released header lists no claim as unproved, and that each function
 that can change a translator has the claim about final text.

@@ -274,7 +274,7 @@ fn Pen.write_words(edit self, words: Words, final: [u8], respells: Bool) {
   (marks, rest) = unicode.split_prefix_where(words.text, char => not is_alphanumeric(char))
   keeps_case = @next_case == :as_written
     or (words.before == :attach and marks is "'" | "’")
-    or (words.is_suffix() and continues_word(@ending.text, words.text))
+    or (words.is_suffix() and continues_word(@last_text(), words.text))
   text = marks + in_case(rest, if keeps_case { :as_written } else { @next_case })
   if @joint == :attach and words.before != :attach { @joins.mark() }
   if respells and words.is_suffix() and @joint != :attach {
@@ -369,6 +369,9 @@ fn Pen.close_up(edit self, final: [u8]) {
   proof closing_shields(old self, self, space)
 }
 
+// All of the text that a suffix goes by, even partway through a long entry.
+fn Pen.last_text(self) -> Str { @ending.text.last_bytes(kept_bytes) }
+
 // The size of the whole text.
 fn Pen.end(self) -> Place { @ending.at + @ending.text.size }
 
@@ -381,7 +384,7 @@ fn needs_space(previous: Joint, words: Words) -> Bool {
 fn Pen.add_suffix(edit self, suffix: Str, final: [u8]) {
   claim @goes_on_from(old self, final) and @still_shields(old self)
 
-  change = spelling.change_before(@ending.text, suffix, @joins)
+  change = spelling.change_before(@last_text(), suffix, @joins)
   kept = @ending.text.size - change.erase
   respelled = change.link + suffix
   erases_final = kept < final.size and @ending.text.bytes.starts_with(final)

@@ -14,6 +14,9 @@ dist/tests
 compile long_hearing
 dist/long_hearing
 
+compile long_entry
+dist/long_entry
+
 compile transcribe
 
 # expect STATUS STDOUT STDERR DICTIONARY... runs the transcript program on standard input.
