@@ -562,3 +562,16 @@ test "that entry's other suffixes make their changes, and all of them do if noth
   expect desk.write("HREU") == text
   expect desk.write("*") == "Pitiful"
 }
+
+test "an apostrophe or a combining accent doesn't hide a word's first vowel" {
+  expect heard(`ma'am {^ed}`) == "Ma'amed"
+  expect heard(`ma’am {^ed}`) == "Ma’amed"
+  expect heard("de\u{301}cor \{^ed\}") == "De\u{301}cored"
+  expect heard("de\u{301}but \{^ed\}") == "De\u{301}buted"
+}
+
+test "a hyphen or an opening apostrophe still begins a word that doubles" {
+  expect heard(`'stop {^ed}`) == "'Stopped"
+  expect heard(`re-plat {^ed}`) == "Re-platted"
+  expect heard(`{un^} 'admit {^ed}`) == "Un'admitted"
+}
