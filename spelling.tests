@@ -1,3 +1,4 @@
+import unicode
 import ./stroke { Stroke, raw_form }
 
 // Checks examples such as "zone+ing=zoning".
@@ -167,6 +168,51 @@ test "no other ending in -ies is a listed suffix" {
 
 test "the forms that README.md says need an entry go by the rules" {
   expect_spellings("go+s=gos pay+ed=payed occupy+ancy=occupiancy")
+}
+
+// Returns true if the text doubles its last letter before -ed.
+fn is_doubled(text: Str) -> Bool { stem(text, "ed") == text + text.last_bytes(1) }
+
+// What can come before a word's last syllable.
+table Start  | text: Str {
+  vowel      | "a"
+  consonant  | "m"
+  capital    | "O"
+  acute      | "é"
+  tilde      | "ñ"
+  two_marks  | "ệ"
+  apostrophe | "'"
+  curly      | "’"
+  hyphen     | "-"
+  space      | " "
+  digit      | "9"
+  emoji      | "❤\u{fe0f}"
+}
+
+test "a syllable doubles just if its word has no other vowel, however its accents are written" (
+  parts: List<Start>,
+) {
+  // The word begins after the last part that's neither a letter nor an apostrophe between two.
+  is_letter = parts.map(
+    part => part is :vowel | :consonant | :capital | :acute | :tilde | :two_marks
+  ) + [true]
+  var has_vowel = false
+  for at, part in parts {
+    is_inside = part is :apostrophe | :curly and at > 0 and is_letter[at - 1] and is_letter[at + 1]
+    if not is_letter[at] and not is_inside { has_vowel = false }
+    if is_letter[at] and part != :consonant { has_vowel = true }
+  }
+
+  text = parts.map(part => part.text).join("") + each("am", "stop")
+  expect is_doubled(text) == not has_vowel
+  expect is_doubled(unicode.nfd(text)) == not has_vowel
+}
+
+test "an apostrophe is never a vowel or a last consonant, and a listed word has to be all of one" {
+  expect_spellings("""
+    d'or+ed=d'orred d’or+ed=d’orred ma's+ed=ma'sed he’d+ing=he’ding 'admit+ed='admitted
+    o'admit+ed=o'admited e\u{301}admit+ed=e\u{301}admited
+    """)
 }
 
 test "a sounded e only goes before another" { expect_spellings("see+eth=seeth free+ify=freeify") }
