@@ -75,6 +75,8 @@
 - The list of suffixes is fixed. An entry for another, such as -ated, can be written `{^ate}{^ed}`.
 - After a prefix, only doubling goes by the word itself, so "wellbeing" and "reargument" need
   entries.
+- For doubling, any letter with an accent counts as a vowel, even ñ. Every other change goes by the
+  letters after the last apostrophe or combining accent.
 - A last e that's sounded stays before a suffix, as in "agreeing", unless the suffix begins with
   another, as in "agreed" and "seeth".
 - Text in a suffix's form, such as `{^en}` or `{^owner}`, continues the word before it, even after a

@@ -206,6 +206,9 @@ The main changes are these:
   becomes i, as in denied and twentieth. A y after qu changes in the same way, as in colloquies.
 - A last consonant doubles after a word's only vowel, as in flattened, and in a short list of
   longer words that are stressed at the end, as in permitted.
+- For doubling, an apostrophe (' or ’) between two letters is part of the word, as in ma'amed, and a
+  letter with a combining accent counts just as the one character does, as in décored. A hyphen, or
+  an apostrophe that opens a word, begins a new word, as in re-platted and 'stopped.
 - A suffix that's written while a prefix, an infix or a bare join is due makes no change, as in
   unable, and even in `zone` `{^}` `{^ing}`. Later suffixes make theirs, as in disabled.
 - A word that's written after a prefix, an infix or a bare join also doubles whenever it would by

@@ -53,15 +53,20 @@ pub fn change_before(text: Str, suffix: Str, joins: Joins = Joins.new()) -> Chan
 
   (_, written) = unicode.split_suffix_where(text, unicode.is_letter)
   ending = known_suffix(suffix) else return no_change
-  change = regular_change(written, ending, joins)
+  change = regular_change(text, written, ending, joins)
   is_lowercase = written.bytes.last_items(max(change.erase, 1)).all(byte => byte is 'a'..='z')
   if is_lowercase and change.erase <= written.size { change } else { no_change }
 }
 
 // Returns true if the text ends in a letter, with any combining accents that it has.
-pub fn ends_in_letter(text: Str) -> Bool {
+pub fn ends_in_letter(text: Str) -> Bool { before_letter(text) is not none }
+
+// Returns the text without that letter, or none if it doesn't end in one.
+fn before_letter(text: Str) -> Str? {
+  claim if result is some(rest) { rest.size < text.size }
+
   var rest = unicode.split_suffix_where(text, is_accent).0
-  rest.next_back() is some(last) and unicode.is_letter(last)
+  if unicode.is_letter(try rest.next_back()) { rest } else { none }
 }
 
 fn is_accent(char: Char) -> Bool {
@@ -84,8 +89,8 @@ fn known_suffix(text: Str) -> Text? {
   none
 }
 
-// The word doubles its last letter if it would, or if any word that began at a join in it would.
-fn regular_change(written: Str, suffix: Str, joins: Joins) -> Change {
+// `written` is the letters that end the text, which are all that any change but doubling goes by.
+fn regular_change(text: Str, written: Str, suffix: Str, joins: Joins) -> Change {
   word = written.lower_ascii()
   if suffix == "s" { return plural_change(word) }
 
@@ -99,12 +104,10 @@ fn regular_change(written: Str, suffix: Str, joins: Joins) -> Change {
   if before_y(word) is some(stem) { return change_after_y(stem, suffix) }
 
   match suffix {
-    "ly" if word.ends_with("ll") => Change { erase: 1 }                         // fully
-    "ly" if word.ends_with("ic") and word != "public" => Change { link: "al" }  // basically
-    "ed" | "er" | "ing" | "y" if word.ends_with("ic") => Change { link: "k" }   // trafficked
-    _ if doubles(word, suffix) or joins.words_in(word).any(joined => doubles(joined, suffix)) => {
-      Change { link: word.last_bytes(1) }  // platted, unplatted
-    }
+    "ly" if word.ends_with("ll") => Change { erase: 1 }                              // fully
+    "ly" if word.ends_with("ic") and word != "public" => Change { link: "al" }       // basically
+    "ed" | "er" | "ing" | "y" if word.ends_with("ic") => Change { link: "k" }        // trafficked
+    _ if doubles_at_end(text, suffix, joins) => Change { link: word.last_bytes(1) }  // platted
     else => no_change
   }
 }
@@ -157,10 +160,28 @@ fn change_after_y(stem: Str, suffix: Str) -> Change {
   Change { erase: 1, link: "i" }                                           // variance
 }
 
-// A last consonant is doubled after a single vowel that's stressed.
-fn doubles(word: Str, suffix: Str) -> Bool {
+// The last word doubles its last letter if it would, or if any word that began at a join in it
+// would, as in "unplatted".
+fn doubles_at_end(text: Str, suffix: Str, joins: Joins) -> Bool {
   if not doubling_suffixes.has(suffix) { return false }
 
+  word = last_word(text).lower_ascii()
+  doubles(word, suffix) or joins.words_in(word).any(joined => doubles(last_word(joined), suffix))
+}
+
+// Returns the letters that end the text, with their accents and any apostrophe between two of them.
+fn last_word(text: Str) -> Str {
+  var rest = before_letter(text) else return ""
+  loop {
+    decreases rest.size
+
+    before_apostrophe = rest.strip_suffix("'") else rest.strip_suffix("’") else rest
+    rest = before_letter(before_apostrophe) else return text.last_bytes(text.size - rest.size)
+  }
+}
+
+// A last consonant is doubled after a single vowel that's stressed.
+fn doubles(word: Str, suffix: Str) -> Bool {
   // The stress moves, as in "reference".
   if word.ends_with("fer") and suffix is "able" | "ably" | "ee" | "ence" | "ency" | "ent" {
     return false
@@ -173,10 +194,11 @@ fn doubles(word: Str, suffix: Str) -> Bool {
   // Otherwise it has to be the only vowel. A first "y" isn't one, and nor is the "u" of "qu".
   letters = word.trim_prefix("y").replace("qu", "q")
   [.., 'a' | 'e' | 'i' | 'o' | 'u', last] = letters.bytes else return false
-  letters.bytes.count(letter => not is_consonant(letter)) == 1 and last is not 'h' | 'w' | 'x'
+  vowels = letters.replace("’", "'").bytes.count(byte => byte != '\'' and not is_consonant(byte))
+  vowels == 1 and last is not 'h' | 'w' | 'x'
 }
 
-// A "y" counts as a vowel, and so does any letter that isn't ASCII.
+// A "y" counts as a vowel, and so does any letter or accent that isn't ASCII.
 fn is_consonant(letter: u8) -> Bool {
   letter is 'a'..='z' and letter is not 'a' | 'e' | 'i' | 'o' | 'u' | 'y'
 }
