@@ -1,9 +1,9 @@
 # Notes
 
 ## Open questions
-- Should `{*!}` ever close up a space beside a raw stroke? Its ticket doesn't mention them. For now
-  it does, as in "theKAT" and "KATwalk", except where that would break rule 2. So the space stays in
-  "KAT S" and "HUD KAT", which would read as other keys.
+- Should a letter with a combining accent count as the one character in every rule? The owner has
+  asked that only of doubling. So with such an accent, `crème` `{^ing}` gives "crèmeing" and not
+  "crèming", and `café` takes no fold.
 
 ## Rules that must always hold
 1. The longest matching entry wins whenever it can be written without changing final text, within
@@ -45,8 +45,9 @@
   can take it. A command that writes nothing, such as `{}`, doesn't let `{.}` take a period twice.
 - A speaker label is printed exactly as the dictionary has it, and adds no period to the line before.
   Text that attaches follows its colon with no space, as in "Q:--No".
-- Only `{*!}` joins a raw stroke to the word before it. A raw stroke keeps its capitals, and a
-  suffix attaches to it as it stands.
+- Only `{*!}` joins a raw stroke to the word before it. It closes up on either side of one wherever
+  the keys can still be read back. A raw stroke keeps its capitals, and a suffix attaches to it as
+  it stands.
 - Text that a space keeps off a raw stroke is then spelled like any word after a space, so KAT `{^}`
   `Plat` `{^ed}` gives "KAT Platted".
 - A number acts as an entry in every way, so it uses up a capital that's due, and 50/-S can be the

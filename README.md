@@ -101,8 +101,8 @@ be right. `{^...}` `{.}` gives three periods and not four, and `etc.` `{^"}` `{.
 A suffix keeps the case that the dictionary gives it if it begins with a letter, and comes straight
 after a letter, a digit, a period or an apostrophe (' or ’). It uses up the capital or lowercase
 that's due, and makes its usual spelling change, so `O.K{.}` `{^ed}` `it` gives "O.K.ed it". This
-rule won't always be right either. It can't tell a period that really ends a sentence, so `lot` `{.}`
-`{^s}` `the` gives "lot.s the". And `Mc{^}{-|}` gives its capital to `donald`, but not to
+rule won't always be right either. It can't tell a period that really ends a sentence, so `lot`
+`{.}` `{^s}` `the` gives "lot.s the". And `Mc{^}{-|}` gives its capital to `donald`, but not to
 `{^donald}`.
 
 A stroke that makes no entry, number or fold appears in raw form. A capital from A to Z, a digit, #
@@ -121,8 +121,8 @@ spellings fit, the earlier suffixes make their changes first.
 There's one limit, so that no entry stalls a stroke. An entry is read from the left, and at most 64
 of its spellings that could still fit are followed at once. That's always enough for six suffixes.
 Most spellings are ruled out within two letters, so it's enough for thousands too. The only entries
-known to lose by it have 64 or more of `{^ee}` in one run of e's. A suffix takes a few µs to fit,
-and about 50 µs in such a run.
+known to lose by it write a long run of e's with `{^ee}` over and over. A suffix takes a few µs to
+fit, and about 50 µs in such a run.
 
 ## Closing up
 
@@ -262,6 +262,9 @@ What happens to earlier text:
 - No capital from A to Z, digit, # or * ever follows a raw stroke, directly or with only hyphens
   between, whatever is written, closed up, revised, undone or declared final after it.
 - A spelling change erases only lowercase letters, and a raw stroke has none.
+- Text that's written while a join is due erases nothing, even if it's a suffix. It's added exactly
+  as it stands, unless a capital or lowercase is due or it comes after a raw stroke. That a prefix's
+  join is still due at the next text is only tested.
 - A `{*!}` takes out at most one space, the one before the last word. It changes no other character,
   and no capital or join that's due.
 - A stroke whose whole entry is `{*!}` does take that space out, if the word has 1 to 30 bytes and
@@ -292,8 +295,11 @@ right, which strokes are numbers or folds, or that a file is read correctly. The
 - Which keys fold, in what order and after which entries, and what a fold writes, by examples and
   against a third plain translator (tests/folds.tests), with undos, final text and new entries.
 - That a whole run of strokes which needs no raw stroke, number or fold gives just its entries.
-- How an entry's suffixes are spelled to fit final text. The proofs count an entry or a fold as
-  leaving final text alone only if the code finds such a spelling.
+- How an entry's suffixes are spelled to fit final text, against every choice for generated entries
+  (tests/final_text.tests). The proofs count an entry or a fold as leaving final text alone only if
+  the code finds such a spelling.
+- When `{.}` takes a period, and when a suffix keeps its case, by examples and against the plain
+  translators.
 - That a raw form reads back as the same keys, for all 8,388,607 strokes, and in generated
   hearings whatever is written after it (tests/raw.tests).
 - That a space is what keeps a key's character off a raw stroke, and that other text still joins.
@@ -303,7 +309,7 @@ right, which strokes are numbers or folds, or that a file is read correctly. The
 - That words which were closed up take a suffix as they would after bare joins, on generated words
   (tests/close_up.tests).
 - Spelling, by examples, by each listed suffix on each kind of word, and by generated words with
-  prefixes, infixes and joins.
+  prefixes, infixes, joins, apostrophes and accents.
 - The rest of the notation, and reading dictionaries, by examples.
 - Which reason a refused entry or file gives.
 - The memory that the undo history takes (tests/memory.tests).

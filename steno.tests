@@ -575,3 +575,9 @@ test "a hyphen or an opening apostrophe still begins a word that doubles" {
   expect heard(`re-plat {^ed}`) == "Re-platted"
   expect heard(`{un^} 'admit {^ed}`) == "Un'admitted"
 }
+
+test "the rules for periods and for a suffix's case have the limits that README.md gives" {
+  expect heard(`etc. {^"} {.}`) == `Etc.".`
+  expect heard(`lot {.} {^s} the`) == "Lot.s the"
+  expect heard(`Mc{^}{-|} {^donald}`) == "Mcdonald"
+}
