@@ -72,7 +72,6 @@
 - Spelling changes are American and go by rule, with no word list. They apply to the common suffixes
   in README.md, and only to a word that ends in a lowercase letter. An irregular form such as
   "paid" or "Kellys" needs an entry of its own.
-- A suffix goes by the last 32 bytes of the text, even partway through a long entry.
 - The list of suffixes is fixed. An entry for another, such as -ated, can be written `{^ate}{^ed}`.
 - After a prefix, only doubling goes by the word itself, so "wellbeing" and "reargument" need
   entries.

@@ -215,6 +215,9 @@ The main changes are these:
   itself, as in unplatted and nonpermitted. Only doubling goes by the word itself. Every other
   change goes by the whole word, with its prefix.
 
+A suffix goes by the last 32 bytes of the text, even partway through a long entry. So a vowel that's
+further back than that doesn't stop a consonant from doubling.
+
 The changes go by rule, so a form that breaks the rules needs an entry of its own:
 
 | Strokes for | Give | So add an entry for |

@@ -581,3 +581,9 @@ test "the rules for periods and for a suffix's case have the limits that README.
   expect heard(`lot {.} {^s} the`) == "Lot.s the"
   expect heard(`Mc{^}{-|} {^donald}`) == "Mcdonald"
 }
+
+test "a vowel stops doubling only within the last 32 bytes, in one stroke or in two" {
+  (size, ending) = each((29, "ated"), (30, "atted"))
+  word = "a" + each("ss", "'s") + "s".repeat(size - 2) + "at"
+  expect heard(word + each("", " ") + `{^ed}`).ends_with(ending)
+}

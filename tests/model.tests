@@ -150,7 +150,7 @@ fn before_ed(text: Str, word_start: Size) -> Text {
 
 fn doubles(text: Str) -> Bool {
   // Only an s follows an apostrophe here, so each either opens the word or is between two letters.
-  word = text.split_in(ascii_set(" .:-9")).last() else never
+  word = text.last_bytes(32).split_in(ascii_set(" .:-9")).last() else never
   vowels =
     word.lower_ascii().char_list().count(letter => letter is 'a' | 'e' | 'i' | 'o' | 'y' | 'é')
   vowels == 1 and (word.lower_ascii().ends_with("ed") or word.ends_with("at"))
