@@ -1,10 +1,5 @@
 # Notes
 
-## Open questions
-- Should a letter with a combining accent count as the one character in every rule? The owner has
-  asked that only of doubling. So with such an accent, `crème` `{^ing}` gives "crèmeing" and not
-  "crèming", and `café` takes no fold.
-
 ## Rules that must always hold
 1. The longest matching entry wins whenever it can be written without changing final text, within
    the limit that README.md gives.
@@ -33,6 +28,13 @@
 - The dictionary is in Plover's JSON format, with the part of its notation that README.md gives, and
   one addition for speaker labels. A named command is refused even if it ends in a caret, as
   `{:attach:re^}` does. So is `{#lot^}`, which can be written `#lot{^}`.
+- A command that begins with = and ends in a caret, such as `{=[bmp]/im^/in^}`, is taken for a
+  prefix. Plover's `~|` is accepted and ignored, so `{~|the}` is just the word "the".
+- An empty translation is accepted, and leaves no trace in the text.
+- Where `load_lossy` leaves an entry out, an earlier one for its strokes stays.
+- Outside doubling and a suffix's case, a combining accent isn't taken as part of its letter. So with
+  such accents, `crème` `{^ing}` gives "crèmeing" and not "crèming", and `café` takes no fold.
+- A word that begins with a ligature, such as ﬁ, gets no capital.
 - Digits stick to others only if they're the whole translation, so `7` and `20{^-foot}` give
   "7 20-foot".
 - The transcript begins with a capital. Words and sentences have one space between them, which is
@@ -66,9 +68,14 @@
   entry is still written. That's settled for each `{*!}` in an entry by itself.
 - For `{*!}`, white space is a space, a tab, a line feed, a carriage return or a form feed, so a
   no-break space is part of a word. Only a plain space is taken out, and of several in a row, the
-  last. A word after a space that begins a line doesn't itself begin the line.
+  last. A word after a space that begins a line doesn't itself begin the line, so `{*!}` can take a
+  space from a line's indent.
+- A raw stroke that's closed up can pass for text. With no entry for 2K, the strokes 12 `{.}` 2K
+  `{*!}` give "12.2K".
 - Where several spaces keep a key off a raw stroke, `{*!}` takes out all but the first. Of a run of
   32 or more just before a raw stroke, it may take out only the last 31, whatever precedes them.
+  After a character of several bytes, a space can stay from a shorter run: 31 after é, and just 29
+  after an emoji.
 - Spelling changes are American and go by rule, with no word list. They apply to the common suffixes
   in README.md, and only to a word that ends in a lowercase letter. An irregular form such as
   "paid" or "Kellys" needs an entry of its own.
@@ -97,4 +104,5 @@
   once. The owner accepts this exception to rule 1.
 - `steno_Key_bit` aborts on a number that isn't a key's, as a mistake in the C program.
 - In the sample program, the word "final" among the strokes declares all the text so far final. A
-  word that isn't a stroke is reported and skipped, and the program exits with 1 at the end.
+  word that isn't a stroke is reported and skipped, and the program exits with 1 at the end. So a
+  star after such a word undoes the stroke before that word.
