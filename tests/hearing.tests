@@ -13,6 +13,15 @@ pub fn apply(edit display: Text, change: Edit) {
   display.add(change.insert)
 }
 
+// Entries for the tests that need no special ones.
+pub const everyday = `
+  "-T": "the", "KAT": "cat", "HROG": "log", "KAT/HROG": "catalog", "SET": "set", "PWABG": "back",
+  "SET/PWABG": "setback", "PWABG/KWRARD/TPEPBS": "backyard fence", "KWRARD": "yard",
+  "TPEPBS": "fence", "SPERB/AOUS/PERPLT": "Special Use Permit", "SPERB": "special", "AOUS": "use",
+  "KA/TPAEU": "café", "TP-PL": "{.}", "TP-PL/TP-PL": "{^...}", "TKPHAOEU": "deny", "-D": "{^ed}",
+  "-D/-G": "{^ing}", "STPHAO": "{:speaker:THE CHAIR}", "STPHAO/SR-S": "{:speaker:THE VICE CHAIR}"
+  `
+
 // A reporter's dictionary and translator.
 pub data Hearing { dictionary: Dictionary, translator: Translator }
 
