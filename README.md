@@ -296,7 +296,7 @@ right, which strokes are numbers or folds, or that a file is read correctly. The
   other also follows final text, and a dictionary that changes or is swapped between strokes.
 - Which strokes are numbers, and their digits, for every set of digit keys.
 - Which keys fold, in what order and after which entries, and what a fold writes, by examples and
-  against a third plain translator (tests/folds.tests), with undos, final text and new entries.
+  against a third plain translator (tests/fold_model.tests), with undos, final text and new entries.
 - That a whole run of strokes which needs no raw stroke, number or fold gives just its entries.
 - How an entry's suffixes are spelled to fit final text, against every choice for generated entries
   (tests/final_text.tests). The proofs count an entry or a fold as leaving final text alone only if

@@ -1,8 +1,8 @@
 // Completes longer entries after final text, and checks them against every way to spell them.
 
 import random
-import steno { Dictionary, Translator }
-import ./model { keys, spelling_choices }
+import ./hearing { Hearing }
+import ./page { spelling_choices }
 
 // Between them, these make each kind of spelling change, and change each other's last letters.
 const words: List<Text> = [
@@ -38,13 +38,9 @@ const suffixes: List<Text> = [
 
 // Returns the text of the translations, each with a stroke of its own and with nothing final.
 fn text_of(translations: [Text]) -> Text {
-  var dictionary = Dictionary.new(), translator = Translator.new(0)
-  for translation in translations {
-    dictionary.add("A", translation)
-    _ = translator.push(dictionary, keys("A"))
-  }
-
-  translator.text()
+  var hearing = Hearing.new(undo_depth: 0)
+  for translation in translations { _ = hearing.press_for(translation) }
+  hearing.text()
 }
 
 // Returns the parts as translations, given a choice for each suffix. A bare join makes a suffix
@@ -76,16 +72,15 @@ fn random_part(edit rng: random.Rng) -> Text {
 // Has the strokes E and A write the first word and `shown`, and declares all but `open` bytes of
 // that final. A and O are then the entry. Returns the final text, and the text after O.
 fn revised(first: Str, shown: Str, open: Size, entry: Str) -> (Text, Text) {
-  var dictionary = Dictionary.new(), translator = Translator.new(0)
+  var hearing = Hearing.new(undo_depth: 0)
   for (outline, translation) in [("E", first), ("A", shown), ("A/O", entry)] {
-    dictionary.add(outline, translation)
+    hearing.dictionary.add(outline, translation)
   }
 
-  for raw in ["E", "A"] { _ = translator.push(dictionary, keys(raw)) }
-  final = copy translator.text().first_bytes(max(translator.text().size - open, 0))
-  translator.declare_final(final.size)
-  _ = translator.push(dictionary, keys("O"))
-  (final, translator.text())
+  text = hearing.hear("E A")
+  hearing.declare_final(open)
+  final = copy text[..hearing.translator.final_size()]
+  (final, hearing.hear("O"))
 }
 
 test "an entry wins just if some spelling of it fits, and its earlier changes come first" (

@@ -1,18 +1,13 @@
 // Reads raw strokes back from the transcript, as a reporter would, whatever was written after them.
 
 import steno { Dictionary, Translator }
+import ./hearing { Hearing, keys, raw_form }
 
 // Any stroke but those that mean something here, which are A, O, the undo stroke and the numbers.
 type Unknown = u32 where 0 < it < 1 << 23 and not has_meaning(raw_form(it))
 
 fn has_meaning(raw: Str) -> Bool {
   raw is "A" | "O" | "*" or raw.bytes.all(byte => byte is '0'..='9' | '-')
-}
-
-fn keys(raw: Str) -> u32 { steno.parse_stroke(raw) else panic("{raw} isn't a stroke") }
-
-fn raw_form(stroke: u32) -> Text {
-  steno.format_stroke(stroke) else panic("{stroke} isn't a stroke")
 }
 
 // Everything that a raw form can be made of, going by the keys' own, with and without the number
@@ -121,15 +116,10 @@ test "the keys of every raw stroke can be read back, whatever is written after i
 
 // Returns the transcript of the stroke KAT, and then a stroke for each translation.
 fn after_kat(known: Bool, translations: [Text]) -> Text {
-  var dictionary = Dictionary.new(), translator = Translator.new(0)
-  if known { dictionary.add("KAT", "KAT") }
-  _ = translator.push(dictionary, keys("KAT"))
-  for translation in translations {
-    dictionary.add("A", translation)
-    _ = translator.push(dictionary, keys("A"))
-  }
-
-  translator.text()
+  var hearing = Hearing.new(if known { `"KAT": "KAT"` } else { "" }, undo_depth: 0)
+  _ = hearing.press("KAT")
+  for translation in translations { _ = hearing.press_for(translation) }
+  hearing.text()
 }
 
 test "just capitals, digits, # and * get a space, and only after a raw stroke and its hyphens" {

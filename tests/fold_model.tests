@@ -1,8 +1,10 @@
-// Runs generated hearings that are full of folds, and checks each step against the ticket's words.
+// Runs generated hearings that are full of folds, and checks each step against a plain translator
+// that follows README.md's rules for them.
 
 import random
 import steno { Dictionary, Translator }
-import ./model { Meaning, Page, apply, keys, spelling_choices }
+import ./hearing { apply, keys, raw_form }
+import ./page { Meaning, Page, spelling_choices }
 
 // Most of these are another with one or two keys added, so that folds overlap and tie.
 const chords: List<Text> = [
@@ -12,8 +14,6 @@ const chords: List<Text> = [
 const folding_keys: List<Text> = ["-Z", "-D", "-S", "-G"]
 
 data Entry { outline: List<u32>, meanings: List<Meaning> }
-
-fn raw_form(stroke: u32) -> Text { steno.format_stroke(stroke) else panic("not a stroke") }
 
 fn Entry.add_to(self, edit dictionary: Dictionary) {
   notation = @meanings.map(meaning => meaning.notation).join(" ")
