@@ -1,8 +1,196 @@
-// Completes longer entries after final text, and checks them against every way to spell them.
+// What final text does to entries, undos and spelling changes.
 
 import random
-import ./hearing { Hearing }
+import steno { Edit }
+import ./hearing { Hearing, everyday }
 import ./page { spelling_choices }
+
+// Entries and undos
+
+test "an entry that would change final text gives way to a shorter one" {
+  var hearing = Hearing.new(everyday)
+  hearing.dictionary.add("AOUS/PERPLT", "use permit")
+  expect hearing.hear("-T SPERB") == "The special"
+  hearing.declare_final()
+  expect hearing.hear("AOUS PERPLT") == "The special use permit"
+}
+
+test "when final text rules out every entry, the stroke appears raw" {
+  var hearing = Hearing.new(everyday)
+  expect hearing.hear("KA") == "KA"
+  hearing.declare_final()
+  expect hearing.hear("TPAEU") == "KA TPAEU"
+}
+
+test "the longest entry still wins if it leaves the final text as it is" {
+  var hearing = Hearing.new(everyday)
+  expect hearing.hear("-T SPERB AOUS") == "The special use"
+  hearing.translator.declare_final("The ".size)
+  expect hearing.hear("PERPLT") == "The Special Use Permit"
+}
+
+test "an entry of any length wins after final text" {
+  size = each(1..=20)
+  var hearing = Hearing.new(everyday)
+  hearing.dictionary.add(List.filled(size, "SET").join("/"), "settled")
+  expect hearing.hear("-T") == "The"
+  hearing.declare_final()
+  expect hearing.hear("SET ".repeat(size)) == "The settled"
+}
+
+test "undo stops at final text" {
+  var hearing = Hearing.new(everyday)
+  expect hearing.hear("-T KAT") == "The cat"
+  hearing.declare_final()
+  expect hearing.hear("HROG *") == "The cat"
+  expect hearing.press("*") fails :text_is_final
+  expect hearing.hear("SET") == "The cat set" and hearing.translator.final_size() == 7
+}
+
+test "a stroke that revised final text can't be undone, though its last words are open" {
+  var hearing = Hearing.new(everyday)
+  expect hearing.hear("-T SPERB AOUS PERPLT") == "The Special Use Permit"
+  hearing.translator.declare_final("The S".size)
+  expect hearing.press("*") fails :text_is_final
+}
+
+// A suffix just after final text
+
+test "a suffix is attached as it stands if its spelling change would reach final text" {
+  var hearing = Hearing.new(everyday)
+  expect hearing.hear("TKPHAOEU") == "Deny"
+  hearing.declare_final()
+  expect hearing.hear("-D") == "Denyed"
+  expect hearing.hear("SET") == "Denyed set"
+  hearing.declare_final()
+  expect hearing.hear("-D") == "Denyed setted"
+}
+
+test "a silent e stays once it's final" {
+  var hearing = Hearing.new()
+  expect hearing.hear("finance") == "Finance"
+  hearing.declare_final()
+  expect hearing.hear(`{^ial}`) == "Financeial"
+}
+
+test "-ble becomes -bil by a small edit, which an undo takes back and final text stops" {
+  var hearing = Hearing.new()
+  expect hearing.hear("feasible") == "Feasible"
+  expect hearing.press_for(`{^ity}`) == Edit { erase: 2, insert: "ility" }
+  expect hearing.text() == "Feasibility"
+  expect hearing.hear("*") == "Feasible"
+  hearing.declare_final()
+  expect hearing.hear(`{^ity}`) == "Feasibleity"
+}
+
+test "a final word after a prefix still doubles, since that erases nothing" {
+  var hearing = Hearing.new()
+  expect hearing.hear(`{un^} plat`) == "Unplat"
+  hearing.declare_final()
+  expect hearing.hear(`{^ed}`) == "Unplatted"
+}
+
+test "final text stops only the spelling change that would reach it, and not an entry's others" {
+  (word, translation, text) =
+    each(("note", `{^ify}{^ed}`, "Noteified"), ("carry", `{^ed} plan{^ing}`, "Carryed planning"))
+  var hearing = Hearing.new()
+  _ = hearing.hear(word)
+  hearing.declare_final()
+  _ = hearing.press_for(translation)
+  expect hearing.text() == text
+}
+
+// A longer entry whose first strokes are final already
+
+test "a longer entry keeps the spelling that's final, and changes what comes right after it" {
+  var hearing = Hearing.new(everyday)
+  hearing.dictionary.add("-D/SET/-G", `{^ed} set{^ing}`)
+  expect hearing.hear("TKPHAOEU") == "Deny"
+  hearing.declare_final()
+  expect hearing.hear("-D SET") == "Denyed set"
+  hearing.declare_final()
+  expect hearing.hear("-G") == "Denyed setting"
+}
+
+test "a longer entry wins when final text has one of its spelling changes, and stops another" {
+  var hearing = Hearing.new(everyday)
+  hearing.dictionary.add("-D/TKPHAOEU/-S", `{^ed} deny{^al}`)
+  expect hearing.hear("TKPHAOEU -D TKPHAOEU") == "Denied deny"
+  hearing.declare_final()
+  expect hearing.hear("-S") == "Denied denyal"
+}
+
+test "a longer entry wins when it only adds to final text that a shorter one spelled" {
+  var hearing = Hearing.new(everyday)
+  hearing.dictionary.add("-D/SET", `{^ed} set{^ing}`)
+  hearing.dictionary.add("-D/SET/-P", `{^ed} set{^ing} up`)
+  expect hearing.hear("TKPHAOEU") == "Deny"
+  hearing.declare_final()
+  expect hearing.hear("-D SET") == "Denyed setting"
+  hearing.declare_final()
+  expect hearing.hear("-P") == "Denyed setting up"
+}
+
+test "a longer entry wins if a suffix fits final text only once the next one has changed it" {
+  var hearing = Hearing.new(`"PHAPB": "man", "EUBG": "{^ic}", "EUBG/KA": "{^y}{^ic}"`)
+  expect hearing.hear("PHAPB EUBG") == "Manic"
+  hearing.declare_final()
+  expect hearing.hear("KA") == "Manic"
+}
+
+test "that entry's other suffixes make their changes, and all of them do if nothing is final" {
+  (is_final, text) = each((true, "Pitifully"), (false, "Pittifully"))
+  var hearing = Hearing.new(`"PEUT": "pit", "TPUL": "{^iful}", "TPUL/HREU": "{^y}{^ful}{^ly}"`)
+  expect hearing.hear("PEUT TPUL") == "Pitiful"
+  if is_final { hearing.declare_final() }
+  expect hearing.hear("HREU") == text
+  expect hearing.hear("*") == "Pitiful"
+}
+
+// Between them, these make each kind of spelling change, and change each other's last letters.
+table Part | notation: Str {
+  carry    | "carry"
+  plan     | "plan"
+  lie      | "lie"
+  full     | "full"
+  stable   | "stable"
+  colloquy | "colloquy"
+  able     | `{^able}`
+  ities    | `{^ities}`
+  ity      | `{^ity}`
+  ize      | `{^ize}`
+  ed       | `{^ed}`
+  ify      | `{^ify}`
+  ing      | `{^ing}`
+  ly       | `{^ly}`
+  s        | `{^s}`
+  y        | `{^y}`
+}
+
+// How many bytes are left open when text is declared final.
+type Open = Int where 0 <= it <= 5
+
+test "whatever became final, an entry that goes on from its strokes' words just adds to them" (
+  first: Part,
+  steps: List<(Open?, Part)>,
+) {
+  var hearing = Hearing.new(everyday)
+  hearing.dictionary.add(
+    "WORD/".repeat(steps.size) + "-Z",
+    steps.map(step => step.1.notation).join(`{}`) + `{}lot`,
+  )
+
+  var text = hearing.hear(first.notation)
+  for (open, part) in steps {
+    if open is some(size) { hearing.declare_final(size) }
+    text = hearing.hear(part.notation)
+  }
+
+  hearing.declare_final()
+  expect hearing.press("-Z") == Edit { erase: 0, insert: " lot" }
+}
+
+// Generated entries, against every way to spell them
 
 // Between them, these make each kind of spelling change, and change each other's last letters.
 const words: List<Text> = [

@@ -1,7 +1,34 @@
 // Reads raw strokes back from the transcript, as a reporter would, whatever was written after them.
 
-import steno { Dictionary, Translator }
-import ./hearing { Hearing, keys, raw_form }
+import steno { Dictionary, Edit, Translator }
+import ./hearing { Hearing, heard, keys, raw_form }
+
+test "a space keeps a joined capital off a raw stroke, and an undo takes it back" {
+  var hearing = Hearing.new()
+  expect hearing.hear(`KAT {^}`) == "KAT"
+  expect hearing.press_for(`{&S}`) == Edit { erase: 0, insert: " S" }
+  expect hearing.text() == "KAT S"
+  expect hearing.hear(`* * {^s}`) == "KATs"
+}
+
+test heard {
+  `TK {^-^} {&S}`      => "TK- S"
+  `TK {^-S}`           => "TK- S"
+  `KAT {^} {-|} the`   => "KAT The"
+  `KAT {^*}`           => "KAT *"
+  `K5 {^0}`            => "K5 0"
+  `K5 {^} 1`           => "K5 1"
+  `1 {^0}`             => "10"
+  `KAT {.} yes`        => "KAT. Yes"
+  `TK {^-^} lot`       => "TK-lot"
+  `K5 {^-foot}`        => "K5-foot"
+  `50 {^-foot}`        => "50-foot"
+  `KAT {^s} {^} {&B}`  => "KATsB"
+  `[HUD] {^-^} {&B}`   => "HUD-B"
+  `KAT final {^} {&S}` => "KAT S"
+  `KAT {^s} * {^S}`    => "KAT S"
+  `KAT {^} Plat {^ed}` => "KAT Platted"
+}
 
 // Any stroke but those that mean something here, which are A, O, the undo stroke and the numbers.
 type Unknown = u32 where 0 < it < 1 << 23 and not has_meaning(raw_form(it))
