@@ -35,6 +35,7 @@ THE CHAIR: Do the porches fit in the TPHORT setback?" "" examples/zoning.json <e
 
 echo "SET final * PWABG" | expect 0 "Setback" "*: undoing the stroke would change final text" examples/zoning.json
 echo "SET oops PWABG" | expect 1 "Setback" "oops: not a stroke" examples/zoning.json
+echo "SET HROT oops *" | expect 1 "Set" "oops: not a stroke" examples/zoning.json
 echo "WE PHRATD -T HROTS OPB 12 50 KPA EL -PL KPA STRAOET TPH -T 1-9 50S" |
   expect 0 "We platted the lots on 1250 Elm Street in the 1950s" "" examples/zoning.json
 expect 0 "" "" examples/zoning.json </dev/null

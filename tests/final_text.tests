@@ -2,7 +2,7 @@
 
 import random
 import steno { Edit }
-import ./hearing { Hearing, everyday }
+import ./hearing { Hearing, everyday, heard }
 import ./page { spelling_choices }
 
 // Entries and undos
@@ -136,6 +136,16 @@ test "a longer entry wins if a suffix fits final text only once the next one has
   expect hearing.hear("PHAPB EUBG") == "Manic"
   hearing.declare_final()
   expect hearing.hear("KA") == "Manic"
+}
+
+test "so does a fold of that entry" {
+  entries = `"PHAPB": "man", "EUBG": "{^ic}", "EUBG/KA": "{^y}{^ic}", "-S": "{^s}"`
+  var hearing = Hearing.new(entries)
+  expect hearing.hear("PHAPB EUBG final") == "Manic"
+  expect hearing.press("KAS") == Edit { erase: 0, insert: "s" }
+  expect hearing.text() == "Manics"
+  expect hearing.hear("*") == "Manic"
+  expect heard("PHAPB EUBG KAS", entries) == "Mannics"
 }
 
 test "that entry's other suffixes make their changes, and all of them do if nothing is final" {

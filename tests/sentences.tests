@@ -21,6 +21,14 @@ test "a further period is written, and so is other punctuation" {
   expect heard("etc. \{{mark}\}") == "Etc.{mark}"
 }
 
+test "a period is shared in the same way in a longer entry, and after an undo" {
+  entries = `"ETS": "etc.", "PHRAT": "plat", "TP-PL": "{.}", "TP-PL/KW-GS": "{.}{^\"}", "-T": "the"`
+  expect heard("ETS TP-PL KW-GS -T", entries) == `Etc." The`
+  expect heard("PHRAT TP-PL KW-GS -T", entries) == `Plat." The`
+  expect heard("ETS TP-PL * TP-PL -T", entries) == "Etc. The"
+  expect heard("ETS TP-PL KW-GS * TP-PL", entries) == "Etc.."
+}
+
 test "a suffix doesn't get the capital that was meant for a word" {
   expect heard(`No.{-|} {^s} [12]`) == "No.s 12"
   expect heard(`O.K{.} {^ed} it`) == "O.K.ed it"
