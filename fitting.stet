@@ -9,8 +9,9 @@ part of pen
 // Only this many are followed at once, so that the time is in proportion to the entry's length.
 const most_spellings = 64
 
-// A spelling change erases at most this many bytes, and never makes the text shorter.
-const changeable_bytes = 2
+// No run of suffixes can change more than the last this many bytes. That rests on two claims of
+// `spelling.change_before`: a change erases no more, and never makes the text shorter.
+const changeable_bytes = spelling.most_erased
 
 // One way to write the pieces so far.
 data Spelling {

@@ -4,6 +4,7 @@ part fitting, shielding
 
 import unicode
 import ./joins { Joins }
+import ./limits { Place, kept_bytes, longest_closed_word, longest_text }
 import ./notation { Case, Joint, Piece, Words }
 import ./spelling
 import ./transcript { Ending }
@@ -28,17 +29,8 @@ pub type Pen {
   joins: Joins = Joins.new(),
 }
 
-// A place in the whole text, which is a pen's own place and then some of its text.
-type Place = Int where 0 <= it <= 1 << 57
-
 // What may stand between a raw stroke and a key that's kept off it.
 const fillers = ascii_set("- ")
-
-// How much of the text a pen keeps, which is room for the last word.
-const kept_bytes = 32
-
-// A last word with more bytes than this isn't closed up.
-const longest_closed_word = 30
 
 pub fn Pen.new() -> Pen { Pen {} }
 
@@ -167,7 +159,7 @@ pub spec fn Pen.carries_on(self, other: Pen) -> Bool {
 
 // Returns the same pen without the text that's too far back to matter.
 pub fn Pen.trimmed(self) -> Pen {
-  proved require @ending.at <= 1 << 48  // No text is longer.
+  proved require @ending.at <= longest_text
   claim result.carries_on(self)
   claim if result.ending.text.is_empty() { @ending.text.is_empty() }
 
@@ -186,7 +178,7 @@ fn bytes_needed(translation: [Piece]) -> Int {
 
 // The pen that writes the translation, given the whole text that this one is at the end of.
 pub spec fn Pen.ready_for(self, translation: [Piece], whole: Str) -> Pen {
-  if not closes_up(translation) or whole.size > 1 << 48 { return self }  // No text is longer.
+  if not closes_up(translation) or whole.size > longest_text { return self }
   text = tail(whole, bytes_needed(translation))
   Pen { ..self, ending: Ending { at: whole.size - text.size, text } }
 }
@@ -202,7 +194,7 @@ pub fn Pen.widened(
 ) -> Pen {
   proved require closes_up(translation),
     whole.bytes == start.bytes + rest.bytes,
-    whole.size <= 1 << 48
+    whole.size <= longest_text
   claim result == @ready_for(translation, whole) and result.raw_ends == @raw_ends
   claim whole.is_boundary(result.ending.at)
     and whole.bytes[result.ending.at..] == result.ending.text.bytes

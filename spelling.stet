@@ -9,6 +9,10 @@ pub data Change { erase: Size = 0, link: Text = "" }
 
 const no_change = Change {}
 
+// No change erases more bytes than this, as `change_before` claims. Fitting an entry to final text
+// relies on that, to know which bytes are settled.
+pub const most_erased = 2
+
 // The suffixes that can change a word. Any other is attached as it is, as in "every" + "one".
 const doubling_suffixes = word_set("""
   able ably age al ance ancy ant ed ee en ence ency ened ening ent er ery est ing ish ist or y
@@ -42,7 +46,8 @@ fn word_set(words: Str) -> Set<Text> { Set.of(words.words().map(word => copy wor
 // Returns the change to make to the last word of `text`, before the suffix is added. It only ever
 // erases lowercase letters, which keeps abbreviations and raw strokes whole.
 pub fn change_before(text: Str, suffix: Str, joins: Joins = Joins.new()) -> Change {
-  claim result.erase <= min(2, text.size)
+  claim result.erase <= min(most_erased, text.size)
+  claim result.erase <= result.link.size + suffix.size  // The text never gets shorter.
   claim if suffix.is_empty() { result.erase == 0 }
   claim every at in text.size - result.erase..text.size { text[at] is 'a'..='z' }
 

@@ -1,5 +1,7 @@
 // The text so far, and how much of it is final. Every change to the text goes through here.
 
+import ./limits { longest_text }
+
 // A change to the end of the display.
 pub data Edit {
   // How many bytes of UTF-8 to erase from the end. It's always a whole number of characters.
@@ -35,7 +37,7 @@ pub data WayBack { ending: Ending, whole_text: ProofOnly<Text> }
 pub spec fn WayBack.leads_from(self, later: [u8]) -> Bool {
   later.is_boundary(@ending.at)
     and @ending.applied_to(later) == @whole_text.bytes
-    and @whole_text.size <= 1 << 48  // No real text is longer.
+    and @whole_text.size <= longest_text
 }
 
 // Given an ending for the earlier version, returns one that makes the same of the later version.
