@@ -1,6 +1,6 @@
 // Reads a stroke as the end of an entry, with a suffix's key folded into it.
 
-import unicode
+import ./characters { is_letter_or_digit }
 import ./dictionary { Dictionary }
 import ./notation { Piece }
 import ./stroke { Key, Stroke }
@@ -50,5 +50,5 @@ fn takes_suffix(translation: [Piece]) -> Bool {
   [.., :words(words)] = translation else return false
   var text = words.text[..]
   last = text.next_back() else return false
-  words.after != :attach and (unicode.is_letter(last) or unicode.category(last) == :decimal_number)
+  words.after != :attach and is_letter_or_digit(last)
 }

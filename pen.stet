@@ -3,6 +3,7 @@
 part fitting, shielding
 
 import unicode
+import ./characters { ends_in_letter, is_apostrophe, is_letter_or_digit, is_letter_or_number }
 import ./joins { Joins }
 import ./limits { Place, kept_bytes, longest_closed_word, longest_text }
 import ./notation { Case, Joint, Piece, Words }
@@ -263,9 +264,9 @@ fn Pen.write_words(edit self, words: Words, final: [u8], respells: Bool) {
 
   // A capital waits for a letter or a number, so it passes over quotation marks and brackets. But
   // an ending such as "'s" or "ing" is part of the word before, and takes none.
-  (marks, rest) = unicode.split_prefix_where(words.text, char => not is_alphanumeric(char))
+  (marks, rest) = unicode.split_prefix_where(words.text, char => not is_letter_or_number(char))
   keeps_case = @next_case == :as_written
-    or (words.before == :attach and marks is "'" | "’")
+    or (words.before == :attach and characters.before_apostrophe(marks) == "")
     or (words.is_suffix() and continues_word(@last_text(), words.text))
   text = marks + in_case(rest, if keeps_case { :as_written } else { @next_case })
   if @joint == :attach and words.before != :attach { @joins.mark() }
@@ -401,12 +402,7 @@ fn continues_word(text: Str, suffix: Str) -> Bool {
   last = before.next_back() else return false
   first = after.next_char() else return false
   unicode.is_letter(first)
-    and (last is '.' | '\'' | '’' or unicode.is_digit(last) or spelling.ends_in_letter(text))
-}
-
-fn is_alphanumeric(char: Char) -> Bool {
-  unicode.is_letter(char)
-    or unicode.category(char) is :decimal_number | :letter_number | :other_number
+    and (last == '.' or is_apostrophe(last) or is_letter_or_digit(last) or ends_in_letter(text))
 }
 
 fn in_case(text: Str, case: Case) -> Text {

@@ -2,6 +2,7 @@
 // form, such as "paid", needs an entry of its own, which wins because it's longer.
 
 import unicode
+import ./characters { before_apostrophe, before_letter, is_apostrophe }
 import ./joins { Joins }
 
 // Erase this many letters from the word, and put `link` between it and the suffix.
@@ -61,21 +62,6 @@ pub fn change_before(text: Str, suffix: Str, joins: Joins = Joins.new()) -> Chan
   change = regular_change(text, written, ending, joins)
   is_lowercase = written.bytes.last_items(max(change.erase, 1)).all(byte => byte is 'a'..='z')
   if is_lowercase and change.erase <= written.size { change } else { no_change }
-}
-
-// Returns true if the text ends in a letter, with any combining accents that it has.
-pub fn ends_in_letter(text: Str) -> Bool { before_letter(text) is not none }
-
-// Returns the text without that letter, or none if it doesn't end in one.
-fn before_letter(text: Str) -> Str? {
-  claim if result is some(rest) { rest.size < text.size }
-
-  var rest = unicode.split_suffix_where(text, is_accent).0
-  if unicode.is_letter(try rest.next_back()) { rest } else { none }
-}
-
-fn is_accent(char: Char) -> Bool {
-  unicode.category(char) is :nonspacing_mark | :spacing_mark | :enclosing_mark
 }
 
 // Returns the suffix that the text begins with, so "ings" and "ingly" both act as "ing", and
@@ -141,7 +127,7 @@ fn drops_e(stem: Str, suffix: Str) -> Bool {
   if keeps_e.has(pair) { return false }
   if loses_e.has(pair) or (stem.ends_with("dg") and suffix == "ment") { return true }
   if suffix.starts_with("e") { return true }                                       // agreed
-  if suffix.bytes.first() is some(first) and is_consonant(first) { return false }  // statement
+  if suffix.chars.first() is some(first) and is_consonant(first) { return false }  // statement
 
   is_sounded = not has_vowel(stem) or stem.bytes.last() is some('e' | 'o' | 'y')  // being, agreeing
   softens = stem.bytes.last() is some('c' | 'g') and suffix is "able" | "ably" | "ability" | "ous"
@@ -180,8 +166,8 @@ fn last_word(text: Str) -> Str {
   loop {
     decreases rest.size
 
-    before_apostrophe = rest.strip_suffix("'") else rest.strip_suffix("’") else rest
-    rest = before_letter(before_apostrophe) else return text.last_bytes(text.size - rest.size)
+    earlier = before_apostrophe(rest) else rest
+    rest = before_letter(earlier) else return text.last_bytes(text.size - rest.size)
   }
 }
 
@@ -199,17 +185,17 @@ fn doubles(word: Str, suffix: Str) -> Bool {
   // Otherwise it has to be the only vowel. A first "y" isn't one, and nor is the "u" of "qu".
   letters = word.trim_prefix("y").replace("qu", "q")
   [.., 'a' | 'e' | 'i' | 'o' | 'u', last] = letters.bytes else return false
-  vowels = letters.replace("’", "'").bytes.count(byte => byte != '\'' and not is_consonant(byte))
-  vowels == 1 and last is not 'h' | 'w' | 'x'
+  vowels = letters.chars.filter(char => not is_apostrophe(char) and not is_consonant(char))
+  vowels.size == 1 and last is not 'h' | 'w' | 'x'
 }
 
 // A "y" counts as a vowel, and so does any letter or accent that isn't ASCII.
-fn is_consonant(letter: u8) -> Bool {
+fn is_consonant(letter: Char) -> Bool {
   letter is 'a'..='z' and letter is not 'a' | 'e' | 'i' | 'o' | 'u' | 'y'
 }
 
-fn has_vowel(letters: Str) -> Bool { not letters.bytes.all(is_consonant) }
+fn has_vowel(letters: Str) -> Bool { not letters.chars.all(is_consonant) }
 
 fn ends_in_consonant(letters: Str) -> Bool {
-  letters.bytes.last() is some(last) and is_consonant(last)
+  letters.bytes.last() is some(last) and is_consonant(Char(last))
 }
