@@ -35,7 +35,7 @@ fn Pen.plain_suffixes(self, translation: [Piece], final: [u8]) -> Set<Size> {
   var spellings: List<Spelling> = [Spelling { pen: self, unmatched: final.size }]
   var plain = List<PlainSuffix>()
   for index, piece in translation {
-    if not may_respell(piece) {
+    if not piece.may_respell() {
       for edit spelled in spellings { spelled.write(piece, final, respells: true) }
     } else if spellings.first()?.fits(final) == false {
       spellings = with_suffix(spellings, piece, index, final, edit plain)
@@ -53,10 +53,6 @@ fn Pen.plain_suffixes(self, translation: [Piece], final: [u8]) -> Set<Size> {
   }
 
   indexes
-}
-
-fn may_respell(piece: Piece) -> Bool {
-  piece is :words(words) and words.is_suffix() and words.text.get(0) is some('a'..='z')
 }
 
 // Writes the suffix both ways after each spelling, and returns those that could still fit.

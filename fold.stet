@@ -31,18 +31,13 @@ pub fn Fold.translation(self, outline: [Stroke], dictionary: Dictionary) -> List
 
   rest = try @left_out_of(try outline.last())
   suffix = try dictionary.get([@alone])
-  if not is_one_suffix(suffix) { return none }
+  if suffix.size != 1 or not suffix[0].may_fold() { return none }
 
   stem = outline[..outline.size - 1] + [rest]
   entry = try dictionary.translation(stem)
   if not takes_suffix(entry) { return none }
 
   if dictionary.get(stem + [@alone]) is some(irregular) { irregular } else { entry + suffix }
-}
-
-fn is_one_suffix(translation: [Piece]) -> Bool {
-  [:words(words)] = translation else return false
-  words.before == :attach and words.after == :space and not words.text.is_empty()
 }
 
 // After anything but a word, a suffix or a spelled letter, the key was more likely a slip.

@@ -23,10 +23,25 @@ pub type Case = as_written | capital | lower
 
 pub data Words { text: Text, before: Joint = :space, after: Joint = :space }
 
+// A suffix is whatever attaches on its left and not on its right. That takes in {^ing} and
+// {^owner}, and also {,} and {}. Two jobs want only some of them, and `Piece.may_fold` and
+// `Piece.may_respell` say which.
 pub fn Words.is_suffix(self) -> Bool { @before == :attach and @after != :attach }
 
 // A translation is a list of these. `period` is the one that ends a sentence.
 pub type Piece = words(Words) | period | next_case(Case) | speaker(Text) | close_up
+
+// Returns true for a suffix that has any text at all, such as {^'s}. A key whose whole entry is one
+// of these can be folded.
+pub fn Piece.may_fold(self) -> Bool {
+  self is :words(words) and words.is_suffix() and not words.text.is_empty()
+}
+
+// Returns true for a suffix that begins with a lowercase letter, as all of those that change a
+// spelling do. Fitting final text has no choice to make about any other.
+pub fn Piece.may_respell(self) -> Bool {
+  self is :words(words) and words.is_suffix() and words.text.get(0) is some('a'..='z')
+}
 
 pub fn parse_outline(outline: [u8]) -> List<Stroke> fails BadEntry {
   var strokes = List<Stroke>()

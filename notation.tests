@@ -59,3 +59,16 @@ test "a speaker label needs a name" {
   expect parse_translation(`{:speaker: THE CHAIR }`) == [:speaker("THE CHAIR")]
   expect parse_translation(`{:speaker: }`) fails :no_speaker_name
 }
+
+test "of all the suffixes, those with text may fold, and those in lowercase may respell" {
+  (translation, folds, respells) = each(
+    (`{^ing}`, true, true),
+    (`{^Ing}`, true, false),
+    (`{^'s}`, true, false),
+    (`{}`, false, false),
+  )
+
+  piece = parse_translation(translation)[0]
+  expect piece is :words(words) and words.is_suffix()
+  expect piece.may_fold() == folds and piece.may_respell() == respells
+}
