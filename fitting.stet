@@ -103,7 +103,7 @@ fn Spelling.settle(edit self, final: [u8]) -> Bool {
   (text, wanted) = (@pen.ending.text, final.last_items(@unmatched))
   if not could_match(text.bytes[..start_of_last(text, changeable_bytes)], wanted) { return false }
 
-  kept = tail(text, text.size - start_of_last(text, kept_bytes))
+  kept = at_least_last(text, text.size - start_of_last(text, kept_bytes))
   dropped = text.size - kept.size
   if not wanted.starts_with(text.bytes[..min(dropped, wanted.size)]) { return false }
 

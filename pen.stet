@@ -9,6 +9,7 @@ import ./limits { Place, kept_bytes, longest_closed_word, longest_text }
 import ./notation { Case, Joint, Piece, Words }
 import ./spelling
 import ./transcript { Ending }
+import ./utf8 { at_least_last }
 
 // The end of the text at some moment, with all that's needed to carry on from there. An earlier pen
 // can write something else in place of whatever followed it.
@@ -164,7 +165,7 @@ pub fn Pen.trimmed(self) -> Pen {
   claim result.carries_on(self)
   claim if result.ending.text.is_empty() { @ending.text.is_empty() }
 
-  proof boundary_is_near(@ending.text, @ending.text.size - kept_bytes)
+  proof utf8.boundary_is_near(@ending.text, @ending.text.size - kept_bytes)
   text = @ending.text.last_bytes(kept_bytes)
   Pen { ..self, ending: Ending { at: @ending.at + @ending.text.size - text.size, text } }
 }
@@ -180,7 +181,7 @@ fn bytes_needed(translation: [Piece]) -> Int {
 // The pen that writes the translation, given the whole text that this one is at the end of.
 pub spec fn Pen.ready_for(self, translation: [Piece], whole: Str) -> Pen {
   if not closes_up(translation) or whole.size > longest_text { return self }
-  text = tail(whole, bytes_needed(translation))
+  text = at_least_last(whole, bytes_needed(translation))
   Pen { ..self, ending: Ending { at: whole.size - text.size, text } }
 }
 
@@ -205,47 +206,9 @@ pub fn Pen.widened(
   }
 
   size = bytes_needed(translation)
-  near = tail(start, size) + rest
-  text = tail(near, size)
+  near = at_least_last(start, size) + rest
+  text = at_least_last(near, size)
   Pen { ..self, ending: Ending { at: start.size + rest.size - text.size, text } }
-}
-
-// Returns the last `size` bytes of the text, with the rest of any character that they split.
-fn tail(text: Str, size: Int) -> Str {
-  proved require size >= 0
-  claim terminates
-  claim never panics
-  spec start = text.size - result.size
-  claim 0 <= start <= max(text.size - size, 0)
-    and text.is_boundary(start)
-    and result == text[start..]
-  claim every at in start + 1..=text.size - size { not text.is_boundary(at) }
-
-  var first = max(text.size - size, 0)
-  while not text.is_boundary(first) {
-    decreases first
-
-    first -= 1
-  }
-
-  text[first..]
-}
-
-// No character has more than four bytes, so one begins or the text ends soon after any place.
-proof fn boundary_is_near(text: [u8], at: Int) {
-  require is_utf8(text)
-  decreases text.size
-  claim if 0 <= at <= text.size {
-    text.is_boundary(at)
-      or text.is_boundary(at + 1)
-      or text.is_boundary(at + 2)
-      or text.is_boundary(at + 3)
-  }
-
-  if text.size > 0 {
-    width = utf8_width(text[0])
-    boundary_is_near(text[width..], at - width)
-  }
 }
 
 fn Pen.write_words(edit self, words: Words, final: [u8], respells: Bool) {
