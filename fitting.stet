@@ -94,7 +94,7 @@ fn Spelling.fits(self, final: [u8]) -> Bool {
 fn Spelling.is_same_as(self, other: Spelling) -> Bool {
   @pen.ending == other.pen.ending
     and @pen.joins == other.pen.joins
-    and @pen.closable_from == other.pen.closable_from
+    and @pen.shield == other.pen.shield
 }
 
 // Returns false if no later pieces could make the spelling fit. Otherwise it drops the text that's

@@ -5,8 +5,9 @@ part fitting, shielding
 import unicode
 import ./characters { ends_in_letter, is_apostrophe, is_letter_or_digit, is_letter_or_number }
 import ./joins { Joins }
-import ./limits { Place, kept_bytes, longest_closed_word, longest_text }
+import ./limits { kept_bytes, longest_closed_word, longest_text }
 import ./notation { Case, Joint, Piece, Words }
+import ./shield { Shield, fillers }
 import ./spelling
 import ./transcript { Ending }
 import ./utf8 { at_least_last }
@@ -15,11 +16,7 @@ import ./utf8 { at_least_last }
 // can write something else in place of whatever followed it.
 pub type Pen {
   pub readonly ending: Ending = Ending {},
-  // No space before this place in the whole text can be closed up.
-  pub readonly closable_from: Int = 0,
-  // Where the last raw stroke and the hyphens that touch it end, in the whole text. It's none once
-  // anything but hyphens and spaces follows.
-  open_raw_end: Place? = none,
+  pub readonly shield: Shield = Shield.new(),
   // What the last words asked for on their right.
   joint: Joint = :space,
   next_case: Case = :capital,
@@ -30,9 +27,6 @@ pub type Pen {
   // This comes after the one-byte fields, so that they pack. Each stroke copies many pens.
   joins: Joins = Joins.new(),
 }
-
-// What may stand between a raw stroke and a key that's kept off it.
-const fillers = ascii_set("- ")
 
 pub fn Pen.new() -> Pen { Pen {} }
 
@@ -88,7 +82,7 @@ pub spec fn Pen.has_closed_up(self, earlier: Pen, final: [u8]) -> Bool {
   @joint == earlier.joint
     and @next_case == earlier.next_case
     and if space_before_last_word(text) is some(space)
-        and earlier.ending.at + space >= earlier.closable_from
+        and earlier.ending.at + space >= earlier.shield.closable_from
         and not text[..space + 1].is_prefix_of(final) {
           @ending.text.bytes == without(text, space)
         } else {
@@ -125,25 +119,13 @@ pub fn Pen.after_raw(self, raw: Str) -> Pen {
   claim if is_raw_form(raw) { result.still_shields(self) }
 
   var pen = copy self
-  pen.keep_space_after_raw()
-
-  // A key or a hyphen would run into the stroke. So might whatever is behind a pen full of spaces.
-  before = @ending.text.trim_end_chars(" ")
-  could_run_in = if before.bytes.last() is some(last) {
-    is_key(last) or last == '-'
-  } else {
-    @ending.at > 0
-  }
-
-  if could_run_in { pen.keep_space_at(@ending.at + before.size) }
-
   add_space(edit pen.ending.text)
   pen.ending.text.add(raw)
   pen.joins.grow(raw.size)
   pen.joint = :space
   pen.next_case = :as_written
-  pen.open_raw_end = pen.end()
-  pen.raw_ends = proof_only(@raw_ends + [pen.end()])
+  pen.shield.note_raw(@ending, pen.ending.end())
+  pen.raw_ends = proof_only(@raw_ends + [pen.ending.end()])
   prove if is_raw_form(raw) { pen.still_shields(self) } by { adding_shields(self, pen) }
   pen
 }
@@ -218,7 +200,9 @@ fn Pen.write_words(edit self, words: Words, final: [u8], respells: Bool) {
   // After a prefix, an infix or a bare join, nothing is erased. Nor does anything come between,
   // unless a change of case is due or a raw stroke has to be kept apart.
   claim if old @joint == :attach { (old @ending.text).bytes.is_prefix_of(@ending.text) }
-  claim if old @joint == :attach and old @next_case == :as_written and old @open_raw_end is none {
+  claim if old @joint == :attach
+      and old @next_case == :as_written
+      and old @shield.open_raw_end is none {
     @ending.text.bytes == (old @ending.text).bytes + words.text.bytes
   }
 
@@ -255,47 +239,28 @@ fn Pen.write_period(edit self) {
 fn Pen.add(edit self, text: Str) {
   claim @adds_to(old self) and @raw_ends == old @raw_ends and @still_shields(old self)
 
-  rest = text.trim_start_chars("-")
-  hyphens = text[..text.size - rest.size]
-  touches_raw = @open_raw_end == @end()
-  if touches_raw { @open_raw_end = @end() + hyphens.size }
-  if touches_raw and rest.get(0) is some(first) and is_key(first) {
-    @ending.text.add("{hyphens} {rest}")
+  gap = @shield.gap_in(text, @ending)
+  @shield.note_text(text, @ending)
+  if gap is some(at) {
+    @ending.text.add("{text[..at]} {text[at..]}")
   } else {
     @ending.text.add(text)
   }
 
   @joins.grow(text.size - text.bytes.count(byte => byte == ' '))
-  if text.get(text.bytes.skip(0, fillers)) is some(first) {
-    if is_key(first) { @keep_space_after_raw() }
-    @open_raw_end = none
-  }
-
   proof adding_shields(old self, self)
 }
-
-// A key is about to be next after a raw stroke, but for hyphens and spaces. So one space has to
-// stay.
-fn Pen.keep_space_after_raw(edit self) {
-  if @open_raw_end is some(end) { @keep_space_at(end) }
-}
-
-// Once a space stays, no earlier one can ever be just before the last word.
-fn Pen.keep_space_at(edit self, at: Place) { @closable_from = max(@closable_from, at + 1) }
-
-fn is_key(byte: u8) -> Bool { byte is 'A'..='Z' | '0'..='9' | '#' | '*' }
 
 // Begins a line with the speaker's name, exactly as the dictionary has it.
 fn Pen.write_label(edit self, name: Str) {
   claim @still_shields(old self)
 
   // No space in the label, or just after it, can be closed up.
-  claim @closable_from > @end()
+  claim @shield.closable_from > @ending.end()
 
   if @ending.text.bytes.last() is some(last) and last != '\n' { @ending.text.push('\n') }
   @ending.text.add("{name}:")
-  @keep_space_at(@end())
-  @open_raw_end = none
+  @shield.note_label(@ending.end())
   @joins = Joins.new()
   @joint = :space
   @next_case = :capital
@@ -311,25 +276,20 @@ fn Pen.close_up(edit self, final: [u8]) {
   found = near.find_last_where(byte => byte.is_space()) else return
   space = @ending.text.size - near.size + found
   if @ending.text[space] != ' ' or found == near.size - 1 { return }
-  if @ending.at + space < @closable_from { return }
+  if not @shield.lets_close(@ending.at + space) { return }
   if final.starts_with(@ending.text.bytes[..space + 1]) { return }
 
   word = copy @ending.text[space + 1..]
   @ending.text.truncate(space)
   @ending.text.add(word)
   @joins.mark(word.size)
-
-  // The word has the raw stroke in it, or else is hyphens that now touch it.
-  if @open_raw_end is some(end) and end >= @ending.at + space { @open_raw_end = @end() }
+  @shield.note_closed(@ending.at + space, @ending.end())
   @raw_ends = proof_only(@raw_ends.map(end => moved(end, @ending.at + space)))
   proof closing_shields(old self, self, space)
 }
 
 // All of the text that a suffix goes by, even partway through a long entry.
 fn Pen.last_text(self) -> Str { @ending.text.last_bytes(kept_bytes) }
-
-// The size of the whole text.
-fn Pen.end(self) -> Place { @ending.at + @ending.text.size }
 
 fn needs_space(previous: Joint, words: Words) -> Bool {
   is_joined =

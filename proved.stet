@@ -127,7 +127,7 @@ pub fn closed_up(take translator: Translator, keys: Stroke, dictionary: Dictiona
       and pen.after([:close_up]) returns _
       and pen.after([:close_up], final) returns _ {
     if space_before_last_word(text) is some(space)
-        and space >= max(transcript.final_size, window.pen.closable_from) {
+        and space >= max(transcript.final_size, window.pen.shield.closable_from) {
       result.bytes == without(text, space)
     } else {
       result.bytes == text

@@ -23,8 +23,8 @@ pub spec fn Pen.shields(self, text: [u8], end: Int) -> Bool {
 
   (gap, next) = (text.skip(end, "-"), text.skip(end, fillers))
   (has_key_at(text, end - 1) or text[end - 1] == '-')
-    and (next < text.size or @open_raw_end == gap)
-    and if has_key_at(text, next) { gap < next and gap < @closable_from }
+    and (next < text.size or @shield.open_raw_end == gap)
+    and if has_key_at(text, next) { gap < next and gap < @shield.closable_from }
 }
 
 // Says that the pen shields every raw stroke in its version of the whole transcript.
@@ -44,8 +44,8 @@ pub spec fn Pen.still_shields(self, earlier: Pen) -> Bool {
 
 // Says that the pen took due note when this was added to the earlier one's text.
 spec fn Pen.has_noted(self, earlier: Pen, added: [u8]) -> Bool {
-  if @closable_from < earlier.closable_from { return false }
-  end = earlier.open_raw_end else return true
+  if @shield.closable_from < earlier.shield.closable_from { return false }
+  end = earlier.shield.open_raw_end else return true
   touches = end == earlier.ending.at + earlier.ending.text.size
 
   // No raw stroke ends an empty text, or in white space.
@@ -53,8 +53,10 @@ spec fn Pen.has_noted(self, earlier: Pen, added: [u8]) -> Bool {
 
   (hyphens, next) = (added.skip(0, "-"), added.skip(0, fillers))
   gap = if touches { end + hyphens } else { end }
-  if next == added.size { return @open_raw_end == gap }
-  if has_key_at(added, next) { gap < @closable_from and (not touches or hyphens < next) }
+  if next == added.size { return @shield.open_raw_end == gap }
+  if has_key_at(added, next) {
+    gap < @shield.closable_from and (not touches or hyphens < next)
+  }
 }
 
 // Says that the pen is the earlier one with more text, of which it took due note.
@@ -72,7 +74,7 @@ proof fn adding_shields(earlier: Pen, later: Pen) {
 
   require later.raw_ends == earlier.raw_ends
     or (later.raw_ends == earlier.raw_ends + [later.ending.at + size]
-      and later.open_raw_end == later.ending.at + size
+      and later.shield.open_raw_end == later.ending.at + size
       and (has_key_at(later.ending.text, size - 1) or later.ending.text.bytes.last() == '-'))
 
   claim later.still_shields(earlier)
@@ -100,7 +102,8 @@ proof fn labeling_shields(earlier: Pen, later: Pen) {
   spec text = earlier.ending.text.bytes
 
   require later.ending.at == earlier.ending.at, text.is_prefix_of(later.ending.text)
-  require later.closable_from >= earlier.closable_from, later.raw_ends == earlier.raw_ends
+  require later.shield.closable_from >= earlier.shield.closable_from,
+    later.raw_ends == earlier.raw_ends
   require text.is_empty() or text.last() == '\n' or later.ending.text.get(text.size) == '\n'
 
   claim later.still_shields(earlier)
@@ -115,7 +118,7 @@ spec fn Pen.respells(self, earlier: Pen, kept: Int) -> Bool {
     and text[..kept].is_prefix_of(@ending.text)
     and @ending.text.get(kept) is some('a'..='z')
     and @ending.at == earlier.ending.at
-    and @closable_from >= earlier.closable_from
+    and @shield.closable_from >= earlier.shield.closable_from
     and @raw_ends == earlier.raw_ends
 }
 
@@ -142,7 +145,7 @@ proof fn respelling_shields_one(
   kept: Int,
   end: Int,
 ) {
-  require earlier.shields(text, end), later.closable_from >= earlier.closable_from
+  require earlier.shields(text, end), later.shield.closable_from >= earlier.shield.closable_from
   require 0 <= kept < min(text.size, next.size), text[..kept] == next[..kept]
   require next[kept] is 'a'..='z', every at in kept..text.size { text[at] is 'a'..='z' }
   claim later.shields(next, end)
@@ -166,9 +169,9 @@ spec fn is_last_space(text: [u8], space: Int) -> Bool {
 }
 
 spec fn Pen.has_followed(self, earlier: Pen, space: Int, size: Int) -> Bool {
-  @closable_from == earlier.closable_from <= space
-    and if earlier.open_raw_end is some(end) {
-      @open_raw_end == if end >= space { size - 1 } else { end }
+  @shield.closable_from == earlier.shield.closable_from <= space
+    and if earlier.shield.open_raw_end is some(end) {
+      @shield.open_raw_end == if end >= space { size - 1 } else { end }
     }
 }
 

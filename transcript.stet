@@ -1,6 +1,6 @@
 // The text so far, and how much of it is final. Every change to the text goes through here.
 
-import ./limits { longest_text }
+import ./limits { Place, longest_text }
 
 // A change to the end of the display.
 pub data Edit {
@@ -26,6 +26,9 @@ pub spec fn Edit.is_smallest(self, before: [u8]) -> Bool {
 
 // Another version of the transcript, which has the same first `at` bytes, and then `text`.
 pub data Ending { at: Size = 0, text: Text = "" }
+
+// The size of that whole version.
+pub fn Ending.end(self) -> Place { @at + @text.size }
 
 pub spec fn Ending.applied_to(self, text: [u8]) -> [u8] {
   text[..min(@at, text.size)] + @text.bytes
