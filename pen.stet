@@ -2,8 +2,7 @@
 
 part fitting, shielding
 
-import unicode
-import ./characters { ends_in_letter, is_apostrophe, is_letter_or_digit, is_letter_or_number }
+import ./capitals { with_case }
 import ./joins { Joins }
 import ./limits { kept_bytes, longest_closed_word, longest_text }
 import ./notation { Case, Joint, Piece, Words }
@@ -193,6 +192,7 @@ pub fn Pen.widened(
   Pen { ..self, ending: Ending { at: start.size + rest.size - text.size, text } }
 }
 
+// Writes the space, and then the words with their case and any spelling change.
 fn Pen.write_words(edit self, words: Words, final: [u8], respells: Bool) {
   claim @goes_on_from(old self, final) and @still_shields(old self)
   claim @joint == words.after
@@ -209,23 +209,32 @@ fn Pen.write_words(edit self, words: Words, final: [u8], respells: Bool) {
   if needs_space(@joint, words) { add_space(edit @ending.text) }
   proof adding_shields(old self, self)
 
-  // A capital waits for a letter or a number, so it passes over quotation marks and brackets. But
-  // an ending such as "'s" or "ing" is part of the word before, and takes none.
-  (marks, rest) = unicode.split_prefix_where(words.text, char => not is_letter_or_number(char))
-  keeps_case = @next_case == :as_written
-    or (words.before == :attach and characters.before_apostrophe(marks) == "")
-    or (words.is_suffix() and continues_word(@last_text(), words.text))
-  text = marks + in_case(rest, if keeps_case { :as_written } else { @next_case })
-  if @joint == :attach and words.before != :attach { @joins.mark() }
-  if respells and words.is_suffix() and @joint != :attach {
-    @add_suffix(text, final)
-  } else {
-    @add(text)
-  }
+  (text, still_due) = with_case(words, @next_case, @last_text())
+  if begins_joined_word(@joint, words) { @joins.mark() }
+  if respells and meets_word_end(@joint, words) { @add_suffix(text, final) } else { @add(text) }
 
-  if not rest.is_empty() { @next_case = :as_written }
   if not text.is_empty() { @is_period_used = false }
+  @next_case = still_due
   @joint = words.after
+}
+
+// Each of the next three goes by what the last words asked for on their right, and by the new
+// words.
+
+fn needs_space(previous: Joint, words: Words) -> Bool {
+  is_joined =
+    previous == :attach or words.before == :attach or (previous == :glue and words.before == :glue)
+  not is_joined and words.text.get(0) is some(first) and not first.is_space()
+}
+
+// Returns true for a word after a prefix, an infix or a bare join, which doubles as it would alone.
+fn begins_joined_word(previous: Joint, words: Words) -> Bool {
+  previous == :attach and words.before != :attach
+}
+
+// Returns true for a suffix with no join due. Only then can it change a spelling.
+fn meets_word_end(previous: Joint, words: Words) -> Bool {
+  previous != :attach and words.is_suffix()
 }
 
 // Ends a sentence. An abbreviation's period serves for that, but only once.
@@ -291,12 +300,6 @@ fn Pen.close_up(edit self, final: [u8]) {
 // All of the text that a suffix goes by, even partway through a long entry.
 fn Pen.last_text(self) -> Str { @ending.text.last_bytes(kept_bytes) }
 
-fn needs_space(previous: Joint, words: Words) -> Bool {
-  is_joined =
-    previous == :attach or words.before == :attach or (previous == :glue and words.before == :glue)
-  not is_joined and words.text.get(0) is some(first) and not first.is_space()
-}
-
 fn Pen.add_suffix(edit self, suffix: Str, final: [u8]) {
   claim @goes_on_from(old self, final) and @still_shields(old self)
 
@@ -317,23 +320,4 @@ fn Pen.add_suffix(edit self, suffix: Str, final: [u8]) {
 // Adds a space, unless the text is empty or already ends with one or a line break.
 fn add_space(edit text: Text) {
   if text.bytes.last() is some(last) and not last.is_space() { text.push(' ') }
-}
-
-// Returns true if the suffix begins with a letter, and the text ends as a word can.
-fn continues_word(text: Str, suffix: Str) -> Bool {
-  var before = text, after = suffix
-  last = before.next_back() else return false
-  first = after.next_char() else return false
-  unicode.is_letter(first)
-    and (last == '.' or is_apostrophe(last) or is_letter_or_digit(last) or ends_in_letter(text))
-}
-
-fn in_case(text: Str, case: Case) -> Text {
-  var rest = text
-  first = rest.next_char() else return ""
-  match case {
-    :as_written => text
-    :capital => "{unicode.title_char(first)}{rest}"
-    :lower => "{unicode.lower_char(first)}{rest}"
-  }
 }
