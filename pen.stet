@@ -1,6 +1,9 @@
 // Writes translations one after another, with their spaces, capitals, spelling and speaker labels.
+//
+// Its other parts are closing.stet for {*!} and fitting.stet for final text, and pen_specs.stet and
+// shielding.stet for the proofs.
 
-part fitting, shielding
+part closing, fitting, pen_specs, shielding
 
 import ./capitals { with_case }
 import ./joins { Joins }
@@ -56,59 +59,6 @@ pub fn Pen.after(self, translation: [Piece], final: [u8] = []) -> Pen {
   pen
 }
 
-fn Pen.write(edit self, piece: Piece, final: [u8], respells: Bool) {
-  match piece {
-    :words(words) => @write_words(words, final, respells)
-    :period => @write_period()
-    :next_case(case) => @next_case = case
-    :speaker(name) => @write_label(name)
-    :close_up => @close_up(final)
-  }
-}
-
-// Says that the earlier pen's text is still there, apart from lowercase letters. A raw stroke has
-// none of those, so it stays whole.
-pub spec fn Pen.spares(self, earlier: Pen) -> Bool {
-  every at, byte in earlier.ending.text.bytes {
-    if byte is not 'a'..='z' { @ending.text.get(at) == byte }
-  }
-}
-
-// Says that the pen is the earlier one, but for the space before the last word. That goes unless
-// it's final, or the pen was keeping it for a speaker label or a raw stroke.
-pub spec fn Pen.has_closed_up(self, earlier: Pen, final: [u8]) -> Bool {
-  text = earlier.ending.text.bytes
-  @joint == earlier.joint
-    and @next_case == earlier.next_case
-    and if space_before_last_word(text) is some(space)
-        and earlier.ending.at + space >= earlier.shield.closable_from
-        and not text[..space + 1].is_prefix_of(final) {
-          @ending.text.bytes == without(text, space)
-        } else {
-          self == earlier
-        }
-}
-
-// Where the last white space is, if it's a space, and a word of up to 30 bytes follows it.
-pub spec fn space_before_last_word(text: [u8]) -> Int? {
-  space = try text.find_last_where(byte => byte.is_space())
-  if text[space] == ' ' and 1 <= text.size - space - 1 <= 30 { space } else { none }
-}
-
-pub spec fn without(text: [u8], at: Int) -> [u8] {
-  if 0 <= at < text.size { text[..at] + text[at + 1..] } else { text }
-}
-
-// Says that the pen has written words or a label, and erased only lowercase letters that aren't
-// final. Final text that goes on past the pen's, or differs from it, may itself call for a change.
-spec fn Pen.goes_on_from(self, earlier: Pen, final: [u8]) -> Bool {
-  @ending.at == earlier.ending.at
-    and @spares(earlier)
-    and (if @ending.text.is_empty() { earlier.ending.text.is_empty() })
-    and (if final.is_prefix_of(earlier.ending.text) { final.is_prefix_of(@ending.text) })
-    and @raw_ends == earlier.raw_ends
-}
-
 // Returns the pen as it is after writing an unknown stroke. That's apart from the word before, and
 // keeps its capitals, so that it can be read back.
 pub fn Pen.after_raw(self, raw: Str) -> Pen {
@@ -129,17 +79,6 @@ pub fn Pen.after_raw(self, raw: Str) -> Pen {
   pen
 }
 
-// The text and then the word, with a space between unless the text is empty or ends in white space.
-pub spec fn with_word(text: [u8], word: [u8]) -> [u8] {
-  if text.last() is some(last) and not last.is_space() { text + [' '] + word } else { text + word }
-}
-
-// Says that this is the other pen, with just the end of its text.
-pub spec fn Pen.carries_on(self, other: Pen) -> Bool {
-  @ending.text == other.ending.text.last_bytes(kept_bytes)
-    and self == Pen { ..other, ending: @ending }
-}
-
 // Returns the same pen without the text that's too far back to matter.
 pub fn Pen.trimmed(self) -> Pen {
   proved require @ending.at <= longest_text
@@ -151,45 +90,14 @@ pub fn Pen.trimmed(self) -> Pen {
   Pen { ..self, ending: Ending { at: @ending.at + @ending.text.size - text.size, text } }
 }
 
-// Returns true if the translation closes up, and so may need more of the text than a pen keeps.
-pub fn closes_up(translation: [Piece]) -> Bool { translation.any(piece => piece is :close_up) }
-
-// Each space that's closed up uses a byte of the pen's text.
-fn bytes_needed(translation: [Piece]) -> Int {
-  kept_bytes + translation.count(piece => piece is :close_up)
-}
-
-// The pen that writes the translation, given the whole text that this one is at the end of.
-pub spec fn Pen.ready_for(self, translation: [Piece], whole: Str) -> Pen {
-  if not closes_up(translation) or whole.size > longest_text { return self }
-  text = at_least_last(whole, bytes_needed(translation))
-  Pen { ..self, ending: Ending { at: whole.size - text.size, text } }
-}
-
-// Returns the same pen with enough text for a translation that closes up. The whole text is `start`
-// and then `rest`.
-pub fn Pen.widened(
-  self,
-  translation: [Piece],
-  start: Str,
-  rest: Str,
-  whole: ProofOnly<Text>,
-) -> Pen {
-  proved require closes_up(translation),
-    whole.bytes == start.bytes + rest.bytes,
-    whole.size <= longest_text
-  claim result == @ready_for(translation, whole) and result.raw_ends == @raw_ends
-  claim whole.is_boundary(result.ending.at)
-    and whole.bytes[result.ending.at..] == result.ending.text.bytes
-  claim result.ending.at == 0 or not result.ending.text.is_empty()
-  claim if @shields_all(whole) and @ending.applied_to(whole) == whole.bytes {
-    result.shields_all(whole)
+fn Pen.write(edit self, piece: Piece, final: [u8], respells: Bool) {
+  match piece {
+    :words(words) => @write_words(words, final, respells)
+    :period => @write_period()
+    :next_case(case) => @next_case = case
+    :speaker(name) => @write_label(name)
+    :close_up => @close_up(final)
   }
-
-  size = bytes_needed(translation)
-  near = at_least_last(start, size) + rest
-  text = at_least_last(near, size)
-  Pen { ..self, ending: Ending { at: start.size + rest.size - text.size, text } }
 }
 
 // Writes the space, and then the words with their case and any spelling change.
@@ -218,46 +126,11 @@ fn Pen.write_words(edit self, words: Words, final: [u8], respells: Bool) {
   @joint = words.after
 }
 
-// Each of the next three goes by what the last words asked for on their right, and by the new
-// words.
-
-fn needs_space(previous: Joint, words: Words) -> Bool {
-  is_joined =
-    previous == :attach or words.before == :attach or (previous == :glue and words.before == :glue)
-  not is_joined and words.text.get(0) is some(first) and not first.is_space()
-}
-
-// Returns true for a word after a prefix, an infix or a bare join, which doubles as it would alone.
-fn begins_joined_word(previous: Joint, words: Words) -> Bool {
-  previous == :attach and words.before != :attach
-}
-
-// Returns true for a suffix with no join due. Only then can it change a spelling.
-fn meets_word_end(previous: Joint, words: Words) -> Bool {
-  previous != :attach and words.is_suffix()
-}
-
 // Ends a sentence. An abbreviation's period serves for that, but only once.
 fn Pen.write_period(edit self) {
   if @is_period_used or not @ending.text.ends_with(".") { @add(".") }
   @is_period_used = true
   @joint = :space
-}
-
-// Adds text as it stands, but for a space before what would read as another key of a raw stroke.
-fn Pen.add(edit self, text: Str) {
-  claim @adds_to(old self) and @raw_ends == old @raw_ends and @still_shields(old self)
-
-  gap = @shield.gap_in(text, @ending)
-  @shield.note_text(text, @ending)
-  if gap is some(at) {
-    @ending.text.add("{text[..at]} {text[at..]}")
-  } else {
-    @ending.text.add(text)
-  }
-
-  @joins.grow(text.size - text.bytes.count(byte => byte == ' '))
-  proof adding_shields(old self, self)
 }
 
 // Begins a line with the speaker's name, exactly as the dictionary has it.
@@ -276,30 +149,6 @@ fn Pen.write_label(edit self, name: Str) {
   proof labeling_shields(old self, self)
 }
 
-// Takes out the space just before the last word, unless it has to stay.
-fn Pen.close_up(edit self, final: [u8]) {
-  claim @has_closed_up(old self, final) and @ending.at == old @ending.at
-  claim @still_shields(old self) and @raw_ends.size == old @raw_ends.size
-
-  near = @ending.text.bytes.last_items(longest_closed_word + 1)
-  found = near.find_last_where(byte => byte.is_space()) else return
-  space = @ending.text.size - near.size + found
-  if @ending.text[space] != ' ' or found == near.size - 1 { return }
-  if not @shield.lets_close(@ending.at + space) { return }
-  if final.starts_with(@ending.text.bytes[..space + 1]) { return }
-
-  word = copy @ending.text[space + 1..]
-  @ending.text.truncate(space)
-  @ending.text.add(word)
-  @joins.mark(word.size)
-  @shield.note_closed(@ending.at + space, @ending.end())
-  @raw_ends = proof_only(@raw_ends.map(end => moved(end, @ending.at + space)))
-  proof closing_shields(old self, self, space)
-}
-
-// All of the text that a suffix goes by, even partway through a long entry.
-fn Pen.last_text(self) -> Str { @ending.text.last_bytes(kept_bytes) }
-
 fn Pen.add_suffix(edit self, suffix: Str, final: [u8]) {
   claim @goes_on_from(old self, final) and @still_shields(old self)
 
@@ -315,6 +164,43 @@ fn Pen.add_suffix(edit self, suffix: Str, final: [u8]) {
   prove @still_shields(old self) by {
     if change.erase > 0 { respelling_shields(old self, self, kept) }
   }
+}
+
+// Adds text as it stands, but for a space before what would read as another key of a raw stroke.
+fn Pen.add(edit self, text: Str) {
+  claim @adds_to(old self) and @raw_ends == old @raw_ends and @still_shields(old self)
+
+  gap = @shield.gap_in(text, @ending)
+  @shield.note_text(text, @ending)
+  if gap is some(at) {
+    @ending.text.add("{text[..at]} {text[at..]}")
+  } else {
+    @ending.text.add(text)
+  }
+
+  @joins.grow(text.size - text.bytes.count(byte => byte == ' '))
+  proof adding_shields(old self, self)
+}
+
+// All of the text that a suffix goes by, even partway through a long entry.
+fn Pen.last_text(self) -> Str { @ending.text.last_bytes(kept_bytes) }
+
+// Spacing and joins. `previous` is what the last words asked for on their right.
+
+fn needs_space(previous: Joint, words: Words) -> Bool {
+  is_joined =
+    previous == :attach or words.before == :attach or (previous == :glue and words.before == :glue)
+  not is_joined and words.text.get(0) is some(first) and not first.is_space()
+}
+
+// Returns true for a word after a prefix, an infix or a bare join, which doubles as it would alone.
+fn begins_joined_word(previous: Joint, words: Words) -> Bool {
+  previous == :attach and words.before != :attach
+}
+
+// Returns true for a suffix with no join due. Only then can it change a spelling.
+fn meets_word_end(previous: Joint, words: Words) -> Bool {
+  previous != :attach and words.is_suffix()
 }
 
 // Adds a space, unless the text is empty or already ends with one or a line break.
