@@ -45,7 +45,7 @@ pub fn Pen.after(self, translation: [Piece], final: [u8] = []) -> Pen {
   claim closes_up(translation) or (result.spares(self) and result.raw_ends == @raw_ends)
   claim if translation == [:close_up] { result.has_closed_up(self, final) }
 
-  plain = @plain_suffixes(translation, final)
+  verbatim = @verbatim_suffixes(translation, final)
   var pen = copy self
   for index, piece in translation {
     // Final text and raw strokes are safe after each piece, and not only at the end.
@@ -53,7 +53,7 @@ pub fn Pen.after(self, translation: [Piece], final: [u8] = []) -> Pen {
     invariant if final.is_prefix_of(@ending.text) { final.is_prefix_of(pen.ending.text) }
     invariant pen.still_shields(self) and pen.raw_ends.size == @raw_ends.size
 
-    pen.write(piece, final, respells: not plain.has(index))
+    pen.write(piece, final, respells: not verbatim.has(index))
   }
 
   pen
@@ -149,14 +149,14 @@ fn Pen.write_label(edit self, name: Str) {
   proof labeling_shields(old self, self)
 }
 
+// Adds a suffix with its spelling change, or verbatim if final text rules that out.
 fn Pen.add_suffix(edit self, suffix: Str, final: [u8]) {
   claim @goes_on_from(old self, final) and @still_shields(old self)
 
   change = spelling.change_before(@last_text(), suffix, @joins)
   kept = @ending.text.size - change.erase
   respelled = change.link + suffix
-  erases_final = kept < final.size and @ending.text.bytes.starts_with(final)
-  if erases_final and not respelled.bytes.starts_with(final[kept..]) { return @add(suffix) }
+  if @would_spoil_final(kept, respelled, final) { return @add(suffix) }
 
   @ending.text.truncate(kept)
   @joins.shrink(change.erase)

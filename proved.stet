@@ -142,9 +142,9 @@ pub fn closed_up(take translator: Translator, keys: Stroke, dictionary: Dictiona
   spec written = window.completed(0, keys, dictionary, transcript)
   _ = translator.push(dictionary, keys)
   prove written is some(next) and translator.text().bytes == next.ending.applied_to(text)
-  prove if pen.after([:close_up]) returns usual and pen.after([:close_up], final) returns plain {
+  prove if pen.after([:close_up]) returns usual and pen.after([:close_up], final) returns fitted {
     written
-      == if transcript.keeps_final_text(usual.ending.applied_to(text)) { usual } else { plain }
+      == if transcript.keeps_final_text(usual.ending.applied_to(text)) { usual } else { fitted }
   }
 
   prove if space_before_last_word(pen.ending.text) is some(space) {

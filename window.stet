@@ -89,8 +89,8 @@ spec fn Window.written(self, first: Int, translation: [Piece], transcript: Trans
   usual = pen.after(translation)
   if transcript.keeps_final_text(usual.ending.applied_to(earlier)) { return usual }
 
-  attached = pen.after(translation, transcript.final_from(pen.ending.at))
-  if transcript.keeps_final_text(attached.ending.applied_to(earlier)) { attached } else { none }
+  fitted = pen.after(translation, transcript.final_from(pen.ending.at))
+  if transcript.keeps_final_text(fitted.ending.applied_to(earlier)) { fitted } else { none }
 }
 
 // The same for the entry of the strokes from `first` on, which are the window's and a new one.
@@ -473,7 +473,8 @@ fn Window.best_fold(
   none
 }
 
-// Writes the translation in place of the strokes from `first` on, if it can.
+// Writes the translation in place of the strokes from `first` on, if it can. This is the first of
+// the three steps that fit final text, which fitting.stet describes.
 fn Window.write(self, first: Size, translation: [Piece], transcript: Transcript) -> Match? {
   proved require first <= @reach()
   proved require @belongs_to(transcript.text), @shields_raw_strokes(transcript.text)
@@ -487,17 +488,17 @@ fn Window.write(self, first: Size, translation: [Piece], transcript: Transcript)
   spec earlier = @version(first, transcript.text)
 
   // The usual spelling may repeat a change that the final text already has.
-  respelled = @in_place_of(first, pen.after(translation), proof_only(transcript.text))
-  if transcript.allows(respelled.ending) { return respelled }
+  usual = @in_place_of(first, pen.after(translation), proof_only(transcript.text))
+  if transcript.allows(usual.ending) { return usual }
 
-  // A misspelled suffix is better than none.
-  plain = @in_place_of(
+  // A misspelled suffix is better than none, so the pen now leaves out changes as it has to.
+  fitted = @in_place_of(
     first,
     pen.after(translation, transcript.final_from(pen.ending.at)),
     proof_only(transcript.text),
   )
 
-  if transcript.allows(plain.ending) { plain } else { none }
+  if transcript.allows(fitted.ending) { fitted } else { none }
 }
 
 // Returns the pen from just before the strokes from `first` on, with enough text for the
