@@ -4,8 +4,7 @@
 import ./pen { Pen, space_before_last_word, without }
 import ./steno { Dictionary, Refusal, Translator }
 import ./stroke { Stroke }
-import ./transcript { Transcript }
-import ./window { Window }
+import ./window { Press, Window }
 
 // An entry of any length wins over all of the shorter ones that its strokes make along the way.
 pub fn transcript_of(outline: [Stroke], dictionary: Dictionary, undo_depth: u32) -> Text
@@ -32,12 +31,12 @@ pub fn transcript_of(outline: [Stroke], dictionary: Dictionary, undo_depth: u32)
     }
 
     spec window = translator.window_before(0)
-    spec transcript = translator.whole_transcript()
-    spec back = furthest_back(window, done, keys, dictionary, transcript)
+    spec press = translator.press(keys, dictionary)
+    spec back = furthest_back(press, done)
     prove if done + 1 == outline.size
         and dictionary.get(outline) is some(translation)
         and Pen.new().after(translation) returns written {
-      window.completed(done, keys, dictionary, transcript) == written
+      press.entry(done) == written
     }
 
     _ = translator.push(dictionary, keys)
@@ -82,11 +81,9 @@ pub fn text_after(take translator: Translator, outline: [Stroke], dictionary: Di
     }
 
     spec window = translator.window_before(0)
-    spec transcript = translator.whole_transcript()
-    spec back = furthest_back(window, done, keys, dictionary, transcript)
-    prove every further in done + 1..=window.reach() {
-      window.completed(further, keys, dictionary, transcript) is none
-    } by {
+    spec press = translator.press(keys, dictionary)
+    spec back = furthest_back(press, done)
+    prove every further in done + 1..=window.reach() { press.entry(further) is none } by {
       prove (window.strokes + [keys])[window.reach() - further..]
         == first.strokes[first.reach() - (further - done)..] + outline[..done + 1]
     }
@@ -94,7 +91,7 @@ pub fn text_after(take translator: Translator, outline: [Stroke], dictionary: Di
     prove if done + 1 == outline.size
         and dictionary.get(outline) is some(translation)
         and first.pen.ready_for(translation, start).after(translation) returns written {
-      window.completed(done, keys, dictionary, transcript) == written
+      press.entry(done) == written
     } by {
       prove (window.strokes + [keys])[window.reach() - done..] == outline
     }
@@ -114,14 +111,14 @@ pub fn text_after(take translator: Translator, outline: [Stroke], dictionary: Di
 pub fn closed_up(take translator: Translator, keys: Stroke, dictionary: Dictionary) -> Text
     fails Refusal {
   require keys != stroke.undo, dictionary.get([keys]) == [:close_up]
-  spec window = (old translator).window_before(0)
-  spec transcript = (old translator).whole_transcript()
+  spec press = (old translator).press(keys, dictionary)
+  spec window = press.window
+  spec transcript = press.transcript
   spec text = transcript.text.bytes
   spec pen = window.pen.ready_for([:close_up], transcript.text)
   spec final = transcript.final_from(pen.ending.at)
   proved require translator.window_before(0).reach() < Size.max_items()
-  proved require translator.window_before(0)
-    .completes_none_beyond(0, keys, dictionary, translator.whole_transcript())
+  proved require translator.press(keys, dictionary).has_no_longer_entry(0)
   claim succeeds
   claim if succeeds
       and pen.after([:close_up]) returns _
@@ -139,7 +136,7 @@ pub fn closed_up(take translator: Translator, keys: Stroke, dictionary: Dictiona
   prove space_before_last_word(text)
     == space_before_last_word(pen.ending.text).map(space => at + space)
   prove (window.strokes + [keys])[window.reach()..] == [keys]
-  spec written = window.completed(0, keys, dictionary, transcript)
+  spec written = press.entry(0)
   _ = translator.push(dictionary, keys)
   prove written is some(next) and translator.text().bytes == next.ending.applied_to(text)
   prove if pen.after([:close_up]) returns usual and pen.after([:close_up], final) returns fitted {
@@ -186,23 +183,15 @@ spec fn is_partway(window: Window, first: Window, pressed: [Stroke]) -> Bool {
     }
 }
 
-// How many earlier strokes, up to `limit`, are in the longest entry that the keys complete. It's -1
-// if they complete none.
-spec fn furthest_back(
-  window: Window,
-  limit: Int,
-  keys: Stroke,
-  dictionary: Dictionary,
-  transcript: Transcript,
-) -> Int {
-  require window.reach() < Size.max_items()
+// How many earlier strokes, up to `limit`, are in the longest entry that the stroke completes.
+// It's -1 if it completes none.
+spec fn furthest_back(press: Press, limit: Int) -> Int {
+  require press.window.reach() < Size.max_items()
   claim -1 <= result <= max(limit, -1)
-  claim result == -1 or window.completed(result, keys, dictionary, transcript) is not none
-  claim every back in result + 1..=limit {
-    window.completed(back, keys, dictionary, transcript) is none
-  }
+  claim result == -1 or press.entry(result) is not none
+  claim every back in result + 1..=limit { press.entry(back) is none }
 
   if limit < 0 { return -1 }
-  if window.completed(limit, keys, dictionary, transcript) is not none { return limit }
-  furthest_back(window, limit - 1, keys, dictionary, transcript)
+  if press.entry(limit) is not none { return limit }
+  furthest_back(press, limit - 1)
 }

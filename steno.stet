@@ -13,7 +13,7 @@ import ./notation
 import ./pen { no_key_follows, with_word }
 import ./stroke { Stroke }
 import ./transcript { Transcript, WayBack }
-import ./window { Rewind, Window }
+import ./window { Press, Rewind, Window }
 
 pub type Key = stroke.Key
 pub type Dictionary = dictionary.Dictionary
@@ -90,7 +90,15 @@ internal spec fn Translator.window_before(self, strokes: Int) -> Window {
   @window_version(@history.size - strokes)
 }
 
-internal spec fn Translator.whole_transcript(self) -> Transcript { @transcript }
+// The stroke with all that decides what it writes.
+internal spec fn Translator.press(self, pressed: Stroke, dictionary: Dictionary) -> Press {
+  Press { window: @window, stroke: pressed, dictionary, transcript: @transcript }
+}
+
+// The same for any keys. It's none if they're the undo stroke, or aren't a stroke.
+spec fn Translator.ordinary_press(self, keys: u32, dictionary: Dictionary) -> Press? {
+  if keys == stroke.undo { none } else { @press(try Stroke.of(keys), dictionary) }
+}
 
 // Begins an empty transcript, which remembers the last `undo_depth` strokes for undoing.
 export fn Translator.new(undo_depth: u32) -> Translator {
@@ -136,8 +144,10 @@ export fn Translator.push(edit self, dictionary: Dictionary, keys: u32) -> Edit 
   claim (fails :not_a_stroke) == (keys == 0 or keys >= 1 << Key.all.size)
   claim (fails :nothing_to_undo) == (keys == stroke.undo and (old self).history_size() == 0)
 
-  // Any stroke but an undo is taken, and the history remembers the text from before it.
-  claim if Stroke.of(keys) is not none and keys != stroke.undo {
+  // An ordinary stroke is any but an undo. It's always taken, and the history remembers the text
+  // from before it.
+  spec ordinary = (old self).ordinary_press(keys, dictionary)
+  claim if ordinary is not none {
     succeeds
       and @history_size() == min((old self).history_size() + 1, @undo_depth)
       and every back in 1..=@history_size() {
@@ -147,27 +157,23 @@ export fn Translator.push(edit self, dictionary: Dictionary, keys: u32) -> Edit 
 
   // The longest entry wins, of those that the stroke completes and that leave final text alone. Its
   // translation follows the text as it was just before its first stroke.
-  claim if Stroke.of(keys) is some(pressed) and keys != stroke.undo {
-    every back in 0..=(old @window).reach() {
-      if (old @window).completed(back, pressed, dictionary, old @transcript) is some(written)
-          and (old @window).completes_none_beyond(back, pressed, dictionary, old @transcript) {
-        @text().bytes == written.ending.applied_to((old @window).text_before(back, old @text()))
-          and @window.follows(old @window, back, written)
+  claim if ordinary is some(press) {
+    every back in 0..=press.window.reach() {
+      if press.entry(back) is some(written) and press.has_no_longer_entry(back) {
+        @text().bytes == press.text_with(back, written)
+          and @window.follows(press.window, back, written)
       }
     }
   }
 
   // If there's no such entry, the best fold is written in the same way. But later translations can
   // begin just where they could have if the stroke had stayed raw.
-  claim if Stroke.of(keys) is some(pressed)
-      and keys != stroke.undo
-      and (old @window).completes_none_beyond(-1, pressed, dictionary, old @transcript) {
-    every back in 0..=(old @window).reach() {
+  claim if ordinary is some(press) and press.has_no_entry() {
+    every back in 0..=press.window.reach() {
       every fold: Fold {
-        if (old @window).folded(back, fold, pressed, dictionary, old @transcript) is some(written)
-            and (old @window).folds_none_better(back, fold, pressed, dictionary, old @transcript) {
-          @text().bytes == written.ending.applied_to((old @window).text_before(back, old @text()))
-            and @window.follows(old @window, 0, written)
+        if press.folded(back, fold) is some(written) and press.has_no_better_fold(back, fold) {
+          @text().bytes == press.text_with(back, written)
+            and @window.follows(press.window, 0, written)
         }
       }
     }
@@ -175,38 +181,36 @@ export fn Translator.push(edit self, dictionary: Dictionary, keys: u32) -> Edit 
 
   // If there's no fold either, the stroke is added in raw form as a word by itself, and erases
   // nothing.
-  claim if Stroke.of(keys) is some(pressed)
-      and keys != stroke.undo
-      and (makes_nothing(pressed, dictionary)
-        or ((old @window).completes_none_beyond(-1, pressed, dictionary, old @transcript)
-          and (old @window).folds_none_better(-1, :z, pressed, dictionary, old @transcript))) {
-    raw = stroke.raw_form(pressed)
+  claim if ordinary is some(press)
+      and (makes_nothing(press.stroke, dictionary)
+        or (press.has_no_entry() and press.has_no_fold())) {
+    raw = stroke.raw_form(press.stroke)
     @text().bytes == with_word(old @text(), raw)
-      and @window.follows(old @window, 0, (old @window.pen).after_raw(raw))
-      and @window.pen.raw_ends == old @window.pen.raw_ends + [@text().size]
+      and @window.follows(press.window, 0, press.window.pen.after_raw(raw))
+      and @window.pen.raw_ends == press.window.pen.raw_ends + [@text().size]
   }
 
   // Only an entry ever stops a later translation from beginning somewhere.
-  claim if Stroke.of(keys) is some(pressed)
-      and keys != stroke.undo
-      and (old @window).completes_none_beyond(-1, pressed, dictionary, old @transcript) {
-    @window.keeps_starts(old @window, 0)
+  claim if ordinary is some(press) and press.has_no_entry() {
+    @window.keeps_starts(press.window, 0)
   }
 
   // A stroke that has an entry of its own or is a number is never folded or raw, whatever text is
   // final.
-  claim if Stroke.of(keys) is some(pressed)
-      and keys != stroke.undo
-      and (dictionary.get([pressed]) is not none or stroke.is_number(pressed)) {
-    not (old @window).completes_none_beyond(-1, pressed, dictionary, old @transcript)
+  claim if ordinary is some(press)
+      and (dictionary.get([press.stroke]) is not none or stroke.is_number(press.stroke)) {
+    not press.has_no_entry()
   }
 
   // Nothing that follows a raw stroke can be read as more of its keys.
-  claim every end in @window.pen.raw_ends { no_key_follows(@text(), end) }
+  claim every end in @window.pen.raw_ends { no_key_follows(@text(), end) } by {
+    window.raw_strokes_read_back(@window, @text())
+  }
 
   // Enough of the latest strokes stay in reach for the dictionary's longest entry.
-  claim if Stroke.of(keys) is some(pressed) and keys != stroke.undo {
-    @window.strokes == (old @window.strokes + [pressed]).last_items(max(dictionary.longest - 1, 0))
+  claim if ordinary is some(press) {
+    @window.strokes
+      == (press.window.strokes + [press.stroke]).last_items(max(dictionary.longest - 1, 0))
   }
 
   // The text from just before each of them is remembered exactly.

@@ -3,13 +3,16 @@
 // An entry may only begin where an earlier translation began, so it replaces whole translations.
 // That gives the same text as reading all of the strokes from the left, and taking the longest
 // entry at each place. A fold is only a guess, so it leaves those places as a raw stroke would.
+//
+// Throughout, `back` is how many of the window's last strokes a translation takes in, besides the
+// new one. So it's 0 for a stroke by itself.
 
 part window_specs
 
 import ./dictionary { Dictionary }
 import ./fold { Fold, makes_nothing }
 import ./notation { Piece }
-import ./pen { Pen, closes_up }
+import ./pen { Pen, closes_up, no_key_follows }
 import ./stroke { Stroke, raw_form }
 import ./transcript { Ending, Transcript, WayBack }
 
@@ -56,89 +59,66 @@ pub fn Window.advance(
   claim @strokes == (earlier.strokes + [stroke]).last_items(max(dictionary.longest - 1, 0))
 
   // The longest entry that the stroke completes is written, or else its best fold or raw form.
+  spec press = Press { window: earlier, stroke, dictionary, transcript }
   claim every back in 0..=earlier.reach() {
-    if earlier.completed(back, stroke, dictionary, transcript) is some(pen)
-        and earlier.completes_none_beyond(back, stroke, dictionary, transcript) {
-      result.0.applied_to(transcript.text)
-          == pen.ending.applied_to(earlier.text_before(back, transcript.text))
+    if press.entry(back) is some(pen) and press.has_no_longer_entry(back) {
+      result.0.applied_to(transcript.text) == press.text_with(back, pen)
         and @follows(earlier, back, pen)
     }
   }
 
   claim every back in 0..=earlier.reach() {
     every fold: Fold {
-      if earlier.completes_none_beyond(-1, stroke, dictionary, transcript)
-          and earlier.folded(back, fold, stroke, dictionary, transcript) is some(pen)
-          and earlier.folds_none_better(back, fold, stroke, dictionary, transcript) {
-        result.0.applied_to(transcript.text)
-            == pen.ending.applied_to(earlier.text_before(back, transcript.text))
+      if press.has_no_entry()
+          and press.folded(back, fold) is some(pen)
+          and press.has_no_better_fold(back, fold) {
+        result.0.applied_to(transcript.text) == press.text_with(back, pen)
           and @follows(earlier, 0, pen)
       }
     }
   }
 
-  claim if earlier.completes_none_beyond(-1, stroke, dictionary, transcript)
-      and earlier.folds_none_better(-1, :z, stroke, dictionary, transcript) {
+  claim if press.has_no_entry() and press.has_no_fold() {
     pen = earlier.pen.after_raw(raw_form(stroke))
     result.0 == pen.ending and @follows(earlier, 0, pen)
   }
 
-  claim if earlier.completes_none_beyond(-1, stroke, dictionary, transcript) {
-    @keeps_starts(earlier, 0)
-  }
-
-  claim if dictionary.translation([stroke]) is not none {
-    not earlier.completes_none_beyond(-1, stroke, dictionary, transcript)
-  }
-
-  claim if makes_nothing(stroke, dictionary) {
-    earlier.completes_none_beyond(-1, stroke, dictionary, transcript)
-      and earlier.folds_none_better(-1, :z, stroke, dictionary, transcript)
-  }
+  claim if press.has_no_entry() { @keeps_starts(earlier, 0) }
+  claim if dictionary.translation([stroke]) is not none { not press.has_no_entry() }
+  claim if makes_nothing(stroke, dictionary) { press.has_no_entry() and press.has_no_fold() }
 
   strokes = @strokes + [stroke]
-  prove every back in 0..=@reach() {
-    @completed(back, stroke, dictionary, transcript)
-      == @entry_at(@reach() - back, strokes, dictionary, transcript)
-  }
-
-  prove every back in 0..=@reach() {
-    every fold: Fold {
-      @folded(back, fold, stroke, dictionary, transcript)
-        == @fold_at(@reach() - back, fold, strokes, dictionary, transcript)
-    }
-  }
-
   entry = @longest_entry(strokes, dictionary, transcript)
 
   // Only an entry stops later ones from beginning at the strokes that it takes in.
-  last_start = entry?.first else @strokes.size
+  taken_in = entry?.back else 0
   found = entry else @best_fold(strokes, dictionary, transcript) else @raw(stroke, transcript)
-  rewind = @record(stroke, found, last_start, dictionary.longest, transcript)
+  rewind = @record(stroke, found, taken_in, dictionary.longest, transcript)
   (found.ending, rewind)
 }
 
-// Adds the stroke, with what was written for it. No translation can then begin after `last_start`,
-// until the next stroke.
+// Adds the stroke, with what was written for it. It and the `taken_in` strokes before it are one
+// translation from now on, so no other can begin inside them.
 fn Window.record(
   edit self,
   stroke: Stroke,
   found: Match,
-  last_start: Size,
+  taken_in: Size,
   longest: Size,
   transcript: Transcript,
 ) -> Rewind {
   proved require @belongs_to(transcript.text), @shields_raw_strokes(transcript.text)
-  proved require found.fits(self, transcript), last_start <= @reach()
+  proved require found.fits(self, transcript), taken_in <= @reach()
   claim @belongs_to(found.ending.applied_to(transcript.text))
   claim @shields_raw_strokes(found.ending.applied_to(transcript.text))
   claim result.turns(self, old self) and @remembers(old self, transcript.text)
   claim @strokes == (old @strokes + [stroke]).last_items(max(longest - 1, 0))
-  claim @follows(old self, old @reach() - last_start, found.pen)
+  claim @follows(old self, taken_in, found.pen)
 
   // The next stroke is the last of any entry that it completes, so it needs one fewer than that.
   dropped = (@strokes.size + 2 - longest).clamp(0, @strokes.size + 1)
   gone = min(dropped, @strokes.size)
+  last_start = @strokes.size - taken_in
   rewind = Rewind {
     strokes: @strokes[..gone],
     starts: @starts[..gone],
@@ -162,7 +142,12 @@ fn Window.record(
 
   // Each start that's left is the one it was, up to `last_start`.
   prove every i in 0..@reach() {
-    @starts[i] == if dropped + i <= last_start { (old self).start(dropped + i) } else { none }
+    @starts[i]
+      == if dropped + i <= last_start {
+        (old self).pen_before(old @reach() - dropped - i)
+      } else {
+        none
+      }
   }
 
   rewind
@@ -182,21 +167,24 @@ pub fn Window.go_back(edit self, rewind: Rewind, earlier: ProofOnly<Window>) {
   }
 }
 
-// What's written for the strokes from `first` on. The pen's ending is for the text as it was just
-// before them, and `ending` makes the same of the text as it is now.
-data Match { first: Size, pen: Pen, ending: Ending }
+// What's written for a new stroke and the `back` before it. The pen's ending is for the text as it
+// was just before them, and `ending` makes the same of the text as it is now.
+data Match { back: Size, pen: Pen, ending: Ending }
 
-fn Window.pen_at(self, index: Size) -> read Pen? {
-  if index < @starts.size { @starts[index] } else { @pen }
+// Returns the pen from before the last `back` strokes, if a translation can begin there.
+fn Window.pen_at(self, back: Size) -> read Pen? {
+  proved require back <= @reach()
+
+  if back == 0 { @pen } else { @starts[@starts.size - back] }
 }
 
 fn Window.raw(self, stroke: Stroke, transcript: Transcript) -> Match {
   proved require @belongs_to(transcript.text), @shields_raw_strokes(transcript.text)
-  claim result.fits(self, transcript) and result.first == @reach()
+  claim result.fits(self, transcript) and result.back == 0
   claim result.pen == @pen.after_raw(raw_form(stroke)) and result.ending == result.pen.ending
 
   pen = @pen.after_raw(raw_form(stroke))
-  Match { first: @strokes.size, pen, ending: pen.ending }
+  Match { back: 0, pen, ending: pen.ending }
 }
 
 // Finds the longest entry that ends the strokes, which are the window's and a new one. It passes
@@ -207,29 +195,26 @@ fn Window.longest_entry(
   dictionary: Dictionary,
   transcript: Transcript,
 ) -> Match? {
-  proved require strokes.size == @reach() + 1
+  proved require strokes.size == @reach() + 1, strokes == @strokes + [strokes[@reach()]]
   proved require @belongs_to(transcript.text), @shields_raw_strokes(transcript.text)
+  spec press = Press { window: self, stroke: strokes[@reach()], dictionary, transcript }
   claim if result is some(found) {
     found.fits(self, transcript)
-      and @entry_at(found.first, strokes, dictionary, transcript) == found.pen
+      and press.entry(found.back) == found.pen
+      and press.has_no_longer_entry(found.back)
+  } else {
+    press.has_no_entry()
   }
 
-  claim every longer in 0..(result?.first else strokes.size) {
-    @entry_at(longer, strokes, dictionary, transcript) is none
-  }
+  claim if dictionary.translation([press.stroke]) is not none { result is not none }
 
-  claim if dictionary.translation(strokes[@reach()..]) is not none { result is not none }
+  for back in reverse 0..strokes.size {
+    invariant every further in back..strokes.size { press.entry(further) is none }
+    invariant back > 0 or dictionary.translation([press.stroke]) is none
 
-  for first in 0..strokes.size {
-    invariant every longer in 0..first {
-      @entry_at(longer, strokes, dictionary, transcript) is none
-    }
-
-    invariant first <= @reach() or dictionary.translation(strokes[@reach()..]) is none
-
-    if @pen_at(first) is none { continue }
-    translation = dictionary.translation(strokes[first..]) else continue
-    return @write(first, translation, transcript) else continue
+    if @pen_at(back) is none { continue }
+    translation = dictionary.translation(strokes[@strokes.size - back..]) else continue
+    return @write(back, translation, transcript) else continue
   }
 
   none
@@ -242,43 +227,31 @@ fn Window.best_fold(
   dictionary: Dictionary,
   transcript: Transcript,
 ) -> Match? {
-  proved require strokes.size == @reach() + 1
+  proved require strokes.size == @reach() + 1, strokes == @strokes + [strokes[@reach()]]
   proved require @belongs_to(transcript.text), @shields_raw_strokes(transcript.text)
+  spec press = Press { window: self, stroke: strokes[@reach()], dictionary, transcript }
   claim if result is some(found) {
     found.fits(self, transcript) and any fold: Fold {
-      @fold_at(found.first, fold, strokes, dictionary, transcript) == found.pen
-        and every other: Fold {
-          if Int(other) < Int(fold) {
-            @fold_at(found.first, other, strokes, dictionary, transcript) is none
-          }
-        }
+      press.folded(found.back, fold) == found.pen and press.has_no_better_fold(found.back, fold)
     }
+  } else {
+    press.has_no_fold()
   }
 
-  claim every longer in 0..(result?.first else strokes.size) {
-    every fold: Fold {
-      @fold_at(longer, fold, strokes, dictionary, transcript) is none
-    }
-  }
-
-  for first in 0..strokes.size {
-    invariant every longer in 0..first {
-      every fold: Fold {
-        @fold_at(longer, fold, strokes, dictionary, transcript) is none
-      }
+  for back in reverse 0..strokes.size {
+    invariant every further in back..strokes.size {
+      every fold: Fold { press.folded(further, fold) is none }
     }
 
-    if @pen_at(first) is none { continue }
+    if @pen_at(back) is none { continue }
     for rank, fold in Fold.all {
       invariant every other: Fold {
-        if Int(other) < rank {
-          @fold_at(first, other, strokes, dictionary, transcript) is none
-        }
+        if Int(other) < rank { press.folded(back, other) is none }
       }
 
       prove Int(fold) == rank
-      translation = fold.translation(strokes[first..], dictionary) else continue
-      found = @write(first, translation, transcript) else continue
+      translation = fold.translation(strokes[@strokes.size - back..], dictionary) else continue
+      found = @write(back, translation, transcript) else continue
       return found
     }
   }
@@ -286,27 +259,27 @@ fn Window.best_fold(
   none
 }
 
-// Writes the translation in place of the strokes from `first` on, if it can. This is the first of
+// Writes the translation in place of the last `back` strokes, if it can. This is the first of
 // the three steps that fit final text, which fitting.stet describes.
-fn Window.write(self, first: Size, translation: [Piece], transcript: Transcript) -> Match? {
-  proved require first <= @reach()
+fn Window.write(self, back: Size, translation: [Piece], transcript: Transcript) -> Match? {
+  proved require back <= @reach()
   proved require @belongs_to(transcript.text), @shields_raw_strokes(transcript.text)
-  claim result?.pen == @written(first, translation, transcript)
-  claim if result is some(found) { found.first == first and found.fits(self, transcript) }
+  claim result?.pen == @written(back, translation, transcript)
+  claim if result is some(found) { found.back == back and found.fits(self, transcript) }
 
   // Final text can't rule out a translation that begins at the end of the text.
-  claim if first == @reach() { result is not none }
+  claim if back == 0 { result is not none }
 
-  pen = try @pen_for(first, translation, transcript)
-  spec earlier = @version(first, transcript.text)
+  pen = try @pen_for(back, translation, transcript)
+  spec earlier = @text_before(back, transcript.text)
 
   // The usual spelling may repeat a change that the final text already has.
-  usual = @in_place_of(first, pen.after(translation), proof_only(transcript.text))
+  usual = @in_place_of(back, pen.after(translation), proof_only(transcript.text))
   if transcript.allows(usual.ending) { return usual }
 
   // A misspelled suffix is better than none, so the pen now leaves out changes as it has to.
   fitted = @in_place_of(
-    first,
+    back,
     pen.after(translation, transcript.final_from(pen.ending.at)),
     proof_only(transcript.text),
   )
@@ -314,43 +287,44 @@ fn Window.write(self, first: Size, translation: [Piece], transcript: Transcript)
   if transcript.allows(fitted.ending) { fitted } else { none }
 }
 
-// Returns the pen from just before the strokes from `first` on, with enough text for the
-// translation.
-fn Window.pen_for(self, first: Size, translation: [Piece], transcript: Transcript) -> Pen? {
-  proved require first <= @reach()
+// Returns the pen from just before the last `back` strokes, with enough text for the translation.
+fn Window.pen_for(self, back: Size, translation: [Piece], transcript: Transcript) -> Pen? {
+  proved require back <= @reach()
   proved require @belongs_to(transcript.text), @shields_raw_strokes(transcript.text)
-  spec earlier = @text_version(first, transcript.text)
-  claim (result is none) == (@start(first) is none)
-  claim if @start(first) is some(pen) { result == pen.ready_for(translation, earlier) }
+  spec earlier = @str_before(back, transcript.text)
+  claim (result is none) == (@pen_before(back) is none)
+  claim if @pen_before(back) is some(pen) { result == pen.ready_for(translation, earlier) }
   claim if result is some(pen) {
-    is_at_end(pen, @version(first, transcript.text))
-      and pen.shields_all(@version(first, transcript.text))
+    is_at_end(pen, @text_before(back, transcript.text))
+      and pen.shields_all(@text_before(back, transcript.text))
   }
 
-  pen = try @pen_at(first)
+  pen = try @pen_at(back)
   if not closes_up(translation) { return pen }
 
   // The text from then is the transcript, with this ending.
-  ending = @in_place_of(first, pen, proof_only(transcript.text)).ending
+  ending = @in_place_of(back, pen, proof_only(transcript.text)).ending
   pen.widened(translation, transcript.text[..ending.at], ending.text, proof_only(earlier))
 }
 
-// A pen keeps only the end of its text. If the strokes from `first` on changed any before that, the
+// A pen keeps only the end of its text. If the last `back` strokes changed any before that, the
 // match's ending puts it back.
-fn Window.in_place_of(self, first: Size, take pen: Pen, text: ProofOnly<Text>) -> Match {
-  proved require first <= @reach(),
+fn Window.in_place_of(self, back: Size, take pen: Pen, text: ProofOnly<Text>) -> Match {
+  proved require back <= @reach(),
     @belongs_to(text),
-    @version(first, text).is_boundary(pen.ending.at)
-  claim result.first == first and result.pen == pen and result.is_in_place(self, text)
+    @text_before(back, text).is_boundary(pen.ending.at)
+  claim result.back == back and result.pen == pen and result.is_in_place(self, text)
 
   var ending = pen.ending
-  for index in first..@ways_back.size {
-    // The ending is for a later version each time, and always makes the same text of it.
-    invariant ending.applied_to(@version(index, text))
-      == pen.ending.applied_to(@version(first, text))
+  for later in reverse 0..back {
+    // Each pass moves the ending on by a stroke, to the text from before the last `later` of them.
+    // It always makes the same text of that.
+    invariant ending.applied_to(@text_before(later, text))
+      == pen.ending.applied_to(@text_before(back, text))
 
-    ending = @ways_back[index].then(ending, proof_only(@version(index + 1, text)))
+    ending =
+      @ways_back[@ways_back.size - 1 - later].then(ending, proof_only(@text_before(later, text)))
   }
 
-  Match { first, pen, ending }
+  Match { back, pen, ending }
 }
