@@ -41,9 +41,16 @@ pub type Translator {
   claim @history.size <= @undo_depth
   claim @window.belongs_to(@transcript.text)
   claim @window.shields_raw_strokes(@transcript.text)
-  claim every index in 0..@history.size { @history[index].leads_back(@version(index + 1)) }
+
+  // Each checkpoint leads back from what its stroke left. `back` is how many strokes followed it.
   claim every index in 0..@history.size {
-    @history[index].rewind.turns(@window_version(index + 1), @window_version(index))
+    back = @history.size - index - 1
+    @history[index].leads_back(@text_before(back))
+  }
+
+  claim every index in 0..@history.size {
+    back = @history.size - index - 1
+    @history[index].rewind.turns(@window_before(back), @window_before(back + 1))
   }
 
 // Says that final text is still final and just as it was, and that the undo depth is the same. Each
@@ -65,29 +72,21 @@ spec fn Checkpoint.leads_back(self, later: [u8]) -> Bool {
     and @window.shields_raw_strokes(@way_back.whole_text)
 }
 
-// The text as it was before each stroke in the history, and then as it is now.
-spec fn Translator.version(self, index: Int) -> [u8] {
-  if 0 <= index < @history.size {
-    @history[index].way_back.whole_text.bytes
+// How many strokes the history holds.
+pub spec fn Translator.history_size(self) -> Int { @history.size }
+
+// The text as it was `back` strokes ago, not counting those that were undone.
+pub spec fn Translator.text_before(self, back: Int) -> [u8] {
+  if 0 < back <= @history.size {
+    @history[@history.size - back].way_back.whole_text.bytes
   } else {
     @transcript.text.bytes
   }
 }
 
-// The same for the window.
-spec fn Translator.window_version(self, index: Int) -> Window {
-  if 0 <= index < @history.size { @history[index].window } else { @window }
-}
-
-// How many strokes the history holds.
-pub spec fn Translator.history_size(self) -> Int { @history.size }
-
-// The text as it was that many strokes ago, not counting those that were undone.
-pub spec fn Translator.text_before(self, strokes: Int) -> [u8] { @version(@history.size - strokes) }
-
 // The window as it was then. Besides the text, it's all that a later stroke is translated from.
-internal spec fn Translator.window_before(self, strokes: Int) -> Window {
-  @window_version(@history.size - strokes)
+internal spec fn Translator.window_before(self, back: Int) -> Window {
+  if 0 < back <= @history.size { @history[@history.size - back].window } else { @window }
 }
 
 // The stroke with all that decides what it writes.
@@ -251,6 +250,11 @@ export fn Translator.push(edit self, dictionary: Dictionary, keys: u32) -> Edit 
 }
 
 fn Translator.translate(edit self, pressed: Stroke, dictionary: Dictionary) -> Edit {
+  // `push` claims this too. It's much quicker to prove here.
+  claim every back in 1..=@history_size() {
+    identical(@window_before(back), (old self).window_before(back - 1))
+  }
+
   spec earlier = @window
   (ending, rewind) = @window.advance(pressed, dictionary, @transcript)
   @history.push_back(Checkpoint {
