@@ -1,24 +1,47 @@
 # steno
 
-A live stenotype translator, as a library for a transcript program in C. The program keeps the
-keyboard and the display. It pushes each stroke, and gets back a small edit: erase so many bytes
-from the end, and then insert this text. The library finds the longest entries in the reporter's
-dictionary, revises the last few words when a later stroke completes a longer one, and handles
-suffixes, numbers, capitals and speaker labels. The star by itself undoes the previous stroke.
+This library turns what a hearing reporter types on a stenotype machine into text, while the hearing
+goes on. It's for a transcript program in C, which keeps the keyboard and the display. The library
+looks up what was typed in the reporter's dictionary, and takes care of spelling, numbers, capitals
+and speaker labels. It answers with a small edit to the display: erase so many bytes from the end,
+and then insert this text.
+
+## Terms
+
+- A **stroke** is a set of keys that the reporter presses together. It stands for a syllable, a word
+  or a phrase. The star key by itself is the undo stroke, which takes back the stroke before it.
+- A stroke's **raw form** is the letters of its keys in the machine's order, such as HROT or -G. A
+  hyphen shows that the keys after it are the right hand's. A stroke that the library can't
+  translate goes into the transcript in this form, so that nothing said is lost. That's a raw
+  stroke.
+- An **outline** is a run of one or more strokes, and is written with slashes, as in SET/PWABG.
+- An **entry** of the dictionary gives an outline its **translation**, such as "setback". The
+  longest entry wins, so a stroke can revise the last few words. SET writes "set", and PWABG then
+  makes that "setback" and not "set back".
+- A **fold** is a suffix's key that's pressed along with a word's last stroke, to save a stroke. If
+  HROT is "lot" and -S is the plural, HROTS gives "lots" with no entry of its own.
+- **Final text** is the start of the transcript, as far as the calling program has declared it
+  final, perhaps because it has been printed. The library never changes it.
 
 ## Try it
+
+These commands build the library and a small sample program, and translate the strokes of a short
+hearing. Run them in this folder. They need `stet` and a C compiler.
 
     stet release steno.stet --lib c -o dist/c
     cc -O2 -iquote dist/c hosts/c/transcribe.c dist/c/libsteno.a -pthread -o dist/transcribe
     dist/transcribe examples/zoning.json < examples/hearing.strokes
 
-That prints this, in which TPHORT is a stroke that the dictionary doesn't have:
+The last one prints this, in which TPHORT is a stroke that the dictionary doesn't have:
 
     THE CHAIR: You applied for a Special Use Permit on lot 12B?
     MS. OKAFOR: Yes, and for rezoning. The lot was platted on Elm Street.
     THE CHAIR: Do the porches fit in the TPHORT setback?
 
 ## Call it from C
+
+A program fills a dictionary, makes a translator, and then pushes each stroke and applies the edit
+that it gets back. This one writes "Zone", makes it "Zoning", and undoes that.
 
 ```c
 #include <stdio.h>
@@ -54,7 +77,11 @@ int main(void) {
 }
 ```
 
-dist/c/steno.h describes every function, and hosts/c/transcribe.c is a fuller caller.
+Save it as dist/example.c. Once the library is built as above, this runs it:
+
+    cc -iquote dist/c dist/example.c dist/c/libsteno.a -pthread -o dist/example && dist/example
+
+The header dist/c/steno.h describes every function, and hosts/c/transcribe.c is a fuller caller.
 
 - Text is UTF-8 with no zero byte after it, and sizes count bytes.
 - `steno_Translator_declare_final(&translator, size)` makes the first `size` bytes final. No later
@@ -62,20 +89,17 @@ dist/c/steno.h describes every function, and hosts/c/transcribe.c is a fuller ca
 - `steno_Translator_text` lends the whole transcript, until the translator next changes.
 - The dictionary may change between strokes. While a call changes a dictionary or a translator, no
   other thread may use it.
-- An entry that's added partway through its own strokes may miss that once, if it's longer than all
-  the others.
-- A stroke takes about 2 µs with 300,000 entries of up to 12 strokes, which load in under half a
-  second. That grows with the longest outline. If one has 1,000 strokes, a stroke takes under
-  0.1 ms, and up to 0.2 ms more for each key that's tried as a fold.
-- A translator keeps its text, and under 1 KB for each stroke in the undo history. A stroke that
-  completes a long entry or fold also keeps the text that it replaced, and for an entry, about 100
-  bytes for each stroke that it took in.
 
 ## The dictionary
 
-A file is a JSON object in Plover's format, such as `{"SET/PWABG": "setback"}`.
-`steno_Dictionary_load` adds all of its entries or none. `steno_Dictionary_load_lossy` leaves out
-those that it refuses and returns them, which suits a file that has commands for other software.
+A dictionary file is a JSON object in the format of Plover, an open steno program, such as
+`{"SET/PWABG": "setback"}`. `steno_Dictionary_load` adds all of its entries or none.
+`steno_Dictionary_load_lossy` leaves out those that it refuses and returns them, which suits a file
+that has commands for other software. A later entry for the same keys replaces an earlier one, in
+the same file or another.
+
+A translation is made of words, and of commands in braces. A command may ask for a capital, or for a
+join, which means no space. That is then **due** until the next text is written.
 
 | In a translation | What it does |
 |-|-|
@@ -83,15 +107,129 @@ those that it refuses and returns them, which suits a file that has commands for
 | `{^ing}` | A suffix, with the regular spelling changes, as in zoning, denied, platted and porches |
 | `{re^}` `{^-^}` `{^}` | A prefix, an infix and a bare join, with no spelling change |
 | `{&B}` `12` | A spelled letter, or a translation that's all digits. These stick to others like them |
-| `{.}` `{?}` `{!}` | Ends a sentence, so the next word gets a capital. `{.}` can share a period, as below |
+| `{.}` `{?}` `{!}` | Ends a sentence, so the next word gets a capital. `{.}` can share a period |
 | `{,}` `{:}` `{;}` | Other punctuation |
 | `{-\|}` `{>}` | Begins the next word with a capital, or in lowercase |
 | `{}` | Calls off a join or a capital that's due |
-| `{*!}` | Takes out the space before the last word. See "Closing up", below |
+| `{*!}` | Takes out the space before the last word. This is called closing up |
 | `{:speaker:THE CHAIR}` | Begins a line with "THE CHAIR:", and a new sentence. Plover doesn't have this |
 | `\{` `\}` | Ordinary braces, whose backslash is doubled in JSON |
 
 Any other command in braces, such as `{*?}` or `{*-|}`, or a macro such as `=undo`, is refused.
+
+## What's proved, and what's tested
+
+The rules in the next four lists are proved for every run of strokes and every dictionary. The
+dictionary may change between strokes, except where a rule says otherwise. A number, here, is a
+stroke of the number bar and digit keys, which needs no entry.
+
+### Proved of edits, final text and undo
+
+- Each edit turns the previous transcript into the new one, erases only whole characters, and is the
+  smallest that would do.
+- Text that's declared final stays final and never changes, and no edit erases any of it. Only the
+  caller makes text final.
+- An undo restores exactly the text from before the stroke, and all that the translator remembered
+  for matching and spelling later strokes.
+- The history holds as many strokes as were asked for. An undo is refused only if the history is
+  empty or final text would change.
+
+### Proved of what a stroke writes
+
+- A stroke writes the longest entry that it completes and that leaves final text alone. A number
+  counts as an entry. An entry can take in whole earlier entries, but never splits one, and it's
+  written onto the text as that was just before its first stroke.
+- Only recent strokes can be taken in. After each stroke, the translator keeps enough of them for
+  the longest entry that the dictionary then has.
+- A stroke that completes no such entry writes its longest fold in the same way, and a tie goes by
+  the order of the keys. A fold never stops a later entry or fold from beginning at its strokes.
+- A stroke that makes no such entry or fold is added in raw form, apart from the word before it, and
+  erases nothing. A stroke that has an entry of its own, or is a number, is never folded or raw.
+- Pressing all of an entry's strokes writes that entry, however long it is, and whatever they made
+  along the way. That's proved if no text is final, the dictionary doesn't change during those
+  strokes, and no entry that began earlier takes any of them in.
+
+### Proved of earlier text
+
+- No capital from A to Z, digit, # or * ever follows a raw stroke, directly or with only hyphens
+  between, whatever is written, closed up, revised, undone or declared final after it.
+- A spelling change erases only lowercase letters, and a raw stroke has none.
+- Text that's written while a join is due erases nothing, even if it's a suffix. It's added exactly
+  as it stands, unless a capital or lowercase is due or it comes after a raw stroke. That a prefix's
+  join is still due at the next text is only tested.
+- A `{*!}` takes out at most one space, the one before the last word. It changes no other character,
+  and no capital or join that's due.
+- A stroke whose whole entry is `{*!}` does take that space out, if the word has 1 to 30 bytes and
+  the stroke completes no longer entry. The space stays only if it's final, or is one that the
+  translator keeps. Which spaces it keeps, for speaker labels and raw strokes, is only tested.
+
+In an entry that has `{*!}` and more, such as `way{*!}`, the rules on spelling and on `{*!}` are
+proved for each part. That each part is written once, in order and with no other change, is only
+tested.
+
+### Proved of dictionaries and bad input
+
+- A dictionary begins empty. Once an entry or a file has been read and accepted, its entries are all
+  added, the last for each outline wins, and no other changes. A refused one changes nothing.
+- Keys that aren't a stroke are refused. A refused stroke, or a refused size for final text, changes
+  nothing and gives the true reason.
+- The library never panics, and no stroke, entry or file makes it loop forever. It still aborts if
+  memory runs out, or if C breaks the header's rules, as by passing a key's number that isn't one to
+  `steno_Key_bit`.
+
+### Only tested
+
+The proofs say which entry or fold is written, and where. They don't say that its text comes out
+right, which strokes are numbers or folds, or that a file is read correctly. The tests cover
+those, mostly by examples and by plain translators, which are slow, simple versions of the library.
+
+- The whole text, with its spaces and capitals, is compared with two plain translators on generated
+  dictionaries and hearings (tests/model.tests). One reads all of the strokes afresh from the left.
+  The other also follows final text, and a dictionary that changes or is swapped between strokes.
+- Every set of digit keys is tried, to see which strokes are numbers and what their digits are.
+- Examples and a third plain translator (tests/fold_model.tests) check which keys fold, in what
+  order and after which entries, and what a fold writes, with undos, final text and new entries.
+- Generated runs of strokes that need no raw stroke, number or fold have to give just their entries.
+- Generated entries are fitted to final text, and compared with every way to spell their suffixes
+  (tests/final_text.tests). The proofs count an entry or a fold as leaving final text alone only if
+  the code finds such a spelling.
+- Examples and the plain translators check when `{.}` takes a period, and when a suffix keeps its
+  case.
+- A raw form is read back as the same keys for all 8,388,607 strokes, and in generated hearings
+  whatever is written after it (tests/raw.tests). Examples there show that a space is what keeps a
+  key's character off a raw stroke, and that other text still joins.
+- Examples and the plain translators check which spaces `{*!}` leaves for speaker labels and raw
+  strokes, and how an entry's `{*!}`s fit final text. That includes keeping keys off the start of a
+  raw stroke.
+- Generated words that were closed up have to take a suffix as they would after bare joins
+  (tests/close_up.tests).
+- Spelling is tested by examples, by each listed suffix on each kind of word, and by generated words
+  with prefixes, infixes, joins, apostrophes and accents.
+- Examples check the rest of the notation, the reading of dictionaries, and the reason that a
+  refused entry or file gives. Others pin the known limits (tests/limits.tests).
+- The undo history is run with a limit on its memory (tests/memory.tests).
+- The script test/hosts.sh runs the C callers. It also runs a million strokes and undoes them all,
+  with folds and closing up and without, and times entries of up to 150,000 suffixes.
+
+The script test/header.sh checks that the released header lists no claim as unproved, and that each
+function that can change a translator has the claim about final text.
+
+## The fine points
+
+This part gives the rules in full, but for a few small ones and known limits that are in NOTES.md.
+
+### Matching
+
+Entries are read from the left, and the longest wins at each place, so a later entry replaces whole
+earlier ones and never splits one. With entries for A/B and B/C/D, the strokes A B C D give A/B,
+then C, then D.
+
+An entry that's added during a hearing changes no text until a later stroke completes it. It can
+take in strokes from before it was added, if they're still in reach. Each stroke leaves at most one
+fewer in reach than the longest entry then has, and only an undo brings any back. So an entry that's
+longer than all the others, and is added partway through its own strokes, may miss that once.
+
+### Periods and capitals
 
 Where the text already ends in a period that `{.}` didn't write, `{.}` takes that period as its own
 and writes none, so `p.m.` `{.}` `the` gives "p.m. The". The stroke still counts as one for undo,
@@ -105,6 +243,8 @@ rule won't always be right either. It can't tell a period that really ends a sen
 `{.}` `{^s}` `the` gives "lot.s the". And `Mc{^}{-|}` gives its capital to `donald`, but not to
 `{^donald}`.
 
+### Raw strokes
+
 A stroke that makes no entry, number or fold appears in raw form. A capital from A to Z, a digit, #
 or * never follows it directly, or with only hyphens between, since that could read as other keys.
 One space goes just before such a character, as it's written after any capital that was due. So with
@@ -112,7 +252,11 @@ no entry for KAT, TK or K5, KAT `{^}` `{&S}` gives "KAT S", TK `{^-S}` gives "TK
 gives "K5 0". Other text joins as usual, as in "KATs" and "TK-lot". An entry's text is never a raw
 stroke, whatever it looks like.
 
-## Final text
+### Final text
+
+Final text may still be added to, so a final "cat" can become "catalog". An entry that would change
+it gives way to the next longest. A suffix whose spelling change would reach it is attached as it
+stands, so a final "carry" becomes "carryed". The entry's other suffixes still make their changes.
 
 A longer entry wins whenever it fits final text with some of its suffixes attached as they stand.
 So after a final "Manic", an entry for `{^y}{^ic}` can still take the place of `{^ic}`. If several
@@ -121,10 +265,9 @@ spellings fit, the earlier suffixes make their changes first.
 There's one limit, so that no entry stalls a stroke. An entry is read from the left, and at most 64
 of its spellings that could still fit are followed at once. That's always enough for six suffixes.
 Most spellings are ruled out within two letters, so it's enough for thousands too. The only entries
-known to lose by it write a long run of e's with `{^ee}` over and over. A suffix takes a few µs to
-fit, and about 50 µs in such a run.
+known to lose by it write a long run of e's with `{^ee}` over and over.
 
-## Closing up
+### Closing up
 
 `{*!}` takes out the space just before the last word, so "side walk" becomes "sidewalk". The last
 word is all that follows the last white space, with any punctuation, and may be part of a longer
@@ -147,14 +290,14 @@ It does nothing in these cases. The stroke is still taken, and counts as one for
   comes to follow one, even after hyphens, and none of those or a hyphen comes just before one. So
   with no entry for KAT, "KAT S" and "HUD KAT" stay, but "KAT walk" and "the KAT" close up.
 
-## Numbers
+### Numbers
 
-A stroke of the number bar and one or more digit keys, with no other key, acts as if it had an entry
-of just its digits, in steno order. So 1-9 is 19, and it sticks to other digits and spelled letters:
-HROT 12 50 PW*P gives "Lot 1250B". A real entry for the stroke wins, and so does a longer one. 12K
-and # aren't numbers.
+A stroke of the number bar (#) and one or more digit keys, with no other key, acts as if it had an
+entry of just its digits, in steno order. So 1-9 is 19, and it sticks to other digits and spelled
+letters: HROT 12 50 PW*P gives "Lot 1250B". A real entry for the stroke wins, and so does a longer
+one. 12K and # aren't numbers.
 
-## Folds
+### Folds
 
 A suffix's key can be folded into the last stroke of a word or a number, so HROTS gives "lots" and
 1-9 50S gives "1950s". **A slip that happens to fold is written as a word,** and not in raw form. If
@@ -182,7 +325,7 @@ text. So SPERB AOUS PERPLTS gives "Special Use Permits", but with an entry for P
 makes that "Special use Permits Office". In an unbroken run of folds that each give way to the next,
 an edit can reach back to the first of them, and costs time and undo memory to match.
 
-## Spelling
+### Spelling
 
 Only these suffixes change the word before them, and each may have -s, -ly or -ness on its end. Any
 other is attached as it stands, as in homeowner, everyone and thereafter. The list is fixed, so
@@ -229,95 +372,29 @@ The changes go by rule, so a form that breaks the rules needs an entry of its ow
 | `{well^}` `be` `{^ing}` | wellbing | wellbeing |
 | `{re^}` `argue` `{^ment}` | rearguement | reargument |
 
-## What's proved, and what's tested
+## Speed and memory
 
-These are proved for every run of strokes and every dictionary. The dictionary may change between
-strokes, except where a rule says otherwise.
+- A stroke takes about 2 µs with 300,000 entries of up to 12 strokes, which load in under half a
+  second. That grows with the longest outline. If one has 1,000 strokes, a stroke takes under
+  0.1 ms, and up to 0.2 ms more for each key that's tried as a fold.
+- A suffix takes a few µs to fit to final text, and about 50 µs in a long run of `{^ee}`.
+- A translator keeps its text, and under 1 KB for each stroke in the undo history. A stroke that
+  completes a long entry or fold also keeps the text that it replaced, and for an entry, about 100
+  bytes for each stroke that it took in.
 
-Edits, final text and undo:
+## Working on the library
 
-- Each edit turns the previous transcript into the new one, erases only whole characters, and is the
-  smallest that would do.
-- Text that's declared final stays final and never changes, and no edit erases any of it. Only the
-  caller makes text final.
-- An undo restores exactly the text from before the stroke, and all that the translator remembered
-  for matching and spelling later strokes.
-- The history holds as many strokes as were asked for. An undo is refused only if the history is
-  empty or final text would change.
+`stet prove --thorough` proves the claims, and `stet test --thorough --scripts` runs the tests. A
+module's own tests are beside it. Those in tests/ use the whole library, with the driver in
+tests/hearing.tests.
 
-What a stroke writes:
-
-- A stroke writes the longest entry that it completes and that leaves final text alone. A number
-  counts as an entry. An entry can take in whole earlier entries, but never splits one, and it's
-  written onto the text as that was just before its first stroke.
-- Only recent strokes can be taken in. After each stroke, the translator keeps enough of them for
-  the longest entry that the dictionary then has.
-- A stroke that completes no such entry writes its longest fold in the same way, and a tie goes by
-  the order of the keys. A fold never stops a later entry or fold from beginning at its strokes.
-- A stroke that makes no such entry or fold is added in raw form, apart from the word before it, and
-  erases nothing. A stroke that has an entry of its own, or is a number, is never folded or raw.
-- Pressing all of an entry's strokes writes that entry, however long it is, and whatever they made
-  along the way. That's proved if no text is final, the dictionary doesn't change during those
-  strokes, and no entry that began earlier takes any of them in.
-
-What happens to earlier text:
-
-- No capital from A to Z, digit, # or * ever follows a raw stroke, directly or with only hyphens
-  between, whatever is written, closed up, revised, undone or declared final after it.
-- A spelling change erases only lowercase letters, and a raw stroke has none.
-- Text that's written while a join is due erases nothing, even if it's a suffix. It's added exactly
-  as it stands, unless a capital or lowercase is due or it comes after a raw stroke. That a prefix's
-  join is still due at the next text is only tested.
-- A `{*!}` takes out at most one space, the one before the last word. It changes no other character,
-  and no capital or join that's due.
-- A stroke whose whole entry is `{*!}` does take that space out, if the word has 1 to 30 bytes and
-  the stroke completes no longer entry. The space stays only if it's final, or is one that the
-  translator keeps. Which spaces it keeps, for speaker labels and raw strokes, is only tested.
-
-In an entry that has `{*!}` and more, such as `way{*!}`, the rules on spelling and on `{*!}` are
-proved for each part. That each part is written once, in order and with no other change, is only
-tested.
-
-Dictionaries and bad input:
-
-- A dictionary begins empty. Once an entry or a file has been read and accepted, its entries are all
-  added, the last for each outline wins, and no other changes. A refused one changes nothing.
-- Keys that aren't a stroke are refused. A refused stroke, or a refused size for final text, changes
-  nothing and gives the true reason.
-- The library never panics, and no stroke, entry or file makes it loop forever. It still aborts if
-  memory runs out, or if C breaks the header's rules, as by passing a key's number that isn't one to
-  `steno_Key_bit`.
-
-The proofs say which entry or fold is written, and where. They don't say that its text comes out
-right, which strokes are numbers or folds, or that a file is read correctly. These are only tested:
-
-- The whole text, with its spaces and capitals, on generated dictionaries and hearings, against two
-  plain translators (tests/model.tests). One reads all of the strokes afresh from the left. The
-  other also follows final text, and a dictionary that changes or is swapped between strokes.
-- Which strokes are numbers, and their digits, for every set of digit keys.
-- Which keys fold, in what order and after which entries, and what a fold writes, by examples and
-  against a third plain translator (tests/fold_model.tests), with undos, final text and new entries.
-- That a whole run of strokes which needs no raw stroke, number or fold gives just its entries.
-- How an entry's suffixes are spelled to fit final text, against every choice for generated entries
-  (tests/final_text.tests). The proofs count an entry or a fold as leaving final text alone only if
-  the code finds such a spelling.
-- When `{.}` takes a period, and when a suffix keeps its case, by examples and against the plain
-  translators.
-- That a raw form reads back as the same keys, for all 8,388,607 strokes, and in generated
-  hearings whatever is written after it (tests/raw.tests).
-- That a space is what keeps a key's character off a raw stroke, and that other text still joins.
-- Which spaces `{*!}` leaves for speaker labels and raw strokes, and how an entry's `{*!}`s fit
-  final text, by examples and against the plain translators. That includes keeping keys off the
-  start of a raw stroke.
-- That words which were closed up take a suffix as they would after bare joins, on generated words
-  (tests/close_up.tests).
-- Spelling, by examples, by each listed suffix on each kind of word, and by generated words with
-  prefixes, infixes, joins, apostrophes and accents.
-- The rest of the notation, and reading dictionaries, by examples.
-- Which reason a refused entry or file gives.
-- The memory that the undo history takes (tests/memory.tests).
-- The C callers, by test/hosts.sh, which also runs a million strokes and undoes them all, with
-  folds and closing up, and without, and times entries of up to 150,000 suffixes.
-
-test/header.sh checks that the released header lists no claim as unproved, and that each function
-that can change a translator has the claim about final text.
+| To change | Read |
+|-|-|
+| What a caller sees, and undo | steno.stet, and transcript.stet for edits |
+| Strokes and dictionaries | stroke.stet, notation.stet and dictionary.stet |
+| Which entry or fold wins | window.stet and fold.stet |
+| How text is written | pen.stet, with capitals.stet, spelling.stet, joins.stet and closing.stet |
+| How raw strokes stay readable | shield.stet |
+| How an entry fits final text | fitting.stet |
+| A limit, or what counts as a letter | limits.stet, characters.stet and utf8.stet |
+| The proofs' terms and lemmas | window_specs.stet, pen_specs.stet, shielding.stet and proved.stet |
