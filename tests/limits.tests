@@ -1,4 +1,4 @@
-// The known limits. Each can put odd text in the record, and the owner has accepted it.
+// The known limits that NOTES.md gives. Each can put odd text in the record.
 
 import steno { Edit }
 import ./hearing { Hearing, heard }
